@@ -1,0 +1,39 @@
+const usual = Settings { pulse_length_m: 0.002 }
+
+test "the usual settings become whole numbers" {
+  plan = usual.plan()
+  expect plan.pulse_nm == 2_000_000 and plan.spacing_nm == 25_000_000
+  expect plan.max_bridge_nm == 300_000_000 and plan.max_acceleration_gap_us == 25_000
+  expect plan.section_points == 4000 and plan.cutoff_points == 3600
+  expect plan.min_run_points == 800 and plan.bump_points == 160
+}
+
+test "every setting may be at either end of its range" {
+  settings = Settings {
+    pulse_length_m: each(0.00001, 10.0),
+    spacing_m: each(0.001, 0.5),
+    section_length_m: each(1.0, 10_000.0),
+    min_speed_m_s: each(0.1, 100.0),
+    max_bridge_m: each(0.0, 100.0),
+    max_acceleration_gap_s: each(0.0001, 1.0),
+    cutoff_wavelength_m: each(10.0, 1000.0),
+    min_run_m: each(0.0, 1000.0),
+    bump_length_m: each(0.5, 20.0),
+  }
+
+  expect settings.plan() succeeds
+}
+
+test "a setting that's out of range is named" {
+  bad = each(-1.0, 1e6, F64.nan(), F64.infinity())
+  expect Settings { ..usual, pulse_length_m: bad }.plan() fails :pulse_length_m
+  expect Settings { ..usual, spacing_m: bad }.plan() fails :spacing_m
+  expect Settings { ..usual, section_length_m: bad }.plan() fails :section_length_m
+  expect Settings { ..usual, min_speed_m_s: bad }.plan() fails :min_speed_m_s
+  expect Settings { ..usual, max_bridge_m: bad }.plan() fails :max_bridge_m
+  expect Settings { ..usual, max_acceleration_gap_s: bad }.plan() fails :max_acceleration_gap_s
+  expect Settings { ..usual, cutoff_wavelength_m: bad }.plan() fails :cutoff_wavelength_m
+  expect Settings { ..usual, min_run_m: bad }.plan() fails :min_run_m
+  expect Settings { ..usual, bump_height_m: bad }.plan() fails :bump_height_m
+  expect Settings { ..usual, bump_length_m: bad }.plan() fails :bump_length_m
+}

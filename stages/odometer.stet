@@ -1,0 +1,80 @@
+// Turns wheel pulses into spans of equal length. Each span becomes one point of the profile.
+
+import ../settings { Plan, PulseLength, Spacing, Speed }
+
+// Microseconds on the logger's clock. The limit is some 36,000 years.
+pub type Time = Int where 0 <= it <= 1 << 60
+
+// The time in which the car covered one spacing of road.
+pub data Span { start: Time, end: Time, is_too_slow: Bool } where start <= end
+
+// The road starts at the first pulse, and the car's speed is taken as steady between two pulses.
+pub type Odometer {
+  pub readonly pulse_nm: PulseLength,
+  pub readonly spacing_nm: Spacing,
+  min_speed: Speed,
+  pub readonly pulse_count: Size = 0,
+  pub readonly span_count: Size = 0,
+  pub readonly last_pulse: Time = 0,
+  // These describe the span that has begun and hasn't yet ended.
+  open_start: Time = 0,
+  open_nm: Int = 0,
+  open_has_stall: Bool = false,
+}
+  claim 0 <= @open_nm < @spacing_nm and @open_start <= @last_pulse
+  // **A stopped car adds no road.** The spans add up to the distance that the pulses measured.
+  claim @span_count * @spacing_nm + @open_nm == max(@pulse_count - 1, 0) * @pulse_nm
+
+pub fn Odometer.new(plan: Plan) -> Odometer {
+  Odometer { pulse_nm: plan.pulse_nm, spacing_nm: plan.spacing_nm, min_speed: plan.min_speed }
+}
+
+// Takes one pulse, and returns the spans that it completes.
+pub fn Odometer.push(edit self, time: Time) -> List<Span> {
+  require time >= @last_pulse
+  claim @pulse_count == old @pulse_count + 1 and @last_pulse == time
+  claim @span_count == old @span_count + result.size
+
+  // No time is left out between two spans, or is in both.
+  claim every i in 1..result.size { result[i].start == result[i - 1].end }
+  claim if result.first() is some(first) { first.start == old @open_start }
+  claim if result.last() is some(last) { last.end == @open_start }
+
+  // **Slow is marked.** A span that isn't marked was covered at the minimum speed or more.
+  claim every span in result {
+    span.is_too_slow or (span.end - span.start) * @min_speed <= @spacing_nm * 1_000_000
+  }
+
+  var spans = List<Span>()
+  if @pulse_count == 0 {
+    (@pulse_count, @last_pulse, @open_start) = (1, time, time)
+    return spans
+  }
+
+  is_stall = @has_stalled_by(time)
+  longest_us = longest_time(@spacing_nm, @min_speed)
+  var start = @open_start, has_stall = @open_has_stall or is_stall
+
+  // This is where the open span ends, measured from the last pulse.
+  var end_nm = @spacing_nm - @open_nm
+  while end_nm <= @pulse_nm {
+    end = @last_pulse + ((time - @last_pulse).mul_div(end_nm, @pulse_nm, :floor) else never)
+    spans.push(Span { start, end, is_too_slow: has_stall or end - start > longest_us })
+    (start, has_stall) = (end, is_stall)
+    end_nm += @spacing_nm
+  }
+
+  @open_nm = @pulse_nm + @spacing_nm - end_nm
+  (@open_start, @open_has_stall) = (start, has_stall and @open_nm > 0)
+  (@pulse_count, @span_count, @last_pulse) = (@pulse_count + 1, @span_count + spans.size, time)
+  spans
+}
+
+// Says whether the wait from the last pulse to `time` is so long that every span which it touches
+// is too slow. One late pulse among many in a span isn't a stall, since timestamps jitter.
+pub fn Odometer.has_stalled_by(self, time: Int) -> Bool {
+  time > @last_pulse + longest_time(max(@pulse_nm, @spacing_nm), @min_speed)
+}
+
+// Returns the most microseconds in which a distance can be covered without going under a speed.
+fn longest_time(distance_nm: PulseLength, speed: Speed) -> Int { distance_nm * 1_000_000 / speed }

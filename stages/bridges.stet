@@ -1,0 +1,74 @@
+// Decides which gaps in the laser's readings are short enough to bridge. The heights are filled in
+// later, once the drift is gone.
+
+import ../settings { BridgeLength, Plan, Spacing }
+import ./cell { Cell, Margin }
+
+pub type Bridger {
+  pub readonly spacing_nm: Spacing,
+  pub readonly max_nm: BridgeLength,
+  // The cells of a gap that may yet be bridged.
+  pub readonly held: List<Cell> = [],
+  // The distance from the last good reading to the end of its cell, or none if no bridge can start
+  // from there.
+  margin_nm: Margin? = none,
+}
+  claim every cell in @held { cell.quality == :no_laser }
+  claim @held.is_empty() or @margin_nm is not none
+  claim @held.size * @spacing_nm <= @max_nm
+
+pub fn Bridger.new(plan: Plan) -> Bridger {
+  Bridger { spacing_nm: plan.spacing_nm, max_nm: plan.max_bridge_nm }
+}
+
+// Takes the next cell, and returns those whose fate is now known.
+pub fn Bridger.push(edit self, cell: Cell) -> List<Cell> {
+  proved require cell.quality != :bridged
+  spec gap = old @held
+  spec closes_a_short_gap = old @margin_nm is some(margin)
+    and cell.sample is some(sample)
+    and margin + gap.size * (old @spacing_nm) + sample.before_nm <= old @max_nm
+
+  // A cell is either held, or comes out unchanged behind all that were.
+  claim result.size + @held.size == gap.size + 1
+  claim result.is_empty() or (@held.is_empty() and identical(result[gap.size], cell))
+
+  // **Short bridges only.** A gap is bridged whole or not at all, and only if the good readings on
+  // its two sides are close enough.
+  claim every i in 0..result.size - 1 {
+    result[i].quality == if closes_a_short_gap { :bridged } else { :no_laser }
+  }
+
+  claim result.is_empty() or @margin_nm == cell.sample?.after_nm
+
+  // However the gap is measured, no more than the chosen length of road is made up at once.
+  claim result.count(each => each.quality == :bridged) * @spacing_nm <= @max_nm
+
+  if cell.quality == :no_laser and @can_reach(@spacing_nm) {
+    @held.push(cell)
+    return []
+  }
+
+  is_bridged = cell.sample is some(sample) and @can_reach(sample.before_nm)
+  var released = replace(edit @held, [])
+  if is_bridged {
+    released = released.map(each => Cell { ..each, quality: :bridged })
+  }
+
+  released.push(cell)
+  @margin_nm = cell.sample?.after_nm
+  released
+}
+
+// Says whether a bridge could end this far past the cells that are held.
+fn Bridger.can_reach(self, beyond_nm: Margin) -> Bool {
+  @margin_nm is some(margin) and margin + @held.size * @spacing_nm + beyond_nm <= @max_nm
+}
+
+// A gap that the drive ends in has no far side, so it isn't bridged.
+pub fn Bridger.finish(edit self) -> List<Cell> {
+  claim identical(result, old @held) and @held.is_empty()
+
+  @margin_nm = none
+  replace(edit @held, [])
+}

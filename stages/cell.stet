@@ -1,0 +1,41 @@
+// What's known about one spacing of road, as it passes from one stage to the next.
+
+// Whether a point can be trusted. An invalid point gives the first of these reasons that applies.
+pub type Quality =
+  // Valid. The laser read the road within the point's own spacing.
+  | measured
+  // Valid. The height is interpolated across a short gap in the laser's readings.
+  | bridged
+  // The car was under the minimum speed, or stopped here.
+  | too_slow
+  // The accelerometer's readings were too far apart to follow the body's motion.
+  | no_acceleration
+  // The laser's readings were missing, and couldn't be bridged.
+  | no_laser
+  // The readings were good, but not for long enough to tell drift from the road.
+  | too_short
+
+pub table Quality.is_valid(self) -> Bool {
+  :measured or :bridged                                    => true
+  :too_slow or :no_acceleration or :no_laser or :too_short => false
+}
+
+// How the body moved during a cell, if it began at height zero with no vertical velocity. Starting
+// afresh in each cell keeps the numbers small, however long the drive.
+pub data Motion { seconds: F64 = 0.0, rise_m: F64 = 0.0, velocity_gain: F64 = 0.0 }
+
+// The average of the laser's good readings in a cell.
+pub data Sample {
+  // The road's height, measured from the same start as the cell's Motion.
+  height_m: F64,
+  // The mean and the variance of the readings' times, in seconds from the cell's start.
+  delay: F64,
+  delay_variance: F64,
+  // How much of the cell lies before the first reading, and how much after the last.
+  before_nm: Margin,
+  after_nm: Margin,
+}
+
+pub type Margin = Int where 0 <= it <= 500_000_000
+
+pub data Cell { quality: Quality, motion: Motion = Motion {}, sample: Sample? = none }

@@ -1,0 +1,121 @@
+// Works out the body's motion during each span, and subtracts the laser's distances from it.
+
+import ../settings { AccelerationGap, Plan, Spacing }
+import ./cell { Cell, Margin, Motion, Sample }
+import ./channel { Channel }
+import ./odometer { Span, Time }
+
+// No instrument on a car reads more than these, so a larger value is a fault or is in other units.
+pub const max_laser_m = 10.0
+pub const max_acceleration_m_s2 = 10_000.0
+
+pub type Sampler {
+  spacing_nm: Spacing,
+  max_gap_us: AccelerationGap,
+  pub laser: Channel = Channel.new(max_laser_m),
+  pub acceleration: Channel = Channel.new(max_acceleration_m_s2),
+}
+
+pub fn Sampler.new(plan: Plan) -> Sampler {
+  Sampler { spacing_nm: plan.spacing_nm, max_gap_us: plan.max_acceleration_gap_us }
+}
+
+// Says whether every reading that could affect this span has arrived.
+pub fn Sampler.is_ready_for(self, span: Span) -> Bool {
+  @laser.through >= span.end and @acceleration.through >= span.end + @max_gap_us
+}
+
+pub fn Sampler.forget_before(edit self, time: Int) {
+  @laser.forget_before(time)
+  @acceleration.forget_before(time)
+}
+
+// Measures a span. Spans have to come in order, since this forgets the readings before each.
+pub fn Sampler.measure(edit self, span: Span) -> Cell {
+  claim (result.quality == :too_slow) == span.is_too_slow
+  claim (result.quality == :measured) == (result.sample is not none)
+  claim result.quality != :bridged
+
+  @forget_before(span.start)
+  if span.is_too_slow { return Cell { quality: :too_slow } }
+
+  var motion = Motion {}, sums = Sums {}, time = span.start, next_ramp = 0, next_laser = 0
+  while time < span.end {
+    ramp = @ramp_at(next_ramp, time) else return Cell { quality: :no_acceleration }
+    end = min(ramp.end, span.end)
+    while @laser.readings.get(next_laser) is some(reading) and reading.time < end {
+      next_laser += 1
+      if reading.time < span.start { continue }
+      body = ramp.advance(motion, seconds(reading.time - time))
+      sums.add(reading.time, body.seconds, body.rise_m - reading.value)
+    }
+
+    motion = ramp.advance(motion, seconds(end - time))
+    (time, next_ramp) = (end, next_ramp + 1)
+  }
+
+  if sums.count == 0 { return Cell { quality: :no_laser, motion } }
+  Cell { quality: :measured, motion, sample: sums.average(span, @spacing_nm) }
+}
+
+// The acceleration from now until the next reading, which is taken to change at a steady rate.
+data Ramp { acceleration: F64, jerk: F64, end: Time }
+
+// Returns the rest of the ramp that follows reading `index`, from `time` on. It's none if `time`
+// isn't between two readings that are close enough together.
+fn Sampler.ramp_at(self, index: Int, time: Time) -> Ramp? {
+  before = try @acceleration.readings.get(index)
+  after = try @acceleration.readings.get(index + 1)
+  if before.time > time or after.time - before.time > @max_gap_us { return none }
+
+  jerk = (after.value - before.value) / seconds(after.time - before.time)
+  Ramp { acceleration: before.value + jerk * seconds(time - before.time), jerk, end: after.time }
+}
+
+// Integrates twice, over the ramp's first `dt` seconds.
+fn Ramp.advance(self, from: Motion, dt: F64) -> Motion {
+  Motion {
+    seconds: from.seconds + dt,
+    rise_m: from.rise_m + dt * (from.velocity_gain + dt * (@acceleration / 2.0 + dt * @jerk / 6.0)),
+    velocity_gain: from.velocity_gain + dt * (@acceleration + dt * @jerk / 2.0),
+  }
+}
+
+// Totals over the laser's readings in one span.
+type Sums {
+  count: Size = 0,
+  height_m: F64 = 0.0,
+  delay: F64 = 0.0,
+  delay_squared: F64 = 0.0,
+  first: Time = 0,
+  last: Time = 0,
+}
+
+fn Sums.add(edit self, time: Time, delay: F64, height_m: F64) {
+  if @count == 0 { @first = time }
+  @last = time
+  @count += 1
+  @height_m += height_m
+  @delay += delay
+  @delay_squared += delay * delay
+}
+
+fn Sums.average(self, span: Span, spacing_nm: Spacing) -> Sample {
+  count = F64(@count)
+  delay = @delay / count
+  Sample {
+    height_m: @height_m / count,
+    delay,
+    delay_variance: @delay_squared / count - delay * delay,
+    before_nm: distance_in(span, spacing_nm, @first - span.start),
+    after_nm: distance_in(span, spacing_nm, span.end - @last),
+  }
+}
+
+// Returns how far the car goes in a part of a span's time.
+fn distance_in(span: Span, spacing_nm: Spacing, microseconds: Int) -> Margin {
+  spacing_nm.mul_div(microseconds, span.end - span.start, :ceiling)
+    else panic("a span that holds a reading takes some time")
+}
+
+fn seconds(microseconds: Int) -> F64 { F64(microseconds) * 1e-6 }

@@ -1,0 +1,37 @@
+import ../settings { Settings }
+
+fn measured(offset: F64, height_m: F64) -> LeveledCell {
+  LeveledCell { quality: :measured, knot: Knot { offset, height_m } }
+}
+
+fn unread(quality: Quality) -> LeveledCell { LeveledCell { quality, knot: none } }
+
+fn points_of(cells: [LeveledCell]) -> List<Point> {
+  var resampler = Resampler.new(Settings { pulse_length_m: 0.01, spacing_m: 0.25 }.plan())
+  var points = resampler.push(cells)
+  points.append(resampler.finish())
+  points
+}
+
+fn heights_of(cells: [LeveledCell]) -> List<F64?> { points_of(cells).map(point => point.height_m) }
+
+test "readings that are off center are moved to the middle of their cell" {
+  cells = [measured(0.5, 0.5), measured(0.25, 1.25), measured(0.75, 2.75), measured(0.5, 3.5)]
+  expect heights_of(cells) == [some(0.5), some(1.5), some(2.5), some(3.5)]
+}
+
+test "a bridge is a straight line between its two sides" {
+  cells = [measured(0.5, 1.0), unread(:bridged), unread(:bridged), measured(0.5, 4.0)]
+  expect heights_of(cells) == [some(1.0), some(2.0), some(3.0), some(4.0)]
+}
+
+test "no height is interpolated across an invalid cell" {
+  cells = [measured(0.25, 1.0), unread(:too_slow), measured(0.75, 9.0)]
+  expect heights_of(cells) == [some(1.0), none, some(9.0)]
+}
+
+test "invalid points keep their places" {
+  points = points_of([unread(:no_laser), measured(0.0, 1.0), unread(:too_slow)])
+  expect points.map(point => point.position_m) == [0.125, 0.375, 0.625]
+  expect points.map(point => point.quality) == [:no_laser, :measured, :too_slow]
+}

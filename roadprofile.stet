@@ -1,9 +1,147 @@
 // Rebuilds a road's height, at even distances, from a test car's laser, accelerometer and wheel.
+//
+// Push each instrument's readings as they come, in batches of any size and in any order among the
+// three, and call `next_section` until it gives none. All times are microseconds on one clock.
 
 import ./settings
+import ./stages/channel { Reading, Refusal, check_time }
+import ./stages/odometer { Odometer, Span }
+import ./stages/pipeline { Pipeline }
+import ./stages/points { counts_from }
+import ./stages/sampler { Sampler }
+import ./stages/sections { Section }
 
 pub type Settings = settings.Settings
 pub type BadSetting = settings.BadSetting
 
 // Returns the usual settings for a wheel that gives a pulse every `pulse_length_m` meters.
 export fn default_settings(pulse_length_m: F64) -> Settings { Settings { pulse_length_m } }
+
+// Rebuilds the road of one drive.
+pub type Profiler {
+  odometer: Odometer,
+  // The wheel has reported every pulse up to and including this time.
+  wheel_through: Int = -1,
+  // The spans that are waiting for the laser or the accelerometer.
+  spans: Deque<Span> = Deque(),
+  sampler: Sampler,
+  pipeline: Pipeline,
+}
+  claim @odometer.pulse_count == 0 or @odometer.last_pulse <= @wheel_through
+  // **Even spacing.** Every span is in one of the stages, or has been handed out as a point.
+  claim @odometer.span_count == @spans.size + @pipeline.cell_count
+  claim if @pipeline.sections.is_finished { @spans.is_empty() }
+
+export fn Profiler.new(chosen: Settings) -> Profiler fails BadSetting {
+  claim if succeeds {
+    result.points_driven() == 0 and result.points_delivered() == 0
+  }
+
+  plan = chosen.plan()
+  Profiler {
+    odometer: Odometer.new(plan),
+    sampler: Sampler.new(plan),
+    pipeline: Pipeline.new(plan),
+  }
+}
+
+// Takes the laser's distances down to the road, in meters, from -10 to 10. Pass NaN for one that's
+// missing. The profile only advances as far as the laser has reported, so keep doing that if it
+// fails altogether.
+export fn Profiler.push_laser(edit self, readings: [Reading]) fails Refusal {
+  claim if fails { identical(self, old self) }
+  claim @points_driven() == (old self).points_driven()
+
+  @check_unfinished()
+  @sampler.laser.add(readings)
+  @advance()
+}
+
+// Takes the body's vertical accelerations, in m/s^2 with up positive, from -10,000 to 10,000. They
+// may include gravity. As for the laser, pass NaN for one that's missing.
+export fn Profiler.push_acceleration(edit self, readings: [Reading]) fails Refusal {
+  claim if fails { identical(self, old self) }
+  claim @points_driven() == (old self).points_driven()
+
+  @check_unfinished()
+  @sampler.acceleration.add(readings)
+  @advance()
+}
+
+// Takes the times of the wheel's pulses, and a promise that no others came up to `through_us`.
+// Keep calling it while the car stands, with no pulses, so that the other readings can be dropped.
+export fn Profiler.push_pulses(edit self, times_us: [Int], through_us: Int) fails Refusal {
+  claim if fails { identical(self, old self) }
+  claim if succeeds {
+    @odometer.pulse_count == old @odometer.pulse_count + times_us.size
+  }
+
+  claim if times_us.is_empty() { @points_driven() == (old self).points_driven() }
+
+  @check_unfinished()
+  var latest = @wheel_through
+  for index, time in times_us { latest = check_time(time, latest, index) }
+
+  for time in times_us {
+    for span in @odometer.push(time) { @spans.push_back(span) }
+  }
+
+  @wheel_through = max(latest, through_us)
+  @advance()
+}
+
+// Ends the drive, so that `next_section` gives all that's left. Readings that haven't come by now
+// count as missing, and later ones are refused.
+export fn Profiler.finish(edit self) {
+  claim @pipeline.sections.is_finished and @points_driven() == (old self).points_driven()
+
+  while @spans.pop_front() is some(span) { @pipeline.push(@sampler.measure(span)) }
+  @pipeline.finish()
+}
+
+// Returns the next section of the profile, or none if it isn't complete yet.
+export fn Profiler.next_section(edit self) -> Section? {
+  // **Even spacing.** A section's points carry on from those that were handed out before.
+  claim if result is some(section) {
+    counts_from(section.points, (old self).points_delivered())
+      and @points_delivered() == (old self).points_delivered() + section.points.size
+      and section.points.size > 0
+  } else {
+    @points_delivered() == (old self).points_delivered()
+  }
+
+  // No road is invented, and none is left behind at the end.
+  claim @points_driven() == (old self).points_driven() and @points_delivered() <= @points_driven()
+  claim if result is none and old @pipeline.sections.is_finished {
+    @points_delivered() == @points_driven()
+  }
+
+  @pipeline.next_section()
+}
+
+// Returns how many points the wheel has covered so far.
+export fn Profiler.points_driven(self) -> Int {
+  // **A stopped car adds no road.**
+  claim result == max(@odometer.pulse_count - 1, 0) * @odometer.pulse_nm / @odometer.spacing_nm
+
+  @odometer.span_count
+}
+
+// Returns how many points `next_section` has handed out.
+export fn Profiler.points_delivered(self) -> Int { @pipeline.sections.delivered }
+
+fn Profiler.check_unfinished(self) fails Refusal {
+  if @pipeline.sections.is_finished { fail :finished }
+}
+
+// Measures the spans that all three instruments have passed.
+fn Profiler.advance(edit self) {
+  while @spans.first() is some(span) and @sampler.is_ready_for(span) {
+    @pipeline.push(@sampler.measure(span))
+    @spans.pop_front()
+  }
+
+  // Readings from before the first pulse, or from a stop, can't be part of any valid point.
+  is_standing = @odometer.pulse_count == 0 or @odometer.has_stalled_by(@wheel_through)
+  if is_standing and @spans.is_empty() { @sampler.forget_before(@wheel_through) }
+}

@@ -1,0 +1,61 @@
+// Joins the stages that work by distance. Each holds some cells back, and passes the rest on.
+
+import ../settings { Plan }
+import ./bridges { Bridger }
+import ./cell { Cell }
+import ./drift { DriftFilter }
+import ./points { Resampler }
+import ./runs { RunFilter }
+import ./sections { Section, Sectioner }
+
+pub type Pipeline {
+  bridger: Bridger,
+  runs: RunFilter,
+  drift: DriftFilter,
+  resampler: Resampler,
+  pub readonly sections: Sectioner,
+  // How many cells have come in.
+  pub readonly cell_count: Size = 0,
+}
+  claim @resampler.next_index == @sections.delivered + @sections.held.size
+  // No stage loses a cell, or adds one.
+  claim @cell_count
+    == @bridger.held.size
+      + @runs.held.size
+      + @drift.held.size
+      + @resampler.held.size
+      + @resampler.next_index
+  claim if @sections.is_finished { @cell_count == @resampler.next_index }
+
+pub fn Pipeline.new(plan: Plan) -> Pipeline {
+  Pipeline {
+    bridger: Bridger.new(plan),
+    runs: RunFilter.new(plan),
+    drift: DriftFilter.new(plan),
+    resampler: Resampler.new(plan),
+    sections: Sectioner.new(plan),
+  }
+}
+
+pub fn Pipeline.push(edit self, cell: Cell) {
+  proved require cell.quality != :bridged and not @sections.is_finished
+  claim @cell_count == old @cell_count + 1 and not @sections.is_finished
+
+  @cell_count += 1
+  @sections.push(@resampler.push(@drift.push(@runs.push(@bridger.push(cell)))))
+}
+
+// Empties each stage into the next.
+pub fn Pipeline.finish(edit self) {
+  claim @cell_count == old @cell_count and @sections.is_finished
+
+  var cells = @runs.push(@bridger.finish())
+  cells.append(@runs.finish())
+  var leveled = @drift.push(cells)
+  leveled.append(@drift.finish())
+  @sections.push(@resampler.push(leveled))
+  @sections.push(@resampler.finish())
+  @sections.finish()
+}
+
+pub fn Pipeline.next_section(edit self) -> Section? { @sections.next() }

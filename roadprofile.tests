@@ -1,3 +1,4 @@
+import random
 import ./car { Recording, blank, pulse_length_m, record, wavy_road }
 import ./stages/cell { Quality }
 import ./stages/points { Point }
@@ -110,4 +111,113 @@ test "pulses are refused if they break a promise, and everything is after the fi
   expect profiler.push_pulses([900], 900) fails :finished
   expect profiler.push_laser([]) fails :finished
   expect profiler.push_acceleration([]) fails :finished
+}
+
+// Fine settings, so that a short drive goes through many windows and sections.
+const fine = Settings { ..usual, section_length_m: 3.0, cutoff_wavelength_m: 10.0, min_run_m: 2.0 }
+
+// Pushes a recording in batches of random sizes, from whichever instrument chance picks.
+fn rebuild_in_batches(recording: Recording, seed: u64) -> List<Section> {
+  var profiler = Profiler.new(fine), rng = random.new(seed), sections = List<Section>()
+  var laser = recording.laser[..], acceleration = recording.acceleration[..]
+  var pulses = recording.pulses[..], wheel_clock = 0
+  while laser.size + acceleration.size + pulses.size > 0 {
+    size = rng.below(if rng.chance(0.05) { 400 } else { 12 })
+    match rng.below(4) {
+      0 => {
+        profiler.push_laser(laser.first_items(size))
+        laser = laser[min(size, laser.size)..]
+      }
+      1 => {
+        profiler.push_acceleration(acceleration.first_items(size))
+        acceleration = acceleration[min(size, acceleration.size)..]
+      }
+      2 => {
+        wheel_clock += size * 700
+        count = pulses.partition_point(time => time <= wheel_clock)
+        profiler.push_pulses(pulses[..count], wheel_clock)
+        pulses = pulses[count..]
+      }
+      else => sections.append(profiler.drain())
+    }
+  }
+
+  profiler.finish()
+  sections + profiler.drain()
+}
+
+test "the profile is the same however the readings are batched" (seed: u64, gap_ms: u8) {
+  set_time_limit(120s)
+  var recording = record(3, t => 20.0 * (min(t, 1.0) + max(0.0, t - 1.5)), wavy_road)
+  blank(edit recording.laser, 700_000, 700_000 + Int(gap_ms) * 200)
+  blank(edit recording.acceleration, 2_000_000, 2_000_000 + Int(gap_ms) * 200)
+  expect rebuild_in_batches(recording, seed) == rebuild(recording, fine)
+}
+
+test "a standing car's readings aren't kept" {
+  var profiler = Profiler.new(usual)
+  profiler.push_pulses(if each(false, true) { [0, 1000, 2000, 3000] } else { List<Int>() }, 0)
+  for second in 0..5 {
+    readings =
+      List.filled_by(1000, i => Reading { time_us: second * 1_000_000 + i * 1000, value: 0.3 })
+    profiler.push_pulses([], second * 1_000_000 + 999_999)
+    profiler.push_laser(readings)
+    profiler.push_acceleration(readings)
+    expect profiler.sampler.laser.readings.size == 1
+    expect profiler.sampler.acceleration.readings.size == 1
+  }
+}
+
+// One thing that a logger might do. A wait is 2^n microseconds, and so may be an instant or years.
+type Wait = Int where 0 <= it <= 52
+type Step = laser(Wait, i8) | acceleration(Wait, i8) | pulse(Wait) | steady(u8) | collect
+type Steps = List<Step> where it.size <= 60
+
+test "any drive gives finite heights at every position" (steps: Steps, is_coarse: Bool) {
+  set_time_limit(120s)
+  (pulse_mm, spacing_mm) = if is_coarse { (1700, 500) } else { (7, 25) }
+  var profiler = Profiler.new(Settings {
+    ..fine,
+    pulse_length_m: F64(pulse_mm) / 1000.0,
+    spacing_m: F64(spacing_mm) / 1000.0,
+    min_run_m: 0.0,
+    min_speed_m_s: 0.1,
+    max_bridge_m: 100.0,
+    max_acceleration_gap_s: 1.0,
+  })
+
+  var time_us = 0, pulse_count = 0, sections = List<Section>()
+  for step in steps {
+    match step {
+      :laser(wait, value) => {
+        time_us += 1 << wait
+        profiler.push_laser([Reading { time_us, value: F64(value) / 12.8 }])
+      }
+      :acceleration(wait, value) => {
+        time_us += 1 << wait
+        profiler.push_acceleration([Reading { time_us, value: F64(value) * 78.0 }])
+      }
+      :pulse(wait) => {
+        (time_us, pulse_count) = (time_us + (1 << wait), pulse_count + 1)
+        profiler.push_pulses([time_us], time_us)
+      }
+      :steady(count) => for i in 0..Int(count) {
+        (time_us, pulse_count) = (time_us + 1 + Int(count), pulse_count + 1)
+        profiler.push_pulses([time_us], time_us)
+        profiler.push_acceleration([Reading { time_us, value: 9.81 }])
+        if i % 3 == 0 {
+          profiler.push_laser([Reading { time_us, value: F64(i % 7) }])
+        }
+      }
+      :collect => sections.append(profiler.drain())
+    }
+  }
+
+  profiler.finish()
+  points = points_of(sections + profiler.drain())
+  expect points.size == max(0, pulse_count - 1) * pulse_mm / spacing_mm
+  for i, point in points {
+    expect point.position_m.is_near((F64(i) + 0.5) * F64(spacing_mm) / 1000.0, 1e-9)
+    if point.height_m is some(height) { expect height.is_finite() }
+  }
 }

@@ -79,6 +79,70 @@ test "a long gap is invalid, whether its readings are NaN or never came" {
     == [Stretch { start_m: 40.0, end_m: 40.4, reason: :no_laser }]
 }
 
+test "a gap is judged by its length, even if it leaves no point without a reading" {
+  // The gap is 0.31 m from reading to reading, within one point or across two.
+  start_us = each(2_005_000, 2_020_000)
+  var recording = record(4, t => 20.0 * t, wavy_road)
+  blank(edit recording.laser, start_us, start_us + 15_000)
+  coarse = Settings { ..usual, spacing_m: 0.5 }
+  expect invalid_of(rebuild(recording, Settings { ..coarse, max_bridge_m: 0.32 })).is_empty()
+  expect invalid_of(rebuild(recording, coarse)).map(stretch => stretch.reason) == [:no_laser]
+}
+
+test "with no bridging, one missing reading makes one point invalid" {
+  var recording = record(4, t => 20.0 * t, wavy_road)
+  time_us = each(2_000_000, 2_000_500, 2_001_000, 2_001_500)
+  blank(edit recording.laser, time_us, time_us + 1)
+  points = points_of(rebuild(recording, Settings { ..usual, max_bridge_m: 0.0 }))
+  expect points.count(point => point.quality != :measured) == 1
+}
+
+test "one good reading is enough to end a short gap and begin a long one" {
+  var recording = record(2, t => 20.0 * t, wavy_road)
+  blank(edit recording.laser, 69_000, 90_000)
+  blank(edit recording.laser, 90_500, 112_000)
+  points = points_of(rebuild(recording, Settings { ..usual, max_bridge_m: 0.435, min_run_m: 0.0 }))
+  expect points[60].quality == :bridged and points[80].quality == :no_laser
+}
+
+// Each dropout is its distance from the one before and its length, both in readings 10 mm apart.
+test "no height spans a gap that's longer than the chosen length" (
+  dropouts: List<(u8, u8)>,
+  max_cm: u8,
+  is_coarse: Bool,
+) {
+  set_time_limit(120s)
+  var recording = record(2, t => 20.0 * t, wavy_road), gaps = List<(F64, F64)>(), at = 0
+  for (wait, length) in dropouts.first_items(7) {
+    (first, last) = (at + 1 + Int(wait), at + 1 + Int(wait) + Int(length) / 4)
+    blank(edit recording.laser, first * 500, last * 500 + 1)
+    gaps.push((F64(first - 1) / 100.0, F64(last + 1) / 100.0))
+    at = last + 1
+  }
+
+  max_bridge_m = F64(Int(max_cm) / 4) / 100.0 + 0.005
+  spacing_m = if is_coarse { 0.25 } else { 0.025 }
+  points =
+    points_of(rebuild(recording, Settings { ..usual, spacing_m, max_bridge_m, min_run_m: 0.0 }))
+  for (from_m, to_m) in gaps {
+    if to_m - from_m <= max_bridge_m { continue }
+    touched = points.filter(point => {
+      from_m - spacing_m / 2.0 <= point.position_m <= to_m + spacing_m / 2.0 + 1e-9
+    })
+
+    expect touched.any(point => point.height_m is none)
+
+    // A point that only borders on this gap may be part of a short one next to it.
+    overlap_m = spacing_m / 2.0 - 1e-9
+    inside = touched.filter(point => from_m - overlap_m < point.position_m < to_m + overlap_m)
+    expect inside.all(point => point.quality != :bridged)
+  }
+
+  if gaps.all(((from_m, to_m)) => to_m - from_m <= max_bridge_m) {
+    expect points.all(point => point.height_m is not none)
+  }
+}
+
 test "a gap in the accelerations is invalid, and so is a short run after it" {
   var recording = record(3, t => 20.0 * t, wavy_road)
   blank(edit recording.acceleration, 2_500_000, 2_600_000)

@@ -24,22 +24,26 @@ pub fn Bridger.new(plan: Plan) -> Bridger {
 // Takes the next cell, and returns those whose fate is now known.
 pub fn Bridger.push(edit self, cell: Cell) -> List<Cell> {
   proved require cell.quality != :bridged
+  proved require (cell.quality == :measured) == (cell.sample is not none)
   spec gap = old @held
+  spec hides_a_gap = (old self).hides_long_gap(cell)
   spec closes_a_short_gap = old @margin_nm is some(margin)
     and cell.sample is some(sample)
     and margin + gap.size * (old @spacing_nm) + sample.before_nm <= old @max_nm
 
-  // A cell is either held, or comes out unchanged behind all that were.
+  // A cell is either held, or comes out behind all that were.
   claim result.size + @held.size == gap.size + 1
-  claim result.is_empty() or (@held.is_empty() and identical(result[gap.size], cell))
+  claim result.is_empty() or @held.is_empty()
+  claim if result.last() is some(last) {
+    if hides_a_gap { last.quality == :no_laser } else { identical(last, cell) }
+      and @margin_nm == last.sample?.after_nm
+  }
 
   // **Short bridges only.** A gap is bridged whole or not at all, and only if the good readings on
   // its two sides are close enough.
   claim every i in 0..result.size - 1 {
-    result[i].quality == if closes_a_short_gap { :bridged } else { :no_laser }
+    result[i].quality == if closes_a_short_gap and not hides_a_gap { :bridged } else { :no_laser }
   }
-
-  claim result.is_empty() or @margin_nm == cell.sample?.after_nm
 
   // However the gap is measured, no more than the chosen length of road is made up at once.
   claim result.count(each => each.quality == :bridged) * @spacing_nm <= @max_nm
@@ -49,15 +53,28 @@ pub fn Bridger.push(edit self, cell: Cell) -> List<Cell> {
     return []
   }
 
-  is_bridged = cell.sample is some(sample) and @can_reach(sample.before_nm)
+  kept = if @hides_long_gap(cell) { Cell { quality: :no_laser } } else { cell }
+  is_bridged = kept.sample is some(sample) and @can_reach(sample.before_nm)
   var released = replace(edit @held, [])
   if is_bridged {
     released = released.map(each => Cell { ..each, quality: :bridged })
   }
 
-  released.push(cell)
-  @margin_nm = cell.sample?.after_nm
+  released.push(kept)
+  @margin_nm = kept.sample?.after_nm
   released
+}
+
+// Says whether a gap that's too long lies within this cell, or between it and a measured neighbor
+// before it. Such a gap leaves no cell empty, and would otherwise be averaged over unnoticed.
+fn Bridger.hides_long_gap(self, cell: Cell) -> Bool {
+  sample = cell.sample else return false
+  if sample.inner_gap_nm > @max_nm { return true }
+  if not @held.is_empty() { return false }
+
+  // The laser's ordinary step from one reading to the next isn't a gap, if it's within a spacing.
+  step_nm = (@margin_nm else return false) + sample.before_nm
+  step_nm > @max_nm and (sample.follows_missing or step_nm > @spacing_nm)
 }
 
 // Says whether a bridge could end this far past the cells that are held.

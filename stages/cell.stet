@@ -34,6 +34,10 @@ pub data Sample {
   // How much of the cell lies before the first reading, and how much after the last.
   before_nm: Margin,
   after_nm: Margin,
+  // Whether the reading before the first was reported as missing.
+  follows_missing: Bool = false,
+  // The longest distance between two of these readings that have missing ones between them.
+  inner_gap_nm: Margin = 0,
 }
 
 pub type Margin = Int where 0 <= it <= 500_000_000

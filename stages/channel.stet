@@ -17,13 +17,14 @@ pub type Refusal =
   // The drive has been finished.
   | finished
 
-pub data GoodReading { time: Time, value: F64 }
+pub data GoodReading { time: Time, value: F64, follows_missing: Bool }
 
 pub type Channel {
   max_value: F64,
   pub readonly readings: Deque<GoodReading> = Deque(),
   // The instrument has reported everything up to and including this time.
   pub readonly through: Int = -1,
+  was_last_missing: Bool = false,
 }
 
 pub fn Channel.new(max_value: F64) -> Channel { Channel { max_value } }
@@ -40,8 +41,13 @@ pub fn Channel.add(edit self, batch: [Reading]) fails Refusal {
 
   @through = through
   for reading in batch {
+    follows_missing = replace(edit @was_last_missing, reading.value.is_nan())
     if reading.value.is_nan() { continue }
-    @readings.push_back(GoodReading { time: reading.time_us, value: reading.value })
+    @readings.push_back(GoodReading {
+      time: reading.time_us,
+      value: reading.value,
+      follows_missing,
+    })
   }
 }
 

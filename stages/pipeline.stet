@@ -39,6 +39,7 @@ pub fn Pipeline.new(plan: Plan) -> Pipeline {
 
 pub fn Pipeline.push(edit self, cell: Cell) {
   proved require cell.quality != :bridged and not @sections.is_finished
+  proved require (cell.quality == :measured) == (cell.sample is not none)
   claim @cell_count == old @cell_count + 1 and not @sections.is_finished
 
   @cell_count += 1

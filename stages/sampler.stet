@@ -2,7 +2,7 @@
 
 import ../settings { AccelerationGap, Plan, Spacing }
 import ./cell { Cell, Margin, Motion, Sample }
-import ./channel { Channel }
+import ./channel { Channel, GoodReading }
 import ./odometer { Span, Time }
 
 // No instrument on a car reads more than these, so a larger value is a fault or is in other units.
@@ -47,7 +47,7 @@ pub fn Sampler.measure(edit self, span: Span) -> Cell {
       next_laser += 1
       if reading.time < span.start { continue }
       body = ramp.advance(motion, seconds(reading.time - time))
-      sums.add(reading.time, body.seconds, body.rise_m - reading.value)
+      sums.add(reading, body.seconds, body.rise_m - reading.value)
     }
 
     motion = ramp.advance(motion, seconds(end - time))
@@ -89,11 +89,18 @@ type Sums {
   delay_squared: F64 = 0.0,
   first: Time = 0,
   last: Time = 0,
+  follows_missing: Bool = false,
+  inner_gap_us: Int = 0,
 }
 
-fn Sums.add(edit self, time: Time, delay: F64, height_m: F64) {
-  if @count == 0 { @first = time }
-  @last = time
+fn Sums.add(edit self, reading: GoodReading, delay: F64, height_m: F64) {
+  if @count == 0 {
+    (@first, @follows_missing) = (reading.time, reading.follows_missing)
+  } else if reading.follows_missing {
+    @inner_gap_us = max(@inner_gap_us, reading.time - @last)
+  }
+
+  @last = reading.time
   @count += 1
   @height_m += height_m
   @delay += delay
@@ -109,6 +116,8 @@ fn Sums.average(self, span: Span, spacing_nm: Spacing) -> Sample {
     delay_variance: @delay_squared / count - delay * delay,
     before_nm: distance_in(span, spacing_nm, @first - span.start),
     after_nm: distance_in(span, spacing_nm, span.end - @last),
+    follows_missing: @follows_missing,
+    inner_gap_nm: distance_in(span, spacing_nm, @inner_gap_us),
   }
 }
 

@@ -1,0 +1,114 @@
+// Tests the built library, as a C++ logger sees it.
+#include <algorithm>
+#include <atomic>
+#include <cstdio>
+#include <thread>
+
+#include "car.hpp"
+
+using namespace roadprofile;
+
+#define EXPECT(condition) \
+  if (!(condition)) throw std::runtime_error("line " + std::to_string(__LINE__) + ": " #condition)
+
+static double wavy_road(double x) { return 0.004 * wave(x / 7) + 0.001 * wave(x / 1.3); }
+
+static void push(Profiler &profiler, const Batch &batch) {
+  profiler.push_laser(batch.laser);
+  profiler.push_acceleration(batch.acceleration);
+  profiler.push_pulses(batch.pulses, batch.through_us);
+}
+
+static void collect(Profiler &profiler, std::vector<Point> &points) {
+  while (Section section = profiler.next_section()) {
+    for (Point point : items(section->points)) points.push_back(point);
+  }
+}
+
+template <class Error>
+static std::string message_of(std::function<void()> call) {
+  try {
+    call();
+  } catch (const Error &error) {
+    return error.what();
+  }
+  return "no error";
+}
+
+static void the_road_comes_back_without_the_bounce() {
+  Car car([](double t) { return 20 + 6 * wave(t / 17); }, wavy_road);
+  Profiler profiler(default_settings(Car::pulse_length_m));
+  std::vector<Point> points;
+  for (int tick = 0; tick < 300; tick++) {
+    push(profiler, car.drive(100'000));
+    collect(profiler, points);
+  }
+
+  EXPECT(points.size() == 16'000);
+  for (size_t i = 3200; i < points.size(); i++) {
+    EXPECT(points[i].quality == roadprofile_Quality_measured && points[i].height_m.is_some);
+    EXPECT(std::abs(points[i].height_m.value - wavy_road(points[i].position_m)) < 0.0005);
+  }
+}
+
+static void mistakes_are_named_and_change_nothing() {
+  Settings settings = default_settings(0.025);
+  settings.spacing_m = 25;
+  EXPECT(message_of<BadSetting>([&] { Profiler{settings}; }) == "spacing_m is out of range");
+
+  Profiler profiler(default_settings(0.025));
+  std::vector<Reading> millimeters = {{0, 0.35}, {62, 350}};
+  std::vector<int64_t> repeated = {5, 6, 6}, negative = {-1};
+  EXPECT(message_of<Refused>([&] { profiler.push_laser(millimeters); }) ==
+         "reading 1 has an impossible value");
+  EXPECT(message_of<Refused>([&] { profiler.push_pulses(repeated, 9); }) ==
+         "reading 2 is out of order");
+  EXPECT(message_of<Refused>([&] { profiler.push_pulses(negative, 9); }) ==
+         "reading 0 has an impossible time");
+
+  profiler.push_laser({});
+  profiler.push_pulses(std::span(repeated).first(2), INT64_MAX);
+  profiler.finish();
+  EXPECT(message_of<Refused>([&] { profiler.push_laser({}); }) == "the drive has been finished");
+  EXPECT(profiler.next_section()->points.size == 1 && !profiler.next_section());
+  EXPECT(profiler.points_driven() == 1 && profiler.points_delivered() == 1);
+}
+
+static void a_thread_for_each_instrument_gives_the_same_profile() {
+  Car car([](double t) { return std::max(0.0, 12 + 14 * wave(t / 20)); }, wavy_road);
+  std::vector<Batch> batches;
+  for (int tick = 0; tick < 6000; tick++) batches.push_back(car.drive(5000));
+
+  Profiler alone(default_settings(Car::pulse_length_m)), shared(default_settings(Car::pulse_length_m));
+  std::vector<Point> expected, points;
+  for (auto &batch : batches) push(alone, batch);
+  alone.finish();
+  collect(alone, expected);
+
+  std::atomic<int> done = 0;
+  auto instrument = [&](auto push_one) {
+    return std::jthread([&, push_one] {
+      for (auto &batch : batches) push_one(batch);
+      done++;
+    });
+  };
+  auto laser = instrument([&](Batch &batch) { shared.push_laser(batch.laser); });
+  auto accelerometer = instrument([&](Batch &batch) { shared.push_acceleration(batch.acceleration); });
+  auto wheel = instrument([&](Batch &batch) { shared.push_pulses(batch.pulses, batch.through_us); });
+  while (done < 3) collect(shared, points);
+  shared.finish();
+  collect(shared, points);
+
+  EXPECT(expected.size() > 16'000);
+  EXPECT(std::ranges::equal(points, expected, [](const Point &a, const Point &b) {
+    return a.index == b.index && a.quality == b.quality &&
+           (!a.height_m.is_some || a.height_m.value == b.height_m.value);
+  }));
+}
+
+int main() {
+  the_road_comes_back_without_the_bounce();
+  mistakes_are_named_and_change_nothing();
+  a_thread_for_each_instrument_gives_the_same_profile();
+  std::puts("The C++ tests passed.");
+}

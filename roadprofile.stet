@@ -110,6 +110,9 @@ export fn Profiler.next_section(edit self) -> Section? {
     @points_delivered() == (old self).points_delivered()
   }
 
+  // **Honest roughness.**
+  claim if result is some(section) { section.roughness.counts_only_valid(section.points) }
+
   // No road is invented, and none is left behind at the end.
   claim @points_driven() == (old self).points_driven() and @points_delivered() <= @points_driven()
   claim if result is none and old @pipeline.sections.is_finished {

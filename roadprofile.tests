@@ -59,6 +59,27 @@ test "a crawl is marked from its start to its end" {
     == [Stretch { start_m: 40.0, end_m: 48.0, reason: :too_slow }]
 }
 
+test "whatever is read during a crawl, no figure or height changes" {
+  recording = record(6, t => 20.0 * t - 16.0 * (t - 2.0).clamp(0.0, 2.0), wavy_road)
+  var wild = copy recording
+  for edit reading in wild.laser {
+    if 2_005_000 < reading.time_us < 3_995_000 { reading.value = F64(reading.time_us % 7) }
+  }
+
+  for edit reading in wild.acceleration {
+    if 2_005_000 < reading.time_us < 3_995_000 { reading.value = 500.0 }
+  }
+
+  sections = rebuild(recording)
+  expect sections[0].roughness.iri_m_km is not none and rebuild(wild) == sections
+}
+
+test "a flat road is smooth, however the car bounces" {
+  for section in rebuild(record(10, t => 20.0 * t + 3.0 * t.sin(), _ => 0.0)) {
+    expect section.roughness.iri_m_km is some(iri) and iri < 0.01
+  }
+}
+
 test "a bridge follows the road and not the body" {
   // At this speed the gap lasts for 50 ms, in which the body strays 0.6 mm from a straight line.
   var recording = record(10, t => 5.5 * t, _ => 0.0)

@@ -3,6 +3,7 @@
 import ../settings { Plan, PointCount, Spacing }
 import ./cell { Quality }
 import ./points { Point, counts_from, meters }
+import ./roughness { Meter, Roughness }
 
 // A piece of the profile. Each starts where the one before it ended, and only a drive's last one
 // may be short.
@@ -10,6 +11,7 @@ pub data Section {
   start_m: F64,
   end_m: F64,
   points: List<Point>,
+  roughness: Roughness,
   // The parts of this section that can't be trusted.
   invalid: List<Stretch>,
 }
@@ -19,6 +21,7 @@ pub data Stretch { start_m: F64, end_m: F64, reason: Quality }
 
 pub type Sectioner {
   spacing_nm: Spacing,
+  meter: Meter,
   pub readonly section_points: PointCount,
   // How many points have been handed out.
   pub readonly delivered: Size = 0,
@@ -28,7 +31,11 @@ pub type Sectioner {
   claim every i in 0..@held.size { @held[i].index == @delivered + i }
 
 pub fn Sectioner.new(plan: Plan) -> Sectioner {
-  Sectioner { spacing_nm: plan.spacing_nm, section_points: plan.section_points }
+  Sectioner {
+    spacing_nm: plan.spacing_nm,
+    meter: Meter.new(plan.spacing_nm),
+    section_points: plan.section_points,
+  }
 }
 
 pub fn Sectioner.push(edit self, points: [Point]) {
@@ -49,6 +56,7 @@ pub fn Sectioner.next(edit self) -> Section? {
       and @delivered == old @delivered + section.points.size
       and section.points.size == min(@section_points, old @held.size)
       and section.points.size > 0
+      and section.roughness.counts_only_valid(section.points)
   } else {
     @delivered == old @delivered and (@held.is_empty() or not @is_finished)
   }
@@ -62,6 +70,7 @@ pub fn Sectioner.next(edit self) -> Section? {
   Section {
     start_m: meters(F64(start), @spacing_nm),
     end_m: meters(F64(@delivered), @spacing_nm),
+    roughness: @meter.rate(points),
     invalid: invalid_stretches(points, @spacing_nm),
     points,
   }

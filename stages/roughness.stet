@@ -1,0 +1,107 @@
+// Works out a section's roughness figures, from its valid points alone.
+
+import ../settings { Spacing }
+import ./points { Point, meters }
+import ./quarter_car { QuarterCar, State }
+
+pub data Roughness {
+  // The root mean square of the heights, or none if no point is valid.
+  rms_height_m: F64?,
+  // How many points that covers, which is all the valid ones.
+  valid_points: Size,
+  // The International Roughness Index, in meters per kilometer, or none if it covers no points.
+  iri_m_km: F64?,
+  // How many points that covers. It leaves out the first 11 m of each run of valid road, in which
+  // the index's simulated car settles.
+  iri_points: Size,
+}
+
+// The index smooths the road over the length of a tire's contact patch.
+const contact_nm = 250_000_000
+const lead_in_nm = 11_000_000_000
+
+// The simulated car carries on from one section to the next.
+pub type Meter {
+  car: QuarterCar,
+  contact_points: Size,
+  contact_m: F64,
+  lead_in_points: Size,
+  run: Run = Run {},
+}
+
+// All that the meter remembers of the road.
+type Run { points: Size = 0, recent_heights: Deque<F64> = Deque(), state: State = State {} }
+
+type Totals {
+  squared_heights: F64 = 0.0,
+  valid_points: Size = 0,
+  travel: F64 = 0.0,
+  iri_points: Size = 0,
+}
+
+pub fn Meter.new(spacing_nm: Spacing) -> Meter {
+  contact_points = (contact_nm + spacing_nm / 2) / spacing_nm
+  Meter {
+    car: QuarterCar.new(meters(1.0, spacing_nm)),
+    contact_points,
+    contact_m: meters(F64(contact_points), spacing_nm),
+    lead_in_points: lead_in_nm.ceil_div(spacing_nm),
+  }
+}
+
+// Rates the next section's points.
+pub fn Meter.rate(edit self, points: [Point]) -> Roughness {
+  claim result.counts_only_valid(points)
+
+  var totals = Totals {}
+  for point in points { @add(point, edit totals) }
+  Roughness {
+    rms_height_m: mean(totals.squared_heights, totals.valid_points).map(square => square.sqrt()),
+    valid_points: totals.valid_points,
+    iri_m_km: mean(totals.travel * 1000.0, totals.iri_points),
+    iri_points: totals.iri_points,
+  }
+}
+
+// **Honest roughness.** Invalid points aren't counted, and there's no figure without valid ones.
+pub spec fn Roughness.counts_only_valid(self, points: [Point]) -> Bool {
+  @valid_points == points.count(point => point.quality is :measured | :bridged)
+    and @iri_points <= @valid_points
+    and (@rms_height_m is none) == (@valid_points == 0)
+    and (@iri_m_km is none) == (@iri_points == 0)
+}
+
+fn Meter.add(edit self, point: Point, edit totals: Totals) {
+  // **Honest roughness.** An invalid point adds nothing, and the car starts afresh after it, so the
+  // step between the heights on its two sides isn't felt either.
+  claim if point.quality is not :measured | :bridged {
+    identical(totals, old totals)
+      and @run.points == 0
+      and @run.recent_heights.is_empty()
+      and identical(@run.state, State {})
+  }
+
+  height_m = point.height_m else {
+    @run = Run {}
+    return
+  }
+
+  totals.squared_heights += height_m * height_m
+  totals.valid_points += 1
+
+  // A moving average's slope is the slope from one end of it to the other.
+  @run.points += 1
+  @run.recent_heights.push_back(height_m)
+  if @run.recent_heights.size <= @contact_points { return }
+  slope = (height_m - (@run.recent_heights.pop_front() else never)) / @contact_m
+  @run.state = @car.step(@run.state, slope)
+
+  if @run.points > @lead_in_points {
+    totals.travel += @run.state.travel()
+    totals.iri_points += 1
+  }
+}
+
+fn mean(total: F64, count: Size) -> F64? {
+  if count == 0 { none } else { total / F64(count) }
+}

@@ -6,7 +6,8 @@
 - **Which roughness figures?** The spec names none. Each section has the International Roughness
   Index (IRI) and the RMS height.
 - **What makes a bump notable?** The caller chooses a height. A rise or a dip counts if it's at
-  least that far from the median of the road around it.
+  least that far from the median of the road around it. A lone step from one level to another is
+  neither, and shows only in the heights and the roughness.
 - **Can the car reverse?** Pulses have no direction here, so each one is a step forward. The logger
   has to leave out those from reversing, or from a sensor that chatters while the car stands.
 

@@ -1,3 +1,4 @@
+import math { pi }
 import random
 import ./car { Recording, blank, pulse_length_m, record, wavy_road }
 import ./stages/cell { Quality }
@@ -78,6 +79,22 @@ test "a flat road is smooth, however the car bounces" {
   for section in rebuild(record(10, t => 20.0 * t + 3.0 * t.sin(), _ => 0.0)) {
     expect section.roughness.iri_m_km is some(iri) and iri < 0.01
   }
+}
+
+// A smooth hump that's 1 m high and `length_m` long.
+fn hump(x: F64, middle_m: F64, length_m: F64) -> F64 {
+  if (x - middle_m).abs() > length_m / 2.0 { return 0.0 }
+  (pi * (x - middle_m) / length_m).cos().powi(2)
+}
+
+test "a hump across two sections is reported once, and so is a pothole" {
+  road = record(10, t => 20.0 * t, x => 0.08 * hump(x, 100.5, 3.7) - 0.04 * hump(x, 40.0, 0.5))
+  sections = rebuild(road)
+  expect sections.map(section => section.bumps.size) == [1, 1]
+  (pothole, speed_hump) = (sections[0].bumps[0], sections[1].bumps[0])
+  expect pothole.peak_m.is_near(40.0, 0.03) and pothole.height_m.is_near(-0.04, 0.001)
+  expect speed_hump.peak_m.is_near(100.5, 0.03) and speed_hump.height_m.is_near(0.08, 0.001)
+  expect speed_hump.start_m < 100.0
 }
 
 test "a bridge follows the road and not the body" {
@@ -199,7 +216,13 @@ test "pulses are refused if they break a promise, and everything is after the fi
 }
 
 // Fine settings, so that a short drive goes through many windows and sections.
-const fine = Settings { ..usual, section_length_m: 3.0, cutoff_wavelength_m: 10.0, min_run_m: 2.0 }
+const fine = Settings {
+  ..usual,
+  section_length_m: 3.0,
+  cutoff_wavelength_m: 10.0,
+  min_run_m: 2.0,
+  bump_height_m: 0.001,
+}
 
 // Pushes a recording in batches of random sizes, from whichever instrument chance picks.
 fn rebuild_in_batches(recording: Recording, seed: u64) -> List<Section> {

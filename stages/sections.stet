@@ -1,6 +1,7 @@
 // Cuts the points into sections, and describes each.
 
 import ../settings { Plan, PointCount, Spacing }
+import ./bumps { Bump, BumpFinder }
 import ./cell { Quality }
 import ./points { Point, counts_from, meters }
 import ./roughness { Meter, Roughness }
@@ -12,6 +13,8 @@ pub data Section {
   end_m: F64,
   points: List<Point>,
   roughness: Roughness,
+  // The bumps and dips that peak in this section, in order.
+  bumps: List<Bump>,
   // The parts of this section that can't be trusted.
   invalid: List<Stretch>,
 }
@@ -22,6 +25,7 @@ pub data Stretch { start_m: F64, end_m: F64, reason: Quality }
 pub type Sectioner {
   spacing_nm: Spacing,
   meter: Meter,
+  finder: BumpFinder,
   pub readonly section_points: PointCount,
   // How many points have been handed out.
   pub readonly delivered: Size = 0,
@@ -34,6 +38,7 @@ pub fn Sectioner.new(plan: Plan) -> Sectioner {
   Sectioner {
     spacing_nm: plan.spacing_nm,
     meter: Meter.new(plan.spacing_nm),
+    finder: BumpFinder.new(plan),
     section_points: plan.section_points,
   }
 }
@@ -42,11 +47,17 @@ pub fn Sectioner.push(edit self, points: [Point]) {
   proved require counts_from(points, @delivered + @held.size)
   claim @held.size == old @held.size + points.size
 
-  for point in points { @held.push_back(point) }
+  for point in points {
+    @held.push_back(point)
+    @finder.push(point)
+  }
 }
 
 // Says that no more points will come, so that the last section may be short.
-pub fn Sectioner.finish(edit self) { @is_finished = true }
+pub fn Sectioner.finish(edit self) {
+  @finder.finish()
+  @is_finished = true
+}
 
 // Returns the next section, if it's complete.
 pub fn Sectioner.next(edit self) -> Section? {
@@ -62,7 +73,8 @@ pub fn Sectioner.next(edit self) -> Section? {
   }
 
   count = min(@section_points, @held.size)
-  if count == 0 or (count < @section_points and not @is_finished) { return none }
+  is_complete = count == @section_points and @finder.has_passed(@delivered + count)
+  if count == 0 or not (is_complete or @is_finished) { return none }
 
   points = take_first(edit @held, count)
   start = @delivered
@@ -71,6 +83,7 @@ pub fn Sectioner.next(edit self) -> Section? {
     start_m: meters(F64(start), @spacing_nm),
     end_m: meters(F64(@delivered), @spacing_nm),
     roughness: @meter.rate(points),
+    bumps: @finder.take_before(@delivered),
     invalid: invalid_stretches(points, @spacing_nm),
     points,
   }

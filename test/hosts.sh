@@ -10,3 +10,6 @@ compile() {
 
 compile tests
 dist/tests
+
+compile logger
+dist/logger dist/profile.csv | diff hosts/cpp/logger.expected -

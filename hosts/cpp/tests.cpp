@@ -106,9 +106,34 @@ static void a_thread_for_each_instrument_gives_the_same_profile() {
   }));
 }
 
+static void a_long_drive_stays_accurate_and_keeps_up() {
+  // It's half an hour, with a stop of ten minutes in the middle.
+  Car car([](double t) { return t > 600 && t < 1200 ? 0.0 : 25.0; }, wavy_road);
+  Profiler profiler(default_settings(Car::pulse_length_m));
+  int64_t next_index = 0, invalid_points = 0;
+  for (int second = 0; second < 1800; second++) {
+    push(profiler, car.drive(1'000'000));
+    while (Section section = profiler.next_section()) {
+      for (Point point : items(section->points)) {
+        EXPECT(point.index == next_index++);
+        invalid_points += !point.height_m.is_some;
+        if (point.position_m < 80 || std::abs(point.position_m - 15'000) < 80) continue;
+        double error_m = std::abs(point.height_m.value - wavy_road(point.position_m));
+        EXPECT(point.height_m.is_some && error_m < 0.0005);
+      }
+    }
+
+    // The profile is never more than a section, a window and a bump's length behind the car.
+    EXPECT((profiler.points_driven() - next_index) * 0.025 < 100 + 162 + 4 + 2);
+  }
+
+  EXPECT(next_index == 1'192'000 && invalid_points >= 1 && invalid_points <= 2);
+}
+
 int main() {
   the_road_comes_back_without_the_bounce();
   mistakes_are_named_and_change_nothing();
   a_thread_for_each_instrument_gives_the_same_profile();
+  a_long_drive_stays_accurate_and_keeps_up();
   std::puts("The C++ tests passed.");
 }

@@ -1,0 +1,94 @@
+// A small logger. It drives a simulated car for a minute, and prints a report on each section.
+// Given a file name, it also writes the profile there as CSV.
+#include <algorithm>
+#include <cstdio>
+#include <fstream>
+#include <iomanip>
+
+#include "car.hpp"
+
+using roadprofile::items;
+
+// The car cruises at 20 m/s, and stops at a junction for a few seconds.
+static double speed(double t) { return std::clamp(2.5 * (std::abs(t - 32) - 2), 0.0, 20.0); }
+
+static double hump(double x, double middle_m, double length_m) {
+  if (std::abs(x - middle_m) > length_m / 2) return 0;
+  return 0.5 + 0.5 * wave((x - middle_m) / length_m + 0.25);
+}
+
+// The road has a pothole, a speed hump, and two puddles that blind the laser.
+static double road(double x) {
+  if ((x > 250 && x < 250.2) || (x > 730 && x < 732)) return NAN;
+  double waves = 0.008 * wave(x / 31) + 0.002 * wave(x / 7) + 0.0004 * wave(x / 1.3);
+  return waves - 0.04 * hump(x, 140, 0.6) + 0.075 * hump(x, 620, 3.7);
+}
+
+static const char *name(roadprofile_Quality quality) {
+  switch (quality) {
+    case roadprofile_Quality_measured: return "measured";
+    case roadprofile_Quality_bridged: return "bridged";
+    case roadprofile_Quality_too_slow: return "too_slow";
+    case roadprofile_Quality_no_acceleration: return "no_acceleration";
+    case roadprofile_Quality_no_laser: return "no_laser";
+    case roadprofile_Quality_too_short: return "too_short";
+  }
+  return "unknown";
+}
+
+static void report(const roadprofile_Section &section) {
+  const roadprofile_Roughness &roughness = section.roughness;
+  std::printf("%.0f to %.0f m:", section.start_m, section.end_m);
+  if (roughness.iri_m_km.is_some) std::printf(" IRI %.2f m/km,", roughness.iri_m_km.value);
+  if (roughness.rms_height_m.is_some) std::printf(" RMS %.1f mm,", roughness.rms_height_m.value * 1000);
+  std::printf(" %.0f%% valid\n", 100.0 * roughness.valid_points / section.points.size);
+
+  for (auto &bump : items(section.bumps)) {
+    const char *kind = bump.height_m > 0 ? "bump" : "dip";
+    std::printf("  %s of %.0f mm at %.1f m\n", kind, std::abs(bump.height_m) * 1000, bump.peak_m);
+  }
+  for (auto &stretch : items(section.invalid)) {
+    std::printf("  %s from %.1f to %.1f m\n", name(stretch.reason), stretch.start_m, stretch.end_m);
+  }
+}
+
+static void write_rows(std::ostream &csv, const roadprofile_Section &section) {
+  for (auto &point : items(section.points)) {
+    csv << point.position_m << ',';
+    if (point.height_m.is_some) csv << point.height_m.value;
+    csv << ',' << name(point.quality) << '\n';
+  }
+}
+
+int main(int argc, char **argv) {
+  std::ofstream csv;
+  if (argc > 1) {
+    csv.open(argv[1]);
+    csv << std::fixed << std::setprecision(6) << "position_m,height_m,quality\n";
+  }
+
+  Car car(speed, road);
+  roadprofile::Profiler profiler(roadprofile::default_settings(Car::pulse_length_m));
+  auto collect = [&] {
+    while (roadprofile::Section section = profiler.next_section()) {
+      report(*section);
+      if (csv.is_open()) write_rows(csv, *section);
+    }
+  };
+
+  for (int tick = 0; tick < 600; tick++) {
+    Batch batch = car.drive(100'000);
+    profiler.push_laser(batch.laser);
+    profiler.push_acceleration(batch.acceleration);
+    profiler.push_pulses(batch.pulses, batch.through_us);
+    collect();
+  }
+
+  profiler.finish();
+  collect();
+
+  if (argc > 1 && !csv.flush()) {
+    std::fprintf(stderr, "Couldn't write %s.\n", argv[1]);
+    return 1;
+  }
+}

@@ -21,3 +21,22 @@
    as road.
 7. **Batches don't matter.** The same readings give the same profile however they're batched and
    interleaved, and a batch that's refused changes nothing.
+
+## Other rules that a user would notice
+- The road starts at the first pulse. Point n stands for the road from n to n + 1 spacings, and its
+  position is the middle of that. Less than a spacing at the end of a drive gives no point.
+- Speed is judged for each point, and exactly the minimum is fast enough. A stop marks every point
+  that touches the road between its two pulses.
+- A laser gap is measured from the last good reading to the next, and exactly the chosen length is
+  bridged. Readings that never came count as missing, if they leave more than a spacing unread.
+- A point with at least one good reading is `measured`, unless a gap that's too long lies within it,
+  or between it and a measured point just before. It's then `no_laser`.
+- A gap at the start or end of a drive, or beside a slow stretch or an acceleration gap, isn't
+  bridged.
+- Bridged points are valid, and count toward the roughness figures.
+- The IRI leaves out the first 11 m of each run of valid road, and carries on across sections.
+- A bump is listed once, in the section where it peaks. One at the very end of a run may be missed,
+  since there's no road beyond it to compare with.
+- A laser distance beyond 10 m either way, or an acceleration beyond 10,000 m/s², is taken for a
+  mistake, and its batch is refused. The logger has to turn a sensor's own error codes into NaN.
+- `finish` may be called more than once. A new drive needs a new Profiler.

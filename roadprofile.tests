@@ -1,7 +1,6 @@
 import math { pi }
 import random
 import ./car { Recording, blank, pulse_length_m, record, wavy_road }
-import ./stages/cell { Quality }
 import ./stages/points { Point }
 import ./stages/sections { Stretch }
 

@@ -96,13 +96,7 @@ fn take_first(edit queue: Deque<Point>, count: Size) -> List<Point> {
   claim every i in 0..queue.size { queue[i].index == (old queue)[count + i].index }
 
   var points = List<Point>()
-  for taken in 0..count {
-    invariant points.size == taken and queue.size == old queue.size - taken
-    invariant every i in 0..taken { points[i].index == (old queue)[i].index }
-    invariant every i in 0..queue.size { queue[i].index == (old queue)[taken + i].index }
-
-    points.push(queue.pop_front() else never)
-  }
+  for _ in 0..count { points.push(queue.pop_front() else never) }
 
   points
 }

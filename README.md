@@ -96,18 +96,19 @@ readings from a 16 kHz laser took 2.2 s and 5 MB.
 - **Short bridges only.** The stage that chooses bridges bridges a gap whole or not at all, and only
   if the readings on its two sides are within the chosen length. Working out where those readings
   were is only tested, and so is catching a long gap that leaves no point without a reading.
-- **Honest roughness.** A section's figures count no invalid point, and it has none unless it has
-  valid points. An invalid point leaves the running totals as they were, and clears what the IRI's
-  simulated car remembers.
+- **Honest roughness.** A section's figures count no invalid point, and a section with no valid
+  points has no figures. An invalid point leaves the running totals as they were, and clears what
+  the IRI's simulated car remembers. That readings from an invalid stretch don't reach the heights
+  beside it is only tested.
 - **Slow is marked.** The odometer marks every spacing that took longer than the minimum speed
-  allows. That the mark reaches the output is only tested.
+  allows. That the mark reaches the output, and that faster road isn't marked, is only tested.
 - A batch that's refused changes nothing.
 
 ## What's only tested
 All of the floating-point work is tested and not proved, on simulated drives and not on a real car:
 the heights against known roads, the IRI against the standard's coefficients and the theory for sine
-waves, and the bumps against a plain median. So is getting the same profile from any batching, and
-the C++ wrapper, with a thread for each instrument.
+waves, and the bumps against a plain median. So are turning the settings into whole units, getting
+the same profile from any batching, and the C++ wrapper, with a thread for each instrument.
 
 That only a valid point has a height is checked as each point is made. Some indexes and ranges are
 checked at run time too. A failed check would be a bug in the library, and would abort the process,

@@ -31,6 +31,14 @@ pub type Profiler {
   // **Even spacing.** Every span is in one of the stages, or has been handed out as a point.
   claim @odometer.span_count == @spans.size + @pipeline.cell_count
   claim if @pipeline.sections.is_finished { @spans.is_empty() }
+  // A drive keeps its scale, and stays finished.
+  claim every pub method {
+    @odometer.pulse_nm == old @odometer.pulse_nm
+      and @odometer.spacing_nm == old @odometer.spacing_nm
+      and (@pipeline.sections.is_finished or not old @pipeline.sections.is_finished)
+  }
+  // **A stopped car adds no road.** Nothing but the wheel is counted as a pulse.
+  claim every pub method except [push_pulses] { @odometer.pulse_count == old @odometer.pulse_count }
 
 export fn Profiler.new(chosen: Settings) -> Profiler fails BadSetting {
   claim if succeeds {

@@ -16,6 +16,7 @@ pub type Bridger {
   claim every cell in @held { cell.quality == :no_laser }
   claim @held.is_empty() or @margin_nm is not none
   claim @held.size * @spacing_nm <= @max_nm
+  claim every method { @max_nm == old @max_nm and @spacing_nm == old @spacing_nm }
 
 pub fn Bridger.new(plan: Plan) -> Bridger {
   Bridger { spacing_nm: plan.spacing_nm, max_nm: plan.max_bridge_nm }
@@ -33,7 +34,7 @@ pub fn Bridger.push(edit self, cell: Cell) -> List<Cell> {
 
   // A cell is either held, or comes out behind all that were.
   claim result.size + @held.size == gap.size + 1
-  claim result.is_empty() or @held.is_empty()
+  claim if result.is_empty() { @margin_nm == old @margin_nm } else { @held.is_empty() }
   claim if result.last() is some(last) {
     if hides_a_gap { last.quality == :no_laser } else { identical(last, cell) }
       and @margin_nm == last.sample?.after_nm

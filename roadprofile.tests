@@ -126,6 +126,16 @@ test "a gap is judged by its length, even if it leaves no point without a readin
   expect invalid_of(rebuild(recording, coarse)).map(stretch => stretch.reason) == [:no_laser]
 }
 
+test "readings that never came are a gap, even if both points keep some of theirs" {
+  // The last good reading is at 40.05 m, and the next is at 40.45 m.
+  var recording = record(4, t => 20.0 * t, wavy_road)
+  recording.laser.retain(reading => not 2_002_500 < reading.time_us < 2_022_500)
+  coarse = Settings { ..usual, spacing_m: 0.25 }
+  expect invalid_of(rebuild(recording, Settings { ..coarse, max_bridge_m: 0.4 })).is_empty()
+  expect invalid_of(rebuild(recording, coarse))
+    == [Stretch { start_m: 40.25, end_m: 40.5, reason: :no_laser }]
+}
+
 test "with no bridging, one missing reading makes one point invalid" {
   var recording = record(4, t => 20.0 * t, wavy_road)
   time_us = each(2_000_000, 2_000_500, 2_001_000, 2_001_500)

@@ -22,12 +22,22 @@ pub fn Bridger.new(plan: Plan) -> Bridger {
   Bridger { spacing_nm: plan.spacing_nm, max_nm: plan.max_bridge_nm }
 }
 
+// How far apart two good readings may be, if no cell between them is empty. The code mustn't share
+// this with the claims, or one slip would change both.
+spec fn Bridger.longest_step(self, has_missing_between: Bool) -> Int {
+  if has_missing_between { @max_nm } else { max(@max_nm, @spacing_nm) }
+}
+
 // Takes the next cell, and returns those whose fate is now known.
 pub fn Bridger.push(edit self, cell: Cell) -> List<Cell> {
   proved require cell.quality != :bridged
   proved require (cell.quality == :measured) == (cell.sample is not none)
   spec gap = old @held
-  spec hides_a_gap = (old self).hides_long_gap(cell)
+  spec hides_a_gap = cell.sample is some(sample)
+    and (sample.inner_gap_nm > old @max_nm
+      or (gap.is_empty()
+        and old @margin_nm is some(margin)
+        and margin + sample.before_nm > (old self).longest_step(sample.follows_missing)))
   spec closes_a_short_gap = old @margin_nm is some(margin)
     and cell.sample is some(sample)
     and margin + gap.size * (old @spacing_nm) + sample.before_nm <= old @max_nm

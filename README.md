@@ -75,6 +75,10 @@ int main() {
 | `bump_height_m` | 0.015 | The smallest bump or dip that's reported |
 | `bump_length_m` | 4 | The longest bump that's looked for |
 
+A laser gap runs from one good reading to the next, whether those between were NaN or never came.
+The one exception matters only if `max_bridge_m` is under 25 mm: a step with no NaN in it isn't a
+gap if it's within both 25 mm and a spacing.
+
 dist/c/roadprofile.h has each setting's range, and describes every field of a section.
 
 ## What to expect

@@ -121,6 +121,10 @@ test "a gap is judged by its length, even if it leaves no point without a readin
   start_us = each(2_005_000, 2_020_000)
   var recording = record(4, t => 20.0 * t, wavy_road)
   blank(edit recording.laser, start_us, start_us + 15_000)
+  if each(false, true) {
+    recording.laser.retain(reading => not reading.value.is_nan())
+  }
+
   coarse = Settings { ..usual, spacing_m: 0.5 }
   expect invalid_of(rebuild(recording, Settings { ..coarse, max_bridge_m: 0.32 })).is_empty()
   expect invalid_of(rebuild(recording, coarse)).map(stretch => stretch.reason) == [:no_laser]
@@ -134,6 +138,27 @@ test "readings that never came are a gap, even if both points keep some of their
   expect invalid_of(rebuild(recording, Settings { ..coarse, max_bridge_m: 0.4 })).is_empty()
   expect invalid_of(rebuild(recording, coarse))
     == [Stretch { start_m: 40.25, end_m: 40.5, reason: :no_laser }]
+}
+
+test "readings that never came are a gap, even within one point" {
+  // The last good reading is at 40.02 m, and the next is at 40.47 m.
+  var recording = record(4, t => 20.0 * t, wavy_road)
+  recording.laser.retain(reading => not 2_001_000 < reading.time_us < 2_023_500)
+  expect invalid_of(rebuild(recording, Settings { ..usual, spacing_m: 0.5 }))
+    == [Stretch { start_m: 40.0, end_m: 40.5, reason: :no_laser }]
+}
+
+test "with no bridging, the laser may still step 25 mm from one reading to the next" {
+  // At this speed the readings are 12.5 mm apart.
+  var recording = record(2, t => 25.0 * t, wavy_road)
+  strict = Settings { ..usual, spacing_m: 0.25, max_bridge_m: 0.0, min_run_m: 0.0 }
+  time_us = each(1_000_000, 1_005_000)
+  recording.laser.retain(reading => reading.time_us != time_us)
+  expect invalid_of(rebuild(recording, strict)).is_empty()
+
+  recording.laser.retain(reading => reading.time_us != time_us + 500)
+  expect invalid_of(rebuild(recording, strict))
+    == [Stretch { start_m: 25.0, end_m: 25.25, reason: :no_laser }]
 }
 
 test "with no bridging, one missing reading makes one point invalid" {

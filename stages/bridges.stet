@@ -4,6 +4,10 @@
 import ../settings { BridgeLength, Plan, Spacing }
 import ./cell { Cell, Margin }
 
+// A laser that reports nothing as missing may always step this far between readings, or a spacing
+// if that's less. Otherwise a chosen length of 0 would make every step a gap.
+const ordinary_step_nm = 25_000_000
+
 pub type Bridger {
   pub readonly spacing_nm: Spacing,
   pub readonly max_nm: BridgeLength,
@@ -25,7 +29,7 @@ pub fn Bridger.new(plan: Plan) -> Bridger {
 // How far apart two good readings may be, if no cell between them is empty. The code mustn't share
 // this with the claims, or one slip would change both.
 spec fn Bridger.longest_step(self, has_missing_between: Bool) -> Int {
-  if has_missing_between { @max_nm } else { max(@max_nm, @spacing_nm) }
+  if has_missing_between { @max_nm } else { max(@max_nm, min(@spacing_nm, 25_000_000)) }
 }
 
 // Takes the next cell, and returns those whose fate is now known.
@@ -34,7 +38,8 @@ pub fn Bridger.push(edit self, cell: Cell) -> List<Cell> {
   proved require (cell.quality == :measured) == (cell.sample is not none)
   spec gap = old @held
   spec hides_a_gap = cell.sample is some(sample)
-    and (sample.inner_gap_nm > old @max_nm
+    and (sample.inner_gap_nm > (old self).longest_step(true)
+      or sample.inner_step_nm > (old self).longest_step(false)
       or (gap.is_empty()
         and old @margin_nm is some(margin)
         and margin + sample.before_nm > (old self).longest_step(sample.follows_missing)))
@@ -80,12 +85,16 @@ pub fn Bridger.push(edit self, cell: Cell) -> List<Cell> {
 // before it. Such a gap leaves no cell empty, and would otherwise be averaged over unnoticed.
 fn Bridger.hides_long_gap(self, cell: Cell) -> Bool {
   sample = cell.sample else return false
-  if sample.inner_gap_nm > @max_nm { return true }
-  if not @held.is_empty() { return false }
+  if @is_long_gap(sample.inner_gap_nm, true) or @is_long_gap(sample.inner_step_nm, false) {
+    return true
+  }
 
-  // The laser's ordinary step from one reading to the next isn't a gap, if it's within a spacing.
-  step_nm = (@margin_nm else return false) + sample.before_nm
-  step_nm > @max_nm and (sample.follows_missing or step_nm > @spacing_nm)
+  if not @held.is_empty() { return false }
+  @margin_nm is some(margin) and @is_long_gap(margin + sample.before_nm, sample.follows_missing)
+}
+
+fn Bridger.is_long_gap(self, step_nm: Int, has_missing: Bool) -> Bool {
+  step_nm > @max_nm and (has_missing or step_nm > min(@spacing_nm, ordinary_step_nm))
 }
 
 // Says whether a bridge could end this far past the cells that are held.

@@ -38,6 +38,8 @@ pub data Sample {
   follows_missing: Bool = false,
   // The longest distance between two of these readings that have missing ones between them.
   inner_gap_nm: Margin = 0,
+  // The longest distance from one of these readings to the next, whatever was reported between.
+  inner_step_nm: Margin = 0,
 }
 
 pub type Margin = Int where 0 <= it <= 500_000_000

@@ -91,13 +91,16 @@ type Sums {
   last: Time = 0,
   follows_missing: Bool = false,
   inner_gap_us: Int = 0,
+  inner_step_us: Int = 0,
 }
 
 fn Sums.add(edit self, reading: GoodReading, delay: F64, height_m: F64) {
   if @count == 0 {
     (@first, @follows_missing) = (reading.time, reading.follows_missing)
-  } else if reading.follows_missing {
-    @inner_gap_us = max(@inner_gap_us, reading.time - @last)
+  } else {
+    step_us = reading.time - @last
+    @inner_step_us = max(@inner_step_us, step_us)
+    if reading.follows_missing { @inner_gap_us = max(@inner_gap_us, step_us) }
   }
 
   @last = reading.time
@@ -118,6 +121,7 @@ fn Sums.average(self, span: Span, spacing_nm: Spacing) -> Sample {
     after_nm: distance_in(span, spacing_nm, span.end - @last),
     follows_missing: @follows_missing,
     inner_gap_nm: distance_in(span, spacing_nm, @inner_gap_us),
+    inner_step_nm: distance_in(span, spacing_nm, @inner_step_us),
   }
 }
 

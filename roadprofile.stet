@@ -3,7 +3,7 @@
 // Push each instrument's readings as they come, in batches of any size and in any order among the
 // three, and call `next_section` until it gives none. All times are microseconds on one clock.
 
-import ./settings
+import ./settings { rounds_to }
 import ./stages/channel { Reading, Refusal, check_time }
 import ./stages/odometer { Odometer, Span }
 import ./stages/pipeline { Pipeline }
@@ -31,10 +31,14 @@ pub type Profiler {
   // **Even spacing.** Every span is in one of the stages, or has been handed out as a point.
   claim @odometer.span_count == @spans.size + @pipeline.cell_count
   claim if @pipeline.sections.is_finished { @spans.is_empty() }
-  // A drive keeps its scale, and stays finished.
+  claim @sampler.spacing_nm == @odometer.spacing_nm == @pipeline.bridger.spacing_nm
+  // A drive keeps its scale and its limits, and stays finished.
   claim every pub method {
     @odometer.pulse_nm == old @odometer.pulse_nm
       and @odometer.spacing_nm == old @odometer.spacing_nm
+      and @odometer.min_speed == old @odometer.min_speed
+      and @pipeline.bridger.max_nm == old @pipeline.bridger.max_nm
+      and @sampler.max_gap_us == old @sampler.max_gap_us
       and (@pipeline.sections.is_finished or not old @pipeline.sections.is_finished)
   }
   // **A stopped car adds no road.** Nothing but the wheel is counted as a pulse.
@@ -43,6 +47,15 @@ pub type Profiler {
 export fn Profiler.new(chosen: Settings) -> Profiler fails BadSetting {
   claim if succeeds {
     result.points_driven() == 0 and result.points_delivered() == 0
+  }
+
+  // The scale and the limits that the other claims speak of are the ones that the caller chose.
+  claim if succeeds {
+    rounds_to(chosen.pulse_length_m * 1e9, result.odometer.pulse_nm)
+      and rounds_to(chosen.spacing_m * 1e9, result.odometer.spacing_nm)
+      and rounds_to(chosen.min_speed_m_s * 1e9, result.odometer.min_speed)
+      and rounds_to(chosen.max_bridge_m * 1e9, result.pipeline.bridger.max_nm)
+      and rounds_to(chosen.max_acceleration_gap_s * 1e6, result.sampler.max_gap_us)
   }
 
   plan = chosen.plan()

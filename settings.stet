@@ -60,7 +60,19 @@ pub data Plan {
   bump_points: PointCount,
 }
 
+// Says that `count` is the nearest whole number to `exact`, give or take the floats' own rounding.
+pub spec fn rounds_to(exact: F64, count: Int) -> Bool { (F64(count) - exact).abs() <= 0.501 }
+
 pub fn Settings.plan(self) -> Plan fails BadSetting {
+  // The stages work to the limits that the caller chose.
+  claim if succeeds {
+    rounds_to(@pulse_length_m * 1e9, result.pulse_nm)
+      and rounds_to(@spacing_m * 1e9, result.spacing_nm)
+      and rounds_to(@min_speed_m_s * 1e9, result.min_speed)
+      and rounds_to(@max_bridge_m * 1e9, result.max_bridge_nm)
+      and rounds_to(@max_acceleration_gap_s * 1e6, result.max_acceleration_gap_us)
+  }
+
   @check()
   spacing_nm = whole(@spacing_m * 1e9)
   Plan {

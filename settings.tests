@@ -8,6 +8,65 @@ test "the usual settings become whole numbers" {
   expect plan.min_run_points == 800 and plan.bump_points == 160
 }
 
+test "the smallest and the largest choices are kept as they are" {
+  least = Settings {
+    pulse_length_m: 0.00001,
+    spacing_m: 0.001,
+    section_length_m: 1.0,
+    min_speed_m_s: 0.1,
+    max_bridge_m: 0.0,
+    max_acceleration_gap_s: 0.0001,
+    cutoff_wavelength_m: 10.0,
+    min_run_m: 0.0,
+    bump_height_m: 0.0001,
+    bump_length_m: 0.5,
+  }
+
+  expect least.plan() == Plan {
+    pulse_nm: 10_000,
+    spacing_nm: 1_000_000,
+    section_points: 1000,
+    min_speed: 100_000_000,
+    max_bridge_nm: 0,
+    max_acceleration_gap_us: 100,
+    cutoff_points: 10_000,
+    min_run_points: 1,
+    bump_height_m: 0.0001,
+    bump_points: 500,
+  }
+
+  most = Settings {
+    pulse_length_m: 10.0,
+    spacing_m: 0.5,
+    section_length_m: 10_000.0,
+    min_speed_m_s: 100.0,
+    max_bridge_m: 100.0,
+    max_acceleration_gap_s: 1.0,
+    cutoff_wavelength_m: 1000.0,
+    min_run_m: 1000.0,
+    bump_height_m: 1.0,
+    bump_length_m: 20.0,
+  }
+
+  expect most.plan() == Plan {
+    pulse_nm: 10_000_000_000,
+    spacing_nm: 500_000_000,
+    section_points: 20_000,
+    min_speed: 100_000_000_000,
+    max_bridge_nm: 100_000_000_000,
+    max_acceleration_gap_us: 1_000_000,
+    cutoff_points: 2000,
+    min_run_points: 2000,
+    bump_height_m: 1.0,
+    bump_points: 40,
+  }
+}
+
+test "a length that isn't a whole number of points gets the nearest" {
+  plan = Settings { ..usual, spacing_m: 0.3, cutoff_wavelength_m: 50.0, bump_length_m: 2.0 }.plan()
+  expect plan.section_points == 333 and plan.cutoff_points == 167 and plan.bump_points == 7
+}
+
 test "every setting may be at either end of its range" {
   settings = Settings {
     pulse_length_m: each(0.00001, 10.0),

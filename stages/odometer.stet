@@ -12,7 +12,7 @@ pub data Span { start: Time, end: Time, is_too_slow: Bool } where start <= end
 pub type Odometer {
   pub readonly pulse_nm: PulseLength,
   pub readonly spacing_nm: Spacing,
-  min_speed: Speed,
+  pub readonly min_speed: Speed,
   pub readonly pulse_count: Size = 0,
   pub readonly span_count: Size = 0,
   pub readonly last_pulse: Time = 0,

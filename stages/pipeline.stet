@@ -9,7 +9,7 @@ import ./runs { RunFilter }
 import ./sections { Section, Sectioner }
 
 pub type Pipeline {
-  bridger: Bridger,
+  pub readonly bridger: Bridger,
   runs: RunFilter,
   drift: DriftFilter,
   resampler: Resampler,

@@ -10,8 +10,8 @@ pub const max_laser_m = 10.0
 pub const max_acceleration_m_s2 = 10_000.0
 
 pub type Sampler {
-  spacing_nm: Spacing,
-  max_gap_us: AccelerationGap,
+  pub readonly spacing_nm: Spacing,
+  pub readonly max_gap_us: AccelerationGap,
   pub laser: Channel = Channel.new(max_laser_m),
   pub acceleration: Channel = Channel.new(max_acceleration_m_s2),
 }

@@ -22,12 +22,17 @@ const lead_in_nm = 11_000_000_000
 
 // The simulated car carries on from one section to the next.
 pub type Meter {
+  pub readonly spacing_nm: Spacing,
   car: QuarterCar,
   contact_points: Size,
   contact_m: F64,
   lead_in_points: Size,
   run: Run = Run {},
 }
+  // As in the standard, the contact patch is the nearest whole number of points to 250 mm, and a
+  // tie rounds up. The lead-in is the fewest points that cover 11 m.
+  claim -@spacing_nm < 2 * (@contact_points * @spacing_nm - 250_000_000) <= @spacing_nm
+  claim 0 <= @lead_in_points * @spacing_nm - 11_000_000_000 < @spacing_nm
 
 // All that the meter remembers of the road.
 type Run { points: Size = 0, recent_heights: Deque<F64> = Deque(), state: State = State {} }
@@ -42,6 +47,7 @@ type Totals {
 pub fn Meter.new(spacing_nm: Spacing) -> Meter {
   contact_points = (contact_nm + spacing_nm / 2) / spacing_nm
   Meter {
+    spacing_nm,
     car: QuarterCar.new(meters(1.0, spacing_nm)),
     contact_points,
     contact_m: meters(F64(contact_points), spacing_nm),

@@ -1,9 +1,9 @@
 import math { pi, tau }
 
-// The points are 25 mm apart, and are invalid where there's no height.
-fn points_of(count: Size, height_at: fn(F64) -> F64?) -> List<Point> {
+// The points are invalid where there's no height.
+fn points_of(count: Size, height_at: fn(F64) -> F64?, spacing_m: F64 = 0.025) -> List<Point> {
   List.filled_by(count, index => {
-    position_m = (F64(index) + 0.5) * 0.025
+    position_m = (F64(index) + 0.5) * spacing_m
     height_m = height_at(position_m)
     Point {
       index,
@@ -38,6 +38,42 @@ test "a sine wave has the figures that theory gives" {
   expect roughness.iri_points == 6400
   expect ((roughness.iri_m_km else 0.0) / exact_iri(0.003, wavelength_m)).is_near(1.0, 0.003)
   expect (roughness.rms_height_m else 0.0).is_near(0.003 / 2.0.sqrt(), 1e-9)
+}
+
+// Works out the index the slow way: smooths the heights over `base` points, and drives the golden
+// car over them in tiny steps of time, by its equations of motion.
+fn plain_iri(heights: [F64], spacing_m: F64, base: Size, lead_in: Size) -> F64 {
+  smoothed = List.filled_by(heights.size - base + 1, i => heights[i..i + base].sum() / F64(base))
+  dt = spacing_m / (80.0 / 3.6) / 400.0
+  var body = 0.0, body_rate = 0.0, wheel = 0.0, wheel_rate = 0.0, total = 0.0
+  for i in 1..smoothed.size {
+    slope = (smoothed[i] - smoothed[i - 1]) / spacing_m
+    for _ in 0..400 {
+      (body, wheel) = (body + body_rate * dt / 2.0, wheel + wheel_rate * dt / 2.0)
+      suspension = 63.3 * (wheel - body) + 6.0 * (wheel_rate - body_rate)
+      body_rate += suspension * dt
+      wheel_rate += (653.0 * (slope - wheel) - suspension) / 0.15 * dt
+      (body, wheel) = (body + body_rate * dt / 2.0, wheel + wheel_rate * dt / 2.0)
+    }
+
+    if i + base > lead_in { total += (body - wheel).abs() }
+  }
+
+  1000.0 * total / F64(heights.size - lead_in)
+}
+
+test "the index agrees with a plain simulation, at spacings that don't divide its lengths" {
+  // Each spacing comes with its points in the 250 mm contact patch, and in the 11 m lead-in.
+  (spacing_mm, base, lead_in) =
+    each((30, 8, 367), (70, 4, 158), (100, 3, 110), (110, 2, 100), (160, 2, 69), (500, 1, 22))
+
+  spacing_m = F64(spacing_mm) / 1000.0
+  points = points_of(600, x => 0.002 * (x * 4.7).sin() + 0.004 * (x * 0.9).sin(), spacing_m)
+  var meter = Meter.new(spacing_mm * 1_000_000)
+  roughness = meter.rate(points)
+  wanted = plain_iri(points.filter_map(point => point.height_m), spacing_m, base, lead_in)
+  expect roughness.iri_points == 600 - lead_in
+  expect ((roughness.iri_m_km else 0.0) / wanted).is_near(1.0, 0.001)
 }
 
 test "a step that's hidden in an invalid stretch isn't roughness" {

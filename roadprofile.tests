@@ -169,6 +169,16 @@ test "with no bridging, one missing reading makes one point invalid" {
   expect points.count(point => point.quality != :measured) == 1
 }
 
+test "exactly the chosen length is bridged, wherever the gap begins" {
+  // A point takes 3 ms, so a reading may be a third of the way through one. The gap is 0.3 m.
+  var recording = record(1, t => t * 25.0 / 3.0, wavy_road)
+  recording.pulses = List.filled_by(300, i => i * 3000)
+  last_good_us = each(300_000, 300_500, 301_000)
+  blank(edit recording.laser, last_good_us + 1, last_good_us + 36_000)
+  chosen = Settings { ..usual, pulse_length_m: 0.025, min_run_m: 0.0 }
+  expect points_of(rebuild(recording, chosen)).count(point => point.quality == :bridged) == 11
+}
+
 test "one good reading is enough to end a short gap and begin a long one" {
   var recording = record(2, t => 20.0 * t, wavy_road)
   blank(edit recording.laser, 69_000, 90_000)

@@ -118,7 +118,8 @@ fn Sums.average(self, span: Span, spacing_nm: Spacing) -> Sample {
     delay,
     delay_variance: @delay_squared / count - delay * delay,
     before_nm: distance_in(span, spacing_nm, @first - span.start),
-    after_nm: distance_in(span, spacing_nm, span.end - @last),
+    // Both margins are measured from the start, so that a gap isn't rounded up at both of its ends.
+    after_nm: spacing_nm - distance_in(span, spacing_nm, @last - span.start),
     follows_missing: @follows_missing,
     inner_gap_nm: distance_in(span, spacing_nm, @inner_gap_us),
     inner_step_nm: distance_in(span, spacing_nm, @inner_step_us),

@@ -1,6 +1,7 @@
 // A simulated test car, whose body bounces by centimeters over a road that's known exactly.
 
 import math { tau }
+import random { Rng }
 import ./stages/channel { Reading }
 
 pub data Recording { laser: List<Reading>, acceleration: List<Reading>, pulses: List<Int> }
@@ -57,4 +58,40 @@ pub fn blank(edit readings: [Reading], from_us: Int, to_us: Int) {
   for edit reading in readings {
     if from_us <= reading.time_us < to_us { reading.value = F64.nan() }
   }
+}
+
+// Records 8 m or so of a drive on which everything goes wrong now and then. The car crawls, stops
+// and drives at just 5 m/s, and each instrument's readings turn to NaN or don't come.
+pub fn record_troubles(pulse_mm: Int, edit rng: Rng) -> Recording {
+  var pulses: List<Int> = [5000], time_us = 5000
+  while pulses.size * pulse_mm < 8000 {
+    speed_m_s = rng.choice([4, 5, 6, 10, 10, 17, 20, 20, 25, 25, 31, 31]) else never
+    if rng.chance(0.15) { time_us += rng.below(60_000) }
+    for _ in 0..rng.between(1, 1 + 1200 / pulse_mm) {
+      time_us += pulse_mm * 1000 / speed_m_s
+      pulses.push(time_us)
+    }
+  }
+
+  laser = patchy_readings(time_us, rng.choice([250, 500, 1100]) else never, 0.02, edit rng)
+  acceleration = patchy_readings(time_us, rng.choice([1000, 2300]) else never, 0.006, edit rng)
+  Recording { laser, acceleration, pulses }
+}
+
+fn patchy_readings(end_us: Int, step_us: Int, dropout_chance: F64, edit rng: Rng) -> List<Reading> {
+  var readings = List<Reading>(), lost = 0, is_silent = false
+  for time_us in rng.below(8) * 1000..end_us + rng.between(-5000, 5000) by step_us {
+    if rng.chance(dropout_chance) {
+      (lost, is_silent) = (rng.between(1, 1 << rng.below(6)), rng.chance(0.5))
+    }
+
+    if lost == 0 {
+      readings.push(Reading { time_us, value: rng.float() })
+    } else {
+      lost -= 1
+      if not is_silent { readings.push(Reading { time_us, value: F64.nan() }) }
+    }
+  }
+
+  readings
 }

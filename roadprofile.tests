@@ -1,6 +1,7 @@
 import math { pi }
 import random
-import ./car { Recording, blank, pulse_length_m, record, wavy_road }
+import ./car { Recording, blank, pulse_length_m, record, record_troubles, wavy_road }
+import ./model { Rules }
 import ./stages/points { Point }
 import ./stages/sections { Stretch }
 
@@ -269,8 +270,8 @@ const fine = Settings {
 }
 
 // Pushes a recording in batches of random sizes, from whichever instrument chance picks.
-fn rebuild_in_batches(recording: Recording, seed: u64) -> List<Section> {
-  var profiler = Profiler.new(fine), rng = random.new(seed), sections = List<Section>()
+fn rebuild_in_batches(recording: Recording, chosen: Settings, seed: u64) -> List<Section> {
+  var profiler = Profiler.new(chosen), rng = random.new(seed), sections = List<Section>()
   var laser = recording.laser[..], acceleration = recording.acceleration[..]
   var pulses = recording.pulses[..], wheel_clock = 0
   while laser.size + acceleration.size + pulses.size > 0 {
@@ -303,7 +304,51 @@ test "the profile is the same however the readings are batched" (seed: u64, gap_
   var recording = record(3, t => 20.0 * (min(t, 1.0) + max(0.0, t - 1.5)), wavy_road)
   blank(edit recording.laser, 700_000, 700_000 + Int(gap_ms) * 200)
   blank(edit recording.acceleration, 2_000_000, 2_000_000 + Int(gap_ms) * 200)
-  expect rebuild_in_batches(recording, seed) == rebuild(recording, fine)
+  expect rebuild_in_batches(recording, fine, seed) == rebuild(recording, fine)
+}
+
+fn random_rules(edit rng: random.Rng) -> Rules {
+  Rules {
+    pulse_mm: rng.choice([5, 20, 25, 60, 700]) else never,
+    spacing_mm: rng.choice([10, 25, 25, 100, 500]) else never,
+    min_speed_m_s: rng.choice([1, 5, 5]) else never,
+    max_bridge_mm: rng.choice([0, 3, 20, 50, 100, 300, 2000]) else never,
+    max_acceleration_gap_ms: rng.choice([3, 10, 25]) else never,
+    min_run_mm: rng.choice([0, 0, 300, 1000]) else never,
+  }
+}
+
+fn settings_for(rules: Rules) -> Settings {
+  Settings {
+    ..fine,
+    pulse_length_m: F64(rules.pulse_mm) / 1000.0,
+    spacing_m: F64(rules.spacing_mm) / 1000.0,
+    min_speed_m_s: F64(rules.min_speed_m_s),
+    max_bridge_m: F64(rules.max_bridge_mm) / 1000.0,
+    max_acceleration_gap_s: F64(rules.max_acceleration_gap_ms) / 1000.0,
+    min_run_m: F64(rules.min_run_mm) / 1000.0,
+  }
+}
+
+test "on a troubled drive, every point is marked as a plain model says" (seed: u64) {
+  set_time_limit(120s)
+  var rng = random.new(seed)
+  for _ in 0..4 {
+    rules = random_rules(edit rng)
+    recording = record_troubles(rules.pulse_mm, edit rng)
+    sections = rebuild(recording, settings_for(rules))
+    expect points_of(sections).map(point => point.quality) == rules.qualities(recording)
+    expect rebuild_in_batches(recording, settings_for(rules), seed) == sections
+
+    // A section lists each of its invalid points in just one stretch, and no valid ones.
+    for section in sections {
+      for point in section.points {
+        listed = section.invalid.filter(each => each.start_m < point.position_m < each.end_m)
+        expect listed.map(stretch => stretch.reason)
+          == [point.quality].filter(quality => quality is not :measured | :bridged)
+      }
+    }
+  }
 }
 
 test "a standing car's readings aren't kept" {

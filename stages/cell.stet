@@ -45,3 +45,12 @@ pub data Sample {
 pub type Margin = Int where 0 <= it <= 500_000_000
 
 pub data Cell { quality: Quality, motion: Motion = Motion {}, sample: Sample? = none }
+
+pub spec fn marks_of(cells: [Cell]) -> [Quality] { cells.map(cell => cell.quality) }
+
+// Says that each mark is as it was, except that valid road may have been found too short.
+pub spec fn keeps_marks(before: [Quality], after: [Quality]) -> Bool {
+  after.size == before.size and every i in 0..after.size {
+    after[i] == before[i] or (after[i] == :too_short and before[i] is :measured | :bridged)
+  }
+}

@@ -7,7 +7,7 @@
 // needs no time to settle, and carries nothing from one run to the next.
 
 import ../settings { Plan, PointCount }
-import ./cell { Cell, Quality }
+import ./cell { Cell, Quality, marks_of }
 import ./fit { Fit, Terms, evaluate }
 
 // The road's height at the middle of a cell's readings, which is `offset` of the way through it.
@@ -42,12 +42,20 @@ pub fn DriftFilter.new(plan: Plan) -> DriftFilter {
   DriftFilter { hop: hop.to_int() else panic("a count of points is finite") }
 }
 
+pub spec fn DriftFilter.held_marks(self) -> [Quality] { @held.map(slot => slot.cell.quality) }
+
+pub spec fn leveled_marks(cells: [LeveledCell]) -> [Quality] { cells.map(cell => cell.quality) }
+
 // Takes the next cells, and returns those that no later window covers.
 pub fn DriftFilter.push(edit self, cells: [Cell]) -> List<LeveledCell> {
   claim result.size + @held.size == old @held.size + cells.size
+  claim leveled_marks(result) + @held_marks() == (old self).held_marks() + marks_of(cells)
 
   var released = List<LeveledCell>()
-  for cell in cells {
+  for at, cell in cells {
+    invariant leveled_marks(released) + @held_marks()
+      == (old self).held_marks() + marks_of(cells[..at])
+
     if cell.quality.is_valid() {
       @held.push(Slot { cell })
       if @held.size >= @center + @reach() { released.append(@level_window()) }
@@ -64,9 +72,15 @@ pub fn DriftFilter.push(edit self, cells: [Cell]) -> List<LeveledCell> {
 // would fit the road there too closely.
 pub fn DriftFilter.finish(edit self) -> List<LeveledCell> {
   claim result.size == old @held.size and @held.is_empty()
+  claim leveled_marks(result) == (old self).held_marks()
 
   var released = List<LeveledCell>()
-  while @center < @held.size { released.append(@level_window()) }
+  while @center < @held.size {
+    invariant leveled_marks(released) + @held_marks() == (old self).held_marks()
+
+    released.append(@level_window())
+  }
+
   released.append(@release(@held.size))
   @center = 0
   released
@@ -77,6 +91,7 @@ fn DriftFilter.reach(self) -> Int { @hop * hops_in_reach }
 // Levels the window, moves it on by a hop, and returns the cells that it has left behind.
 fn DriftFilter.level_window(edit self) -> List<LeveledCell> {
   claim result.size + @held.size == old @held.size
+  claim leveled_marks(result) + @held_marks() == (old self).held_marks()
 
   level(edit @held, @center, @reach())
   behind = max(0, @center + @hop - @reach() + 1)
@@ -86,6 +101,7 @@ fn DriftFilter.level_window(edit self) -> List<LeveledCell> {
 
 fn DriftFilter.release(edit self, count: Size) -> List<LeveledCell> {
   claim result.size == count and @held.size == old @held.size - count
+  claim leveled_marks(result) + @held_marks() == (old self).held_marks()
 
   released = @held[..count].map(slot => slot.leveled())
   @held.remove_range(0, count)
@@ -103,6 +119,8 @@ fn Slot.leveled(self) -> LeveledCell {
 
 // Fits the drift in one window, and adds what's left of each height to its slot.
 fn level(edit slots: [Slot], center: Int, reach: Int) {
+  claim every i in 0..slots.size { slots[i].cell.quality == (old slots)[i].cell.quality }
+
   var fit = Fit.new(), total_weight = 0.0
   observations = observe(slots, center, reach)
   for seen in observations {

@@ -3,7 +3,7 @@
 
 import ../settings { Plan, Spacing }
 import ./cell { Quality }
-import ./drift { Knot, LeveledCell }
+import ./drift { Knot, LeveledCell, leveled_marks }
 
 // One spacing of road.
 pub data Point {
@@ -32,13 +32,18 @@ pub spec fn counts_from(points: [Point], first: Int) -> Bool {
   every i in 0..points.size { points[i].index == first + i }
 }
 
+pub spec fn point_marks(points: [Point]) -> [Quality] { points.map(point => point.quality) }
+
 // Takes the next cells, and returns the points that can now be worked out.
 pub fn Resampler.push(edit self, cells: [LeveledCell]) -> List<Point> {
   claim result.size + @held.size == old @held.size + cells.size
+  claim point_marks(result) + @held == old @held + leveled_marks(cells)
   claim counts_from(result, old @next_index) and @next_index == old @next_index + result.size
 
   var points = List<Point>()
-  for cell in cells {
+  for at, cell in cells {
+    invariant point_marks(points) + @held == old @held + leveled_marks(cells[..at])
+
     if cell.quality.is_valid() {
       @held.push(cell.quality)
       if cell.knot is some(knot) { points.append(@advance_to(knot)) }
@@ -54,6 +59,7 @@ pub fn Resampler.push(edit self, cells: [LeveledCell]) -> List<Point> {
 // Ends the current run. A point that lies past its last knot gets that knot's height.
 pub fn Resampler.finish(edit self) -> List<Point> {
   claim result.size == old @held.size and @held.is_empty()
+  claim point_marks(result) == old @held
   claim counts_from(result, old @next_index) and @next_index == old @next_index + result.size
 
   points = @release(@held.size, none)
@@ -65,6 +71,7 @@ pub fn Resampler.finish(edit self) -> List<Point> {
 fn Resampler.advance_to(edit self, knot: Knot) -> List<Point> {
   require not @held.is_empty()
   claim result.size + @held.size == old @held.size
+  claim point_marks(result) + @held == old @held
   claim counts_from(result, old @next_index) and @next_index == old @next_index + result.size
 
   next = Knot { ..knot, offset: F64(@held.size - 1) + knot.offset }
@@ -76,10 +83,13 @@ fn Resampler.advance_to(edit self, knot: Knot) -> List<Point> {
 
 fn Resampler.release(edit self, count: Size, next: Knot?) -> List<Point> {
   claim result.size == count and @held.size == old @held.size - count
+  claim point_marks(result) + @held == old @held
   claim counts_from(result, old @next_index) and @next_index == old @next_index + count
 
   var points = List<Point>()
   for i in 0..count {
+    invariant point_marks(points) == @held[..i]
+
     points.push(@next_point(@held[i], height_between(@latest, next, F64(i) + 0.5)))
   }
 

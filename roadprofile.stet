@@ -31,6 +31,11 @@ pub type Profiler {
   // **Even spacing.** Every span is in one of the stages, or has been handed out as a point.
   claim @odometer.span_count == @spans.size + @pipeline.cell_count
   claim if @pipeline.sections.is_finished { @spans.is_empty() }
+  // Each cell was measured from the span with the same number.
+  claim @spans.items() == @odometer.spans[@pipeline.cell_count..]
+  claim every i, cell in @pipeline.bridger.cells {
+    (cell.quality == :too_slow) == @odometer.spans[i].is_too_slow
+  }
   claim @sampler.spacing_nm == @odometer.spacing_nm == @pipeline.bridger.spacing_nm
   // A drive keeps its scale and its limits, and stays finished.
   claim every pub method {
@@ -104,7 +109,9 @@ export fn Profiler.push_pulses(edit self, times_us: [Int], through_us: Int) fail
   for index, time in times_us { latest = check_time(time, latest, index) }
 
   for time in times_us {
-    for span in @odometer.push(time) { @spans.push_back(span) }
+    invariant @spans.items() == @odometer.spans[@pipeline.cell_count..]
+
+    enqueue(edit @spans, @odometer.push(time))
   }
 
   @wheel_through = max(latest, through_us)
@@ -129,6 +136,13 @@ export fn Profiler.next_section(edit self) -> Section? {
       and section.points.size > 0
   } else {
     @points_delivered() == (old self).points_delivered()
+  }
+
+  // **Slow is marked.**
+  claim if result is some(section) {
+    every point in section.points {
+      (point.quality == :too_slow) == @odometer.spans[point.index].is_too_slow
+    }
   }
 
   // **Honest roughness.**
@@ -168,4 +182,10 @@ fn Profiler.advance(edit self) {
   // Readings from before the first pulse, or from a stop, can't be part of any valid point.
   is_standing = @odometer.pulse_count == 0 or @odometer.has_stalled_by(@wheel_through)
   if is_standing and @spans.is_empty() { @sampler.forget_before(@wheel_through) }
+}
+
+fn enqueue(edit queue: Deque<Span>, spans: [Span]) {
+  claim queue.items() == old queue.items() + spans
+
+  for span in spans { queue.push_back(span) }
 }

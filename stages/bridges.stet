@@ -2,7 +2,7 @@
 // later, once the drift is gone.
 
 import ../settings { BridgeLength, Plan, Spacing }
-import ./cell { Cell, Margin }
+import ./cell { Cell, Margin, Quality, marks_of }
 
 // A laser that reports nothing as missing may always step this far between readings, or a spacing
 // if that's less. Otherwise a chosen length of 0 would make every step a gap.
@@ -16,7 +16,13 @@ pub type Bridger {
   // The distance from the last good reading to the end of its cell, or none if no bridge can start
   // from there.
   margin_nm: Margin? = none,
+  // Every cell that has come in, and the mark of each that has gone out.
+  pub readonly cells: ProofOnly<List<Cell>> = proof_only([]),
+  pub readonly marks: ProofOnly<List<Quality>> = proof_only([]),
 }
+  claim @cells.size == @marks.size + @held.size
+  claim every i in @marks.size..@cells.size { @cells[i].quality == :no_laser }
+  claim every i in 0..@marks.size { (@marks[i] == :too_slow) == (@cells[i].quality == :too_slow) }
   claim every cell in @held { cell.quality == :no_laser }
   claim @held.is_empty() or @margin_nm is not none
   claim @held.size * @spacing_nm <= @max_nm
@@ -47,6 +53,8 @@ pub fn Bridger.push(edit self, cell: Cell) -> List<Cell> {
     and cell.sample is some(sample)
     and margin + gap.size * (old @spacing_nm) + sample.before_nm <= old @max_nm
 
+  claim identical(@cells, old @cells + [cell]) and @marks == old @marks + marks_of(result)
+
   // A cell is either held, or comes out behind all that were.
   claim result.size + @held.size == gap.size + 1
   claim if result.is_empty() { @margin_nm == old @margin_nm } else { @held.is_empty() }
@@ -65,6 +73,7 @@ pub fn Bridger.push(edit self, cell: Cell) -> List<Cell> {
   claim result.count(each => each.quality == :bridged) * @spacing_nm <= @max_nm
 
   if cell.quality == :no_laser and @can_reach(@spacing_nm) {
+    @cells = proof_only(@cells + [cell])
     @held.push(cell)
     return []
   }
@@ -78,6 +87,8 @@ pub fn Bridger.push(edit self, cell: Cell) -> List<Cell> {
 
   released.push(kept)
   @margin_nm = kept.sample?.after_nm
+  @cells = proof_only(@cells + [cell])
+  @marks = proof_only(@marks + marks_of(released))
   released
 }
 
@@ -105,7 +116,9 @@ fn Bridger.can_reach(self, beyond_nm: Margin) -> Bool {
 // A gap that the drive ends in has no far side, so it isn't bridged.
 pub fn Bridger.finish(edit self) -> List<Cell> {
   claim identical(result, old @held) and @held.is_empty()
+  claim identical(@cells, old @cells) and @marks == old @marks + marks_of(result)
 
   @margin_nm = none
+  @marks = proof_only(@marks + marks_of(@held))
   replace(edit @held, [])
 }

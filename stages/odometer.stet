@@ -20,7 +20,13 @@ pub type Odometer {
   open_start: Time = 0,
   open_nm: Int = 0,
   open_has_stall: Bool = false,
+  // Every span that has ended.
+  pub readonly spans: ProofOnly<List<Span>> = proof_only([]),
 }
+  claim @spans.size == @span_count
+  claim every span in @spans {
+    span.is_too_slow or (span.end - span.start) * @min_speed <= @spacing_nm * 1_000_000
+  }
   claim 0 <= @open_nm < @spacing_nm and @open_start <= @last_pulse
   // **A stopped car adds no road.** The spans add up to the distance that the pulses measured.
   claim @span_count * @spacing_nm + @open_nm == max(@pulse_count - 1, 0) * @pulse_nm
@@ -33,7 +39,7 @@ pub fn Odometer.new(plan: Plan) -> Odometer {
 pub fn Odometer.push(edit self, time: Time) -> List<Span> {
   require time >= @last_pulse
   claim @pulse_count == old @pulse_count + 1 and @last_pulse == time
-  claim @span_count == old @span_count + result.size
+  claim @span_count == old @span_count + result.size and @spans == old @spans + result
 
   // No time is left out between two spans, or is in both.
   claim every i in 1..result.size { result[i].start == result[i - 1].end }
@@ -67,6 +73,7 @@ pub fn Odometer.push(edit self, time: Time) -> List<Span> {
   @open_nm = @pulse_nm + @spacing_nm - end_nm
   (@open_start, @open_has_stall) = (start, has_stall and @open_nm > 0)
   (@pulse_count, @span_count, @last_pulse) = (@pulse_count + 1, @span_count + spans.size, time)
+  @spans = proof_only(@spans + spans)
   spans
 }
 

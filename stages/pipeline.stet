@@ -2,7 +2,7 @@
 
 import ../settings { Plan }
 import ./bridges { Bridger }
-import ./cell { Cell }
+import ./cell { Cell, keeps_marks, marks_of }
 import ./drift { DriftFilter }
 import ./points { Resampler }
 import ./runs { RunFilter }
@@ -26,6 +26,12 @@ pub type Pipeline {
       + @resampler.held.size
       + @resampler.next_index
   claim if @sections.is_finished { @cell_count == @resampler.next_index }
+  // Each point has the mark that the bridger gave its cell, unless its run was too short.
+  claim @bridger.cells.size == @cell_count
+  claim keeps_marks(
+    @bridger.marks,
+    @sections.marks() + @resampler.held + @drift.held_marks() + marks_of(@runs.held),
+  )
 
 pub fn Pipeline.new(plan: Plan) -> Pipeline {
   Pipeline {
@@ -41,6 +47,8 @@ pub fn Pipeline.push(edit self, cell: Cell) {
   proved require cell.quality != :bridged and not @sections.is_finished
   proved require (cell.quality == :measured) == (cell.sample is not none)
   claim @cell_count == old @cell_count + 1 and not @sections.is_finished
+  claim identical(@bridger.cells, old @bridger.cells + [cell])
+  claim identical(@sections.profile, old @sections.profile)
 
   @cell_count += 1
   @sections.push(@resampler.push(@drift.push(@runs.push(@bridger.push(cell)))))
@@ -49,6 +57,8 @@ pub fn Pipeline.push(edit self, cell: Cell) {
 // Empties each stage into the next.
 pub fn Pipeline.finish(edit self) {
   claim @cell_count == old @cell_count and @sections.is_finished
+  claim identical(@bridger.cells, old @bridger.cells)
+  claim identical(@sections.profile, old @sections.profile)
 
   var cells = @runs.push(@bridger.finish())
   cells.append(@runs.finish())

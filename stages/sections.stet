@@ -3,7 +3,7 @@
 import ../settings { Plan, PointCount, Spacing }
 import ./bumps { Bump, BumpFinder }
 import ./cell { Quality }
-import ./points { Point, counts_from, meters }
+import ./points { Point, counts_from, meters, point_marks }
 import ./roughness { Meter, Roughness }
 
 // A piece of the profile. Each starts where the one before it ended, and only a drive's last one
@@ -31,7 +31,10 @@ pub type Sectioner {
   pub readonly delivered: Size = 0,
   pub readonly held: Deque<Point> = Deque(),
   pub readonly is_finished: Bool = false,
+  // Every point that has been handed out.
+  pub readonly profile: ProofOnly<List<Point>> = proof_only([]),
 }
+  claim @profile.size == @delivered
   claim every i in 0..@held.size { @held[i].index == @delivered + i }
 
 pub fn Sectioner.new(plan: Plan) -> Sectioner {
@@ -43,11 +46,17 @@ pub fn Sectioner.new(plan: Plan) -> Sectioner {
   }
 }
 
+// The mark of every point that has come in.
+pub spec fn Sectioner.marks(self) -> [Quality] { point_marks(@profile + @held.items()) }
+
 pub fn Sectioner.push(edit self, points: [Point]) {
   proved require counts_from(points, @delivered + @held.size)
   claim @held.size == old @held.size + points.size
+  claim @marks() == (old self).marks() + point_marks(points) and identical(@profile, old @profile)
 
-  for point in points {
+  for at, point in points {
+    invariant identical(@held.items(), old @held.items() + points[..at])
+
     @held.push_back(point)
     @finder.push(point)
   }
@@ -61,7 +70,11 @@ pub fn Sectioner.finish(edit self) {
 
 // Returns the next section, if it's complete.
 pub fn Sectioner.next(edit self) -> Section? {
-  claim @delivered + @held.size == old (@delivered + @held.size)
+  claim @delivered + @held.size == old (@delivered + @held.size) and @marks() == (old self).marks()
+  claim identical(
+    @profile,
+    if result is some(section) { old @profile + section.points } else { old @profile },
+  )
   claim if result is some(section) {
     counts_from(section.points, old @delivered)
       and @delivered == old @delivered + section.points.size
@@ -79,6 +92,7 @@ pub fn Sectioner.next(edit self) -> Section? {
   points = take_first(edit @held, count)
   start = @delivered
   @delivered += count
+  @profile = proof_only(@profile + points)
   Section {
     start_m: meters(F64(start), @spacing_nm),
     end_m: meters(F64(@delivered), @spacing_nm),
@@ -92,11 +106,16 @@ pub fn Sectioner.next(edit self) -> Section? {
 fn take_first(edit queue: Deque<Point>, count: Size) -> List<Point> {
   require count <= queue.size
   claim result.size == count and queue.size == old queue.size - count
+  claim identical(result + queue.items(), old queue.items())
   claim every i in 0..count { result[i].index == (old queue)[i].index }
   claim every i in 0..queue.size { queue[i].index == (old queue)[count + i].index }
 
   var points = List<Point>()
-  for _ in 0..count { points.push(queue.pop_front() else never) }
+  for _ in 0..count {
+    invariant identical(points + queue.items(), old queue.items())
+
+    points.push(queue.pop_front() else never)
+  }
 
   points
 }

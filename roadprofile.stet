@@ -47,11 +47,15 @@ pub type Profiler {
       and (@pipeline.sections.is_finished or not old @pipeline.sections.is_finished)
   }
   // **A stopped car adds no road.** Nothing but the wheel is counted as a pulse.
-  claim every pub method except [push_pulses] { @odometer.pulse_count == old @odometer.pulse_count }
+  claim every pub method except [push_pulses] {
+    @odometer.pulse_count == old @odometer.pulse_count and @odometer.pulses == old @odometer.pulses
+  }
 
 export fn Profiler.new(chosen: Settings) -> Profiler fails BadSetting {
   claim if succeeds {
-    result.points_driven() == 0 and result.points_delivered() == 0
+    result.points_driven() == 0
+      and result.points_delivered() == 0
+      and result.odometer.pulses.is_empty()
   }
 
   // The scale and the limits that the other claims speak of are the ones that the caller chose.
@@ -100,6 +104,7 @@ export fn Profiler.push_pulses(edit self, times_us: [Int], through_us: Int) fail
   claim if fails { identical(self, old self) }
   claim if succeeds {
     @odometer.pulse_count == old @odometer.pulse_count + times_us.size
+      and @odometer.pulses == old @odometer.pulses + times_us
   }
 
   claim if times_us.is_empty() { @points_driven() == (old self).points_driven() }
@@ -108,7 +113,8 @@ export fn Profiler.push_pulses(edit self, times_us: [Int], through_us: Int) fail
   var latest = @wheel_through
   for index, time in times_us { latest = check_time(time, latest, index) }
 
-  for time in times_us {
+  for at, time in times_us {
+    invariant @odometer.pulses == old @odometer.pulses + times_us[..at]
     invariant @spans.items() == @odometer.spans[@pipeline.cell_count..]
 
     enqueue(edit @spans, @odometer.push(time))
@@ -138,10 +144,12 @@ export fn Profiler.next_section(edit self) -> Section? {
     @points_delivered() == (old self).points_delivered()
   }
 
-  // **Slow is marked.**
+  // **Slow is marked.** A point is `too_slow` if and only if the caller's pulses say that it is.
   claim if result is some(section) {
     every point in section.points {
-      (point.quality == :too_slow) == @odometer.spans[point.index].is_too_slow
+      span = @odometer.spans[point.index]
+      span.is_true_to(@odometer.wheel(), point.index * @odometer.spacing_nm)
+        and (point.quality == :too_slow) == span.is_too_slow
     }
   }
 

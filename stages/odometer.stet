@@ -1,6 +1,7 @@
 // Turns wheel pulses into spans of equal length. Each span becomes one point of the profile.
 
 import ../settings { Plan, PulseLength, Spacing, Speed }
+import ./wheel { Wheel, passes_after, stops_after }
 
 // Microseconds on the logger's clock. The limit is some 36,000 years.
 pub type Time = Int where 0 <= it <= 1 << 60
@@ -20,16 +21,35 @@ pub type Odometer {
   open_start: Time = 0,
   open_nm: Int = 0,
   open_has_stall: Bool = false,
-  // Every span that has ended.
+  // Every pulse that has come in, and every span that has ended.
+  pub readonly pulses: ProofOnly<List<Int>> = proof_only([]),
   pub readonly spans: ProofOnly<List<Span>> = proof_only([]),
 }
-  claim @spans.size == @span_count
-  claim every span in @spans {
-    span.is_too_slow or (span.end - span.start) * @min_speed <= @spacing_nm * 1_000_000
+  claim @spans.size == @span_count and @pulses.size == @pulse_count
+  // The spans follow one another from the first pulse.
+  claim if @pulse_count > 0 {
+    @last_pulse == @pulses[@pulse_count - 1] and @open_start == (@spans.last()?.end else @pulses[0])
   }
+  claim every n, span in @spans {
+    span.start == (@spans.get(n - 1)?.end else @pulses.first() else 0)
+  }
+  // **Slow is marked.**
+  claim every n, span in @spans { span.is_true_to(@wheel(), n * @spacing_nm) }
+  claim @open_has_stall == @wheel().stops_in(@span_count * @spacing_nm)
   claim 0 <= @open_nm < @spacing_nm and @open_start <= @last_pulse
   // **A stopped car adds no road.** The spans add up to the distance that the pulses measured.
   claim @span_count * @spacing_nm + @open_nm == max(@pulse_count - 1, 0) * @pulse_nm
+
+pub spec fn Odometer.wheel(self) -> Wheel {
+  Wheel { pulses: @pulses, pulse_nm: @pulse_nm, spacing_nm: @spacing_nm, min_speed: @min_speed }
+}
+
+// Says that the span that begins at `start_nm` ends when the pulses say, and is marked if and only
+// if it was covered under the minimum speed or has a stop in it.
+pub spec fn Span.is_true_to(self, wheel: Wheel, start_nm: Int) -> Bool {
+  wheel.passes(start_nm + wheel.spacing_nm, @end)
+    and @is_too_slow == (wheel.is_slow(wheel.spacing_nm, @end - @start) or wheel.stops_in(start_nm))
+}
 
 pub fn Odometer.new(plan: Plan) -> Odometer {
   Odometer { pulse_nm: plan.pulse_nm, spacing_nm: plan.spacing_nm, min_speed: plan.min_speed }
@@ -39,6 +59,7 @@ pub fn Odometer.new(plan: Plan) -> Odometer {
 pub fn Odometer.push(edit self, time: Time) -> List<Span> {
   require time >= @last_pulse
   claim @pulse_count == old @pulse_count + 1 and @last_pulse == time
+  claim @pulses == old @pulses + [time]
   claim @span_count == old @span_count + result.size and @spans == old @spans + result
 
   // No time is left out between two spans, or is in both.
@@ -54,17 +75,37 @@ pub fn Odometer.push(edit self, time: Time) -> List<Span> {
   var spans = List<Span>()
   if @pulse_count == 0 {
     (@pulse_count, @last_pulse, @open_start) = (1, time, time)
+    @pulses = proof_only([time])
     return spans
   }
 
   is_stall = @has_stalled_by(time)
   longest_us = longest_time(@spacing_nm, @min_speed)
   var start = @open_start, has_stall = @open_has_stall or is_stall
+  spec before = @wheel()
+  spec wheel = before.after(time)
+  prove is_stall == before.is_stop(time - @last_pulse)
+  prove every n, span in @spans { span.is_true_to(wheel, n * @spacing_nm) } by {
+    prove n * @spacing_nm + @spacing_nm <= before.driven_nm()
+    passes_after(before, time, n * @spacing_nm + @spacing_nm, span.end)
+    stops_after(before, time, n * @spacing_nm)
+  }
+
+  proof stops_after(before, time, @span_count * @spacing_nm)
 
   // This is where the open span ends, measured from the last pulse.
   var end_nm = @spacing_nm - @open_nm
   while end_nm <= @pulse_nm {
+    invariant before.driven_nm() + end_nm == (@span_count + spans.size + 1) * @spacing_nm
+    invariant 0 < end_nm <= @pulse_nm + @spacing_nm
+    invariant (has_stall and end_nm < @pulse_nm + @spacing_nm)
+      == wheel.stops_in((@span_count + spans.size) * @spacing_nm)
+    invariant every i, span in spans { span.is_true_to(wheel, (@span_count + i) * @spacing_nm) }
+
     end = @last_pulse + ((time - @last_pulse).mul_div(end_nm, @pulse_nm, :floor) else never)
+    proof passes_after(before, time, before.driven_nm() + end_nm, end)
+    proof stops_after(before, time, before.driven_nm() + end_nm)
+    prove (end - start > longest_us) == wheel.is_slow(@spacing_nm, end - start)
     spans.push(Span { start, end, is_too_slow: has_stall or end - start > longest_us })
     (start, has_stall) = (end, is_stall)
     end_nm += @spacing_nm
@@ -74,6 +115,7 @@ pub fn Odometer.push(edit self, time: Time) -> List<Span> {
   (@open_start, @open_has_stall) = (start, has_stall and @open_nm > 0)
   (@pulse_count, @span_count, @last_pulse) = (@pulse_count + 1, @span_count + spans.size, time)
   @spans = proof_only(@spans + spans)
+  @pulses = proof_only(@pulses + [time])
   spans
 }
 

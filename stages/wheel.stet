@@ -1,0 +1,70 @@
+// What the wheel's pulses say about the road, in terms that only claims use.
+
+import ../settings { PulseLength, Spacing, Speed }
+
+// The time of every pulse so far, and the settings by which they're judged.
+pub spec data Wheel { pulses: [Int], pulse_nm: PulseLength, spacing_nm: Spacing, min_speed: Speed }
+
+// Says that the car had gone `distance_nm` at `time`, to the microsecond.
+pub spec fn Wheel.passes(self, distance_nm: Int, time: Int) -> Bool {
+  opaque
+  every k in 1..@pulses.size {
+    past_nm = distance_nm - (k - 1) * @pulse_nm
+    if 0 < past_nm <= @pulse_nm {
+      time == @pulses[k - 1] + (@pulses[k] - @pulses[k - 1]) * past_nm / @pulse_nm
+    }
+  }
+}
+
+// Says that covering a distance in this time is under the minimum speed.
+pub spec fn Wheel.is_slow(self, distance_nm: Int, microseconds: Int) -> Bool {
+  microseconds * @min_speed > distance_nm * 1_000_000
+}
+
+// Says that a wait for a pulse is too long for both a pulse's length and a spacing.
+pub spec fn Wheel.is_stop(self, microseconds: Int) -> Bool {
+  @is_slow(max(@pulse_nm, @spacing_nm), microseconds)
+}
+
+// Says that the spacing of road that begins at `start_nm` overlaps the road between a stop's
+// pulses.
+pub spec fn Wheel.stops_in(self, start_nm: Int) -> Bool {
+  opaque
+  any k in 1..@pulses.size {
+    (k - 1) * @pulse_nm < start_nm + @spacing_nm
+      and start_nm < k * @pulse_nm
+      and @is_stop(@pulses[k] - @pulses[k - 1])
+  }
+}
+
+pub spec fn Wheel.driven_nm(self) -> Int { (@pulses.size - 1) * @pulse_nm }
+
+pub spec fn Wheel.after(self, time: Int) -> Wheel { Wheel { ..self, pulses: @pulses + [time] } }
+
+// A pulse times the road since the one before it, and changes no earlier time.
+pub proof fn passes_after(wheel: Wheel, pulse: Int, distance_nm: Int, time: Int) {
+  require wheel.pulses.size > 0
+
+  spec last = wheel.pulses[wheel.pulses.size - 1]
+  spec past_nm = distance_nm - wheel.driven_nm()
+  claim if past_nm <= 0 and wheel.passes(distance_nm, time) {
+    wheel.after(pulse).passes(distance_nm, time)
+  }
+
+  claim if 0 < past_nm <= wheel.pulse_nm
+      and time == last + (pulse - last) * past_nm / wheel.pulse_nm {
+    wheel.after(pulse).passes(distance_nm, time)
+  }
+}
+
+// A late pulse is a stop in the road since the one before it, and nowhere else.
+pub proof fn stops_after(wheel: Wheel, pulse: Int, start_nm: Int) {
+  require wheel.pulses.size > 0
+
+  spec overlaps =
+    wheel.driven_nm() - wheel.spacing_nm < start_nm < wheel.driven_nm() + wheel.pulse_nm
+  spec is_late = wheel.is_stop(pulse - wheel.pulses[wheel.pulses.size - 1])
+  claim wheel.after(pulse).stops_in(start_nm)
+    == (wheel.stops_in(start_nm) or (overlaps and is_late))
+  claim if start_nm >= wheel.driven_nm() { not wheel.stops_in(start_nm) }
+}

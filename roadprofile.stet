@@ -5,9 +5,10 @@
 
 import ./settings { rounds_to }
 import ./stages/channel { Reading, Refusal, check_time }
+import ./stages/gaps { long_gaps_show }
 import ./stages/odometer { Odometer, Span }
 import ./stages/pipeline { Pipeline }
-import ./stages/points { counts_from }
+import ./stages/points { Point, counts_from, point_marks }
 import ./stages/sampler { Sampler }
 import ./stages/sections { Section }
 
@@ -46,6 +47,7 @@ pub type Profiler {
       and @sampler.max_gap_us == old @sampler.max_gap_us
       and (@pipeline.sections.is_finished or not old @pipeline.sections.is_finished)
   }
+  claim every pub method except [next_section] { identical(@profile(), (old self).profile()) }
   // **A stopped car adds no road.** Nothing but the wheel is counted as a pulse.
   claim every pub method except [push_pulses] {
     @odometer.pulse_count == old @odometer.pulse_count and @odometer.pulses == old @odometer.pulses
@@ -153,6 +155,11 @@ export fn Profiler.next_section(edit self) -> Section? {
     }
   }
 
+  // **Short bridges only.** That holds of all the sections so far, and so across their ends too.
+  claim identical(@profile(), (old self).profile() + (result?.points else []))
+  claim @pipeline.bridger.track().allows(point_marks(@profile()))
+  claim @pipeline.bridger.track().shows_long_gaps(point_marks(@profile()))
+
   // **Honest roughness.**
   claim if result is some(section) { section.roughness.counts_only_valid(section.points) }
 
@@ -162,8 +169,13 @@ export fn Profiler.next_section(edit self) -> Section? {
     @points_delivered() == @points_driven()
   }
 
-  @pipeline.next_section()
+  section = @pipeline.next_section()
+  proof long_gaps_show(@pipeline.bridger.track(), point_marks(@profile()))
+  section
 }
+
+// Every point that `next_section` has handed out.
+pub spec fn Profiler.profile(self) -> [Point] { @pipeline.sections.profile }
 
 // Returns how many points the wheel has covered so far.
 export fn Profiler.points_driven(self) -> Int {

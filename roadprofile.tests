@@ -2,7 +2,6 @@ import math { pi }
 import random
 import ./car { Recording, blank, pulse_length_m, record, record_troubles, wavy_road }
 import ./model { Rules }
-import ./stages/points { Point }
 import ./stages/sections { Stretch }
 
 const usual = default_settings(pulse_length_m)

@@ -3,6 +3,7 @@
 
 import ../settings { BridgeLength, Plan, Spacing }
 import ./cell { Cell, Margin, Quality, marks_of }
+import ./gaps { Track, allowed_after }
 
 // A laser that reports nothing as missing may always step this far between readings, or a spacing
 // if that's less. Otherwise a chosen length of 0 would make every step a gap.
@@ -21,7 +22,13 @@ pub type Bridger {
   pub readonly marks: ProofOnly<List<Quality>> = proof_only([]),
 }
   claim @cells.size == @marks.size + @held.size
-  claim every i in @marks.size..@cells.size { @cells[i].quality == :no_laser }
+  claim every i in @marks.size..@cells.size {
+    @cells[i].quality == :no_laser and @cells[i].sample is none
+  }
+  claim @margin_nm
+    == if @marks.last() == :measured { @cells[@marks.size - 1].sample?.after_nm } else { none }
+  // **Short bridges only.**
+  claim @track().allows(@marks)
   claim every i in 0..@marks.size { (@marks[i] == :too_slow) == (@cells[i].quality == :too_slow) }
   claim every cell in @held { cell.quality == :no_laser }
   claim @held.is_empty() or @margin_nm is not none
@@ -32,10 +39,8 @@ pub fn Bridger.new(plan: Plan) -> Bridger {
   Bridger { spacing_nm: plan.spacing_nm, max_nm: plan.max_bridge_nm }
 }
 
-// How far apart two good readings may be, if no cell between them is empty. The code mustn't share
-// this with the claims, or one slip would change both.
-spec fn Bridger.longest_step(self, has_missing_between: Bool) -> Int {
-  if has_missing_between { @max_nm } else { max(@max_nm, min(@spacing_nm, 25_000_000)) }
+pub spec fn Bridger.track(self) -> Track {
+  Track { cells: @cells, spacing_nm: @spacing_nm, max_nm: @max_nm }
 }
 
 // Takes the next cell, and returns those whose fate is now known.
@@ -43,12 +48,13 @@ pub fn Bridger.push(edit self, cell: Cell) -> List<Cell> {
   proved require cell.quality != :bridged
   proved require (cell.quality == :measured) == (cell.sample is not none)
   spec gap = old @held
+  spec track = (old self).track()
   spec hides_a_gap = cell.sample is some(sample)
-    and (sample.inner_gap_nm > (old self).longest_step(true)
-      or sample.inner_step_nm > (old self).longest_step(false)
+    and (sample.inner_gap_nm > track.longest_step(true)
+      or sample.inner_step_nm > track.longest_step(false)
       or (gap.is_empty()
         and old @margin_nm is some(margin)
-        and margin + sample.before_nm > (old self).longest_step(sample.follows_missing)))
+        and margin + sample.before_nm > track.longest_step(sample.follows_missing)))
   spec closes_a_short_gap = old @margin_nm is some(margin)
     and cell.sample is some(sample)
     and margin + gap.size * (old @spacing_nm) + sample.before_nm <= old @max_nm
@@ -72,6 +78,7 @@ pub fn Bridger.push(edit self, cell: Cell) -> List<Cell> {
   // However the gap is measured, no more than the chosen length of road is made up at once.
   claim result.count(each => each.quality == :bridged) * @spacing_nm <= @max_nm
 
+  proof allowed_after(track, cell, @marks)
   if cell.quality == :no_laser and @can_reach(@spacing_nm) {
     @cells = proof_only(@cells + [cell])
     @held.push(cell)
@@ -86,6 +93,15 @@ pub fn Bridger.push(edit self, cell: Cell) -> List<Cell> {
   }
 
   released.push(kept)
+  spec (from, to) = (@marks.size - 1, @cells.size)
+  prove if is_bridged and to > from + 1 {
+    track.after(cell).is_gap(from, to) and track.after(cell).is_short(from, to)
+  }
+
+  prove if is_bridged {
+    every i in from + 1..to { track.after(cell).is_in_short_gap(i) }
+  }
+
   @margin_nm = kept.sample?.after_nm
   @cells = proof_only(@cells + [cell])
   @marks = proof_only(@marks + marks_of(released))
@@ -118,7 +134,8 @@ pub fn Bridger.finish(edit self) -> List<Cell> {
   claim identical(result, old @held) and @held.is_empty()
   claim identical(@cells, old @cells) and @marks == old @marks + marks_of(result)
 
-  @margin_nm = none
+  // With no gap open, a bridge could still start from the last reading.
+  if not @held.is_empty() { @margin_nm = none }
   @marks = proof_only(@marks + marks_of(@held))
   replace(edit @held, [])
 }

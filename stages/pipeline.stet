@@ -4,7 +4,8 @@ import ../settings { Plan }
 import ./bridges { Bridger }
 import ./cell { Cell, keeps_marks, marks_of }
 import ./drift { DriftFilter }
-import ./points { Resampler }
+import ./gaps { allowed_if_kept }
+import ./points { Resampler, point_marks }
 import ./runs { RunFilter }
 import ./sections { Section, Sectioner }
 
@@ -62,11 +63,25 @@ pub fn Pipeline.finish(edit self) {
 
   var cells = @runs.push(@bridger.finish())
   cells.append(@runs.finish())
+  spec marks = @sections.marks() + @resampler.held + @drift.held_marks() + marks_of(cells)
+  prove keeps_marks(@bridger.marks, marks)
   var leveled = @drift.push(cells)
   leveled.append(@drift.finish())
   @sections.push(@resampler.push(leveled))
   @sections.push(@resampler.finish())
   @sections.finish()
+  prove @sections.marks() == marks
 }
 
-pub fn Pipeline.next_section(edit self) -> Section? { @sections.next() }
+pub fn Pipeline.next_section(edit self) -> Section? {
+  // **Short bridges only.**
+  claim @bridger.track().allows(point_marks(@sections.profile))
+
+  section = @sections.next()
+  spec later = point_marks(@sections.held.items())
+    + @resampler.held
+    + @drift.held_marks()
+    + marks_of(@runs.held)
+  proof allowed_if_kept(@bridger.track(), @bridger.marks, point_marks(@sections.profile), later)
+  section
+}

@@ -9,7 +9,7 @@ import ./stages/gaps { long_gaps_show }
 import ./stages/odometer { Odometer, Span }
 import ./stages/pipeline { Pipeline }
 import ./stages/points { Point, counts_from, point_marks }
-import ./stages/sampler { Sampler }
+import ./stages/sampler { Sampler, is_sampled_from, stays_sampled }
 import ./stages/sections { Section }
 
 pub type Settings = settings.Settings
@@ -37,6 +37,13 @@ pub type Profiler {
   claim every i, cell in @pipeline.bridger.cells {
     (cell.quality == :too_slow) == @odometer.spans[i].is_too_slow
   }
+  // **Short bridges only.** The gaps that are judged lie between readings that the caller gave.
+  claim every i, cell in @pipeline.bridger.cells {
+    is_sampled_from(cell, @sampler.laser.good, @odometer.spans[i], @sampler.spacing_nm)
+  }
+  claim every pub method except [push_laser] {
+    identical(@sampler.laser.reported, old @sampler.laser.reported)
+  }
   claim @sampler.spacing_nm == @odometer.spacing_nm == @pipeline.bridger.spacing_nm
   // A drive keeps its scale and its limits, and stays finished.
   claim every pub method {
@@ -58,6 +65,7 @@ export fn Profiler.new(chosen: Settings) -> Profiler fails BadSetting {
     result.points_driven() == 0
       and result.points_delivered() == 0
       and result.odometer.pulses.is_empty()
+      and result.sampler.laser.reported.is_empty()
   }
 
   // The scale and the limits that the other claims speak of are the ones that the caller chose.
@@ -83,9 +91,24 @@ export fn Profiler.new(chosen: Settings) -> Profiler fails BadSetting {
 export fn Profiler.push_laser(edit self, readings: [Reading]) fails Refusal {
   claim if fails { identical(self, old self) }
   claim @points_driven() == (old self).points_driven()
+  claim if succeeds {
+    identical(@sampler.laser.reported, old @sampler.laser.reported + readings)
+  }
 
   @check_unfinished()
   @sampler.laser.add(readings)
+  prove every i, cell in @pipeline.bridger.cells {
+    is_sampled_from(cell, @sampler.laser.good, @odometer.spans[i], @sampler.spacing_nm)
+  } by {
+    stays_sampled(
+      cell,
+      old @sampler.laser.good,
+      @sampler.laser.good,
+      @odometer.spans[i],
+      @sampler.spacing_nm,
+    )
+  }
+
   @advance()
 }
 

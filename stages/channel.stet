@@ -25,6 +25,30 @@ pub type Channel {
   // The instrument has reported everything up to and including this time.
   pub readonly through: Int = -1,
   was_last_missing: Bool = false,
+  // Every reading that has been taken, and those of them that were good.
+  pub readonly reported: ProofOnly<List<Reading>> = proof_only([]),
+  pub readonly good: ProofOnly<List<GoodReading>> = proof_only([]),
+}
+  claim @readings.size <= @good.size
+    and identical(@readings.items(), @good[@good.size - @readings.size..])
+  claim are_good_ones(@good, @reported) and @was_last_missing == ends_missing(@reported)
+  claim every i in 1..@good.size { @good[i - 1].time < @good[i].time }
+  claim if @good.last() is some(last) { last.time <= @through }
+
+// Says that `good` lists the readings that aren't NaN, and which of them came just after one that
+// is.
+pub spec fn are_good_ones(good: [GoodReading], reported: [Reading]) -> Bool {
+  last = reported.last() else return good.is_empty()
+  earlier = reported[..reported.size - 1]
+  if last.value.is_nan() { return are_good_ones(good, earlier) }
+  good.last() is some(kept)
+    and kept.time == last.time_us
+    and kept.follows_missing == ends_missing(earlier)
+    and are_good_ones(good[..good.size - 1], earlier)
+}
+
+spec fn ends_missing(reported: [Reading]) -> Bool {
+  reported.last() is some(last) and last.value.is_nan()
 }
 
 pub fn Channel.new(max_value: F64) -> Channel { Channel { max_value } }
@@ -32,22 +56,42 @@ pub fn Channel.new(max_value: F64) -> Channel { Channel { max_value } }
 // Adds all of a batch, or none of it.
 pub fn Channel.add(edit self, batch: [Reading]) fails Refusal {
   claim if fails { identical(self, old self) }
+  claim if succeeds { identical(@reported, old @reported + batch) }
+  claim (old @good).is_prefix_of(@good)
 
   var through = @through
   for index, reading in batch {
+    invariant through == if index == 0 { @through } else { batch[index - 1].time_us }
+    invariant every i in 0..index {
+      batch[i].time_us > if i == 0 { @through } else { batch[i - 1].time_us }
+        and batch[i].time_us <= through
+    }
+
+    invariant through >= @through
+
     through = check_time(reading.time_us, through, index)
     if reading.value.abs() > @max_value { fail Refusal.bad_value(index) }
   }
 
   @through = through
-  for reading in batch {
+  for at, reading in batch {
+    invariant identical(@reported, old @reported + batch[..at])
+    invariant (old @good).is_prefix_of(@good)
+    invariant @readings.size <= @good.size
+      and identical(@readings.items(), @good[@good.size - @readings.size..])
+    invariant every i in 1..@good.size { @good[i - 1].time < @good[i].time }
+    invariant if @good.last() is some(last) {
+      last.time <= if at == 0 { old @through } else { batch[at - 1].time_us }
+    }
+
+    invariant are_good_ones(@good, @reported) and @was_last_missing == ends_missing(@reported)
+
+    @reported = proof_only(@reported + [reading])
     follows_missing = replace(edit @was_last_missing, reading.value.is_nan())
     if reading.value.is_nan() { continue }
-    @readings.push_back(GoodReading {
-      time: reading.time_us,
-      value: reading.value,
-      follows_missing,
-    })
+    good = GoodReading { time: reading.time_us, value: reading.value, follows_missing }
+    @readings.push_back(good)
+    @good = proof_only(@good + [good])
   }
 }
 
@@ -60,5 +104,7 @@ pub fn check_time(time_us: Int, after: Int, index: Size) -> Time fails Refusal {
 
 // Forgets the readings from before `time`, apart from the last one, which is needed to interpolate.
 pub fn Channel.forget_before(edit self, time: Int) {
+  claim identical(@good, old @good) and identical(@reported, old @reported)
+
   while @readings.get(1) is some(next) and next.time <= time { @readings.pop_front() }
 }

@@ -30,20 +30,86 @@ pub fn Sampler.forget_before(edit self, time: Int) {
   @acceleration.forget_before(time)
 }
 
+// Says that a cell's sample has real readings where it says, and understates no gap among them.
+pub spec fn is_sampled_from(
+  cell: Cell,
+  good: [GoodReading],
+  span: Span,
+  spacing_nm: Spacing,
+) -> Bool {
+  opaque
+  sample = cell.sample else return true
+  any first in 0..good.size {
+    any end in first + 1..=good.size { describes(sample, good[first..end], span, spacing_nm) }
+  }
+}
+
+pub proof fn stays_sampled(
+  cell: Cell,
+  good: [GoodReading],
+  more: [GoodReading],
+  span: Span,
+  spacing_nm: Spacing,
+) {
+  require is_sampled_from(cell, good, span, spacing_nm), good.is_prefix_of(more)
+  claim is_sampled_from(cell, more, span, spacing_nm)
+
+  prove every first in 0..good.size {
+    every end in first + 1..=good.size { identical(good[first..end], more[first..end]) }
+  }
+}
+
+// Each distance is multiplied by the span's duration, and each time by its length, to compare them.
+spec fn describes(
+  sample: Sample,
+  readings: [GoodReading],
+  span: Span,
+  spacing_nm: Spacing,
+) -> Bool {
+  opaque
+  first = readings.first() else return false
+  last = readings.last() else return false
+  duration = span.end - span.start
+  span.start <= first.time
+    and last.time < span.end
+    and (first.time - span.start) * spacing_nm <= sample.before_nm * duration
+    and (span.end - last.time) * spacing_nm < (sample.after_nm + 1) * duration
+    and sample.follows_missing == first.follows_missing
+    and every i in 1..readings.size {
+      limit_nm = if readings[i].follows_missing {
+        sample.inner_gap_nm
+      } else {
+        sample.inner_step_nm
+      }
+
+      (readings[i].time - readings[i - 1].time) * spacing_nm <= limit_nm * duration
+    }
+}
+
 // Measures a span. Spans have to come in order, since this forgets the readings before each.
 pub fn Sampler.measure(edit self, span: Span) -> Cell {
   claim (result.quality == :too_slow) == span.is_too_slow
   claim (result.quality == :measured) == (result.sample is not none)
   claim result.quality != :bridged
+  claim identical(@laser.good, old @laser.good) and identical(@laser.reported, old @laser.reported)
+  claim is_sampled_from(result, @laser.good, span, @spacing_nm)
 
   @forget_before(span.start)
   if span.is_too_slow { return Cell { quality: :too_slow } }
 
   var motion = Motion {}, sums = Sums {}, time = span.start, next_ramp = 0, next_laser = 0
+  spec readings = @laser.readings.items()
+  prove every i in 1..readings.size { readings[i - 1].time < readings[i].time }
   while time < span.end {
+    invariant sums.count <= next_laser <= readings.size
+    invariant sums.is_of(readings[next_laser - sums.count..next_laser], span)
+
     ramp = @ramp_at(next_ramp, time) else return Cell { quality: :no_acceleration }
     end = min(ramp.end, span.end)
     while @laser.readings.get(next_laser) is some(reading) and reading.time < end {
+      invariant sums.count <= next_laser <= readings.size
+      invariant sums.is_of(readings[next_laser - sums.count..next_laser], span)
+
       next_laser += 1
       if reading.time < span.start { continue }
       body = ramp.advance(motion, seconds(reading.time - time))
@@ -55,7 +121,11 @@ pub fn Sampler.measure(edit self, span: Span) -> Cell {
   }
 
   if sums.count == 0 { return Cell { quality: :no_laser, motion } }
-  Cell { quality: :measured, motion, sample: sums.average(span, @spacing_nm) }
+  sample = sums.average(span, @spacing_nm)
+  spec end = @laser.good.size - readings.size + next_laser
+  prove identical(@laser.good[end - sums.count..end], readings[next_laser - sums.count..next_laser])
+  prove describes(sample, @laser.good[end - sums.count..end], span, @spacing_nm)
+  Cell { quality: :measured, motion, sample }
 }
 
 // The acceleration from now until the next reading, which is taken to change at a steady rate.
@@ -94,6 +164,20 @@ type Sums {
   inner_step_us: Int = 0,
 }
 
+// Says that these are the totals over some readings in a span, as far as their times go.
+spec fn Sums.is_of(self, readings: [GoodReading], span: Span) -> Bool {
+  first = readings.first() else return true
+  last = readings.last() else return true
+  span.start <= @first == first.time
+    and first.time <= last.time
+    and last.time == @last < span.end
+    and @follows_missing == first.follows_missing
+    and every i in 1..readings.size {
+      limit_us = if readings[i].follows_missing { @inner_gap_us } else { @inner_step_us }
+      readings[i].time - readings[i - 1].time <= limit_us
+    }
+}
+
 fn Sums.add(edit self, reading: GoodReading, delay: F64, height_m: F64) {
   if @count == 0 {
     (@first, @follows_missing) = (reading.time, reading.follows_missing)
@@ -111,6 +195,12 @@ fn Sums.add(edit self, reading: GoodReading, delay: F64, height_m: F64) {
 }
 
 fn Sums.average(self, span: Span, spacing_nm: Spacing) -> Sample {
+  claim every readings: List<GoodReading> {
+    if not readings.is_empty() and @is_of(readings, span) {
+      describes(result, readings, span, spacing_nm)
+    }
+  }
+
   count = F64(@count)
   delay = @delay / count
   Sample {
@@ -128,6 +218,10 @@ fn Sums.average(self, span: Span, spacing_nm: Spacing) -> Sample {
 
 // Returns how far the car goes in a part of a span's time.
 fn distance_in(span: Span, spacing_nm: Spacing, microseconds: Int) -> Margin {
+  claim if span.end > span.start {
+    0 <= result * (span.end - span.start) - microseconds * spacing_nm < span.end - span.start
+  }
+
   spacing_nm.mul_div(microseconds, span.end - span.start, :ceiling)
     else panic("a span that holds a reading takes some time")
 }

@@ -5,6 +5,7 @@
 
 import ./settings { rounds_to }
 import ./stages/channel { Reading, Refusal, check_time }
+import ./stages/figures { valid_heights }
 import ./stages/gaps { long_gaps_show }
 import ./stages/odometer { Odometer, Span }
 import ./stages/pipeline { Pipeline }
@@ -183,8 +184,12 @@ export fn Profiler.next_section(edit self) -> Section? {
   claim @pipeline.bridger.track().allows(point_marks(@profile()))
   claim @pipeline.bridger.track().shows_long_gaps(point_marks(@profile()))
 
-  // **Honest roughness.**
+  // **Honest roughness.** The figures themselves, to the last bit, are those of the valid points.
   claim if result is some(section) { section.roughness.counts_only_valid(section.points) }
+  claim if result is some(section) {
+    travels = @pipeline.sections.meter.iri().travels(@profile(), (old self).profile().size)
+    section.roughness.comes_from(valid_heights(section.points), travels)
+  }
 
   // No road is invented, and none is left behind at the end.
   claim @points_driven() == (old self).points_driven() and @points_delivered() <= @points_driven()
@@ -198,7 +203,7 @@ export fn Profiler.next_section(edit self) -> Section? {
 }
 
 // Every point that `next_section` has handed out.
-pub spec fn Profiler.profile(self) -> [Point] { @pipeline.sections.profile }
+pub spec fn Profiler.profile(self) -> [Point] { @pipeline.sections.profile() }
 
 // Returns how many points the wheel has covered so far.
 export fn Profiler.points_driven(self) -> Int {

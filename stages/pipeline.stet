@@ -49,7 +49,7 @@ pub fn Pipeline.push(edit self, cell: Cell) {
   proved require (cell.quality == :measured) == (cell.sample is not none)
   claim @cell_count == old @cell_count + 1 and not @sections.is_finished
   claim identical(@bridger.cells, old @bridger.cells + [cell])
-  claim identical(@sections.profile, old @sections.profile)
+  claim identical(@sections.profile(), (old self).sections.profile())
 
   @cell_count += 1
   @sections.push(@resampler.push(@drift.push(@runs.push(@bridger.push(cell)))))
@@ -59,7 +59,7 @@ pub fn Pipeline.push(edit self, cell: Cell) {
 pub fn Pipeline.finish(edit self) {
   claim @cell_count == old @cell_count and @sections.is_finished
   claim identical(@bridger.cells, old @bridger.cells)
-  claim identical(@sections.profile, old @sections.profile)
+  claim identical(@sections.profile(), (old self).sections.profile())
 
   var cells = @runs.push(@bridger.finish())
   cells.append(@runs.finish())
@@ -75,13 +75,13 @@ pub fn Pipeline.finish(edit self) {
 
 pub fn Pipeline.next_section(edit self) -> Section? {
   // **Short bridges only.**
-  claim @bridger.track().allows(point_marks(@sections.profile))
+  claim @bridger.track().allows(point_marks(@sections.profile()))
 
   section = @sections.next()
   spec later = point_marks(@sections.held.items())
     + @resampler.held
     + @drift.held_marks()
     + marks_of(@runs.held)
-  proof allowed_if_kept(@bridger.track(), @bridger.marks, point_marks(@sections.profile), later)
+  proof allowed_if_kept(@bridger.track(), @bridger.marks, point_marks(@sections.profile()), later)
   section
 }

@@ -1,6 +1,7 @@
 // Works out a section's roughness figures, from its valid points alone.
 
 import ../settings { Spacing }
+import ./figures { Iri, latest_run, sum_of_squares, total, valid_heights }
 import ./points { Point, meters }
 import ./quarter_car { QuarterCar, State }
 
@@ -28,7 +29,11 @@ pub type Meter {
   contact_m: F64,
   lead_in_points: Size,
   run: Run = Run {},
+  // Every point that has been rated.
+  pub readonly rated: ProofOnly<List<Point>> = proof_only([]),
 }
+  claim @run.remembers(latest_run(@rated), @iri())
+  claim every method { identical(@iri(), (old self).iri()) }
   // As in the standard, the contact patch is the nearest whole number of points to 250 mm, and a
   // tie rounds up. The lead-in is the fewest points that cover 11 m.
   claim -@spacing_nm < 2 * (@contact_points * @spacing_nm - 250_000_000) <= @spacing_nm
@@ -37,11 +42,33 @@ pub type Meter {
 // All that the meter remembers of the road.
 type Run { points: Size = 0, recent_heights: Deque<F64> = Deque(), state: State = State {} }
 
+spec fn Run.remembers(self, heights: [F64], iri: Iri) -> Bool {
+  @points == heights.size
+    and identical(@recent_heights.items(), heights[max(0, heights.size - iri.contact_points)..])
+    and identical(@state, iri.state_after(heights))
+}
+
 type Totals {
   squared_heights: F64 = 0.0,
   valid_points: Size = 0,
   travel: F64 = 0.0,
   iri_points: Size = 0,
+}
+
+spec fn Totals.are_of(self, heights: [F64], travels: [F64]) -> Bool {
+  identical(@squared_heights, sum_of_squares(heights))
+    and @valid_points == heights.size
+    and identical(@travel, total(travels))
+    and @iri_points == travels.size
+}
+
+pub spec fn Meter.iri(self) -> Iri {
+  Iri {
+    car: @car,
+    contact_points: @contact_points,
+    contact_m: @contact_m,
+    lead_in_points: @lead_in_points,
+  }
 }
 
 pub fn Meter.new(spacing_nm: Spacing) -> Meter {
@@ -58,9 +85,17 @@ pub fn Meter.new(spacing_nm: Spacing) -> Meter {
 // Rates the next section's points.
 pub fn Meter.rate(edit self, points: [Point]) -> Roughness {
   claim result.counts_only_valid(points)
+  claim identical(@rated, old @rated + points)
+  claim result.comes_from(valid_heights(points), @iri().travels(@rated, old @rated.size))
 
   var totals = Totals {}
-  for point in points { @add(point, edit totals) }
+  for at, point in points {
+    invariant identical(@rated, old @rated + points[..at]) and identical(@iri(), (old self).iri())
+    invariant totals.are_of(valid_heights(points[..at]), @iri().travels(@rated, old @rated.size))
+
+    @add(point, edit totals)
+  }
+
   Roughness {
     rms_height_m: mean(totals.squared_heights, totals.valid_points).map(square => square.sqrt()),
     valid_points: totals.valid_points,
@@ -77,7 +112,19 @@ pub spec fn Roughness.counts_only_valid(self, points: [Point]) -> Bool {
     and (@iri_m_km is none) == (@iri_points == 0)
 }
 
+// Says that the figures are the root mean square of these heights and the mean of these travels.
+pub spec fn Roughness.comes_from(self, heights: [F64], travels: [F64]) -> Bool {
+  @valid_points == heights.size
+    and @iri_points == travels.size
+    and (heights.is_empty()
+      or identical(@rms_height_m, some((sum_of_squares(heights) / F64(@valid_points)).sqrt())))
+    and (travels.is_empty()
+      or identical(@iri_m_km, some(total(travels) * 1000.0 / F64(@iri_points))))
+}
+
 fn Meter.add(edit self, point: Point, edit totals: Totals) {
+  claim identical(@rated, old @rated + [point])
+
   // **Honest roughness.** An invalid point adds nothing, and the car starts afresh after it, so the
   // step between the heights on its two sides isn't felt either.
   claim if point.quality is not :measured | :bridged {
@@ -87,6 +134,7 @@ fn Meter.add(edit self, point: Point, edit totals: Totals) {
       and identical(@run.state, State {})
   }
 
+  @rated = proof_only(@rated + [point])
   height_m = point.height_m else {
     @run = Run {}
     return

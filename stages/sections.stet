@@ -3,6 +3,7 @@
 import ../settings { Plan, PointCount, Spacing }
 import ./bumps { Bump, BumpFinder }
 import ./cell { Quality }
+import ./figures { valid_heights }
 import ./points { Point, counts_from, meters, point_marks }
 import ./roughness { Meter, Roughness }
 
@@ -24,17 +25,15 @@ pub data Stretch { start_m: F64, end_m: F64, reason: Quality }
 
 pub type Sectioner {
   spacing_nm: Spacing,
-  meter: Meter,
+  pub readonly meter: Meter,
   finder: BumpFinder,
   pub readonly section_points: PointCount,
   // How many points have been handed out.
   pub readonly delivered: Size = 0,
   pub readonly held: Deque<Point> = Deque(),
   pub readonly is_finished: Bool = false,
-  // Every point that has been handed out.
-  pub readonly profile: ProofOnly<List<Point>> = proof_only([]),
 }
-  claim @profile.size == @delivered
+  claim @profile().size == @delivered
   claim every i in 0..@held.size { @held[i].index == @delivered + i }
 
 pub fn Sectioner.new(plan: Plan) -> Sectioner {
@@ -46,13 +45,17 @@ pub fn Sectioner.new(plan: Plan) -> Sectioner {
   }
 }
 
+// Every point that has been handed out.
+pub spec fn Sectioner.profile(self) -> [Point] { @meter.rated }
+
 // The mark of every point that has come in.
-pub spec fn Sectioner.marks(self) -> [Quality] { point_marks(@profile + @held.items()) }
+pub spec fn Sectioner.marks(self) -> [Quality] { point_marks(@profile() + @held.items()) }
 
 pub fn Sectioner.push(edit self, points: [Point]) {
   proved require counts_from(points, @delivered + @held.size)
   claim @held.size == old @held.size + points.size
-  claim @marks() == (old self).marks() + point_marks(points) and identical(@profile, old @profile)
+  claim @marks() == (old self).marks() + point_marks(points)
+    and identical(@profile(), (old self).profile())
 
   for at, point in points {
     invariant identical(@held.items(), old @held.items() + points[..at])
@@ -72,8 +75,12 @@ pub fn Sectioner.finish(edit self) {
 pub fn Sectioner.next(edit self) -> Section? {
   claim @delivered + @held.size == old (@delivered + @held.size) and @marks() == (old self).marks()
   claim identical(
-    @profile,
-    if result is some(section) { old @profile + section.points } else { old @profile },
+    @profile(),
+    if result is some(section) {
+      (old self).profile() + section.points
+    } else {
+      (old self).profile()
+    },
   )
   claim if result is some(section) {
     counts_from(section.points, old @delivered)
@@ -81,6 +88,10 @@ pub fn Sectioner.next(edit self) -> Section? {
       and section.points.size == min(@section_points, old @held.size)
       and section.points.size > 0
       and section.roughness.counts_only_valid(section.points)
+      and section.roughness.comes_from(
+        valid_heights(section.points),
+        @meter.iri().travels(@profile(), old @delivered),
+      )
   } else {
     @delivered == old @delivered and (@held.is_empty() or not @is_finished)
   }
@@ -92,7 +103,6 @@ pub fn Sectioner.next(edit self) -> Section? {
   points = take_first(edit @held, count)
   start = @delivered
   @delivered += count
-  @profile = proof_only(@profile + points)
   Section {
     start_m: meters(F64(start), @spacing_nm),
     end_m: meters(F64(@delivered), @spacing_nm),

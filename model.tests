@@ -45,7 +45,7 @@ pub fn Rules.qualities(self, drive: Recording) -> List<Quality> {
 }
 
 // Returns when the car reached the start of a point.
-fn Rules.time_at(self, pulses: [Int], point: Int) -> Int {
+pub fn Rules.time_at(self, pulses: [Int], point: Int) -> Int {
   (pulse, past_mm) = (point * @spacing_mm / @pulse_mm, point * @spacing_mm % @pulse_mm)
   if past_mm == 0 { return pulses[pulse] }
   pulses[pulse] + (pulses[pulse + 1] - pulses[pulse]) * past_mm / @pulse_mm

@@ -350,6 +350,37 @@ test "on a troubled drive, every point is marked as a plain model says" (seed: u
   }
 }
 
+// Changes each good reading that's at least `margin_us` outside all of some ranges of time.
+fn spoil_outside(edit readings: [Reading], ranges: [(Int, Int)], margin_us: Int) {
+  for edit reading in readings {
+    next = ranges.get(ranges.partition_point(((_, end)) => end + margin_us <= reading.time_us))
+    if next is some((start, _)) and start - margin_us <= reading.time_us { continue }
+    reading.value -= 7.0
+  }
+}
+
+test "whatever is read in an invalid stretch of any kind, no figure or height changes" (seed: u64) {
+  set_time_limit(120s)
+  var rng = random.new(seed)
+  rules = random_rules(edit rng)
+  recording = record_troubles(rules.pulse_mm, edit rng)
+  sections = rebuild(recording, settings_for(rules))
+  valid_times = points_of(sections)
+    .filter(point => point.height_m is not none)
+    .map(
+      point => (
+        rules.time_at(recording.pulses, point.index),
+        rules.time_at(recording.pulses, point.index + 1),
+      )
+    )
+
+  // An acceleration just outside valid road is needed, to interpolate up to that road's edge.
+  var spoiled = copy recording
+  spoil_outside(edit spoiled.laser, valid_times, 0)
+  spoil_outside(edit spoiled.acceleration, valid_times, rules.max_acceleration_gap_ms * 1000)
+  expect rebuild(spoiled, settings_for(rules)) == sections
+}
+
 test "a standing car's readings aren't kept" {
   var profiler = Profiler.new(usual)
   profiler.push_pulses(if each(false, true) { [0, 1000, 2000, 3000] } else { List<Int>() }, 0)

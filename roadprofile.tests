@@ -44,6 +44,13 @@ test "the road comes back without the car's bounce, at a steady or a changing sp
   expect worst_error(sections, 0.0, 400.0, wavy_road) < 0.002
 }
 
+test "gravity doesn't show as road at a wide spacing, where the body falls far within a point" {
+  recording = record(20, t => 14.0 * t + 8.0 * t.sin(), _ => 0.0)
+  sections = rebuild(recording, Settings { ..usual, spacing_m: 0.5 })
+  expect invalid_of(sections).is_empty()
+  expect worst_error(sections, 0.0, 300.0, _ => 0.0) < 0.00005
+}
+
 test "a stop adds no road, and is marked" {
   pause = each(1, 30)
   recording =

@@ -96,3 +96,46 @@ test "a setting that's out of range is named" {
   expect Settings { ..usual, bump_height_m: bad }.plan() fails :bump_height_m
   expect Settings { ..usual, bump_length_m: bad }.plan() fails :bump_length_m
 }
+
+// Returns a value just under a range, or just over it.
+fn beside(low: F64, high: F64, is_over: Bool) -> F64 {
+  if is_over { high + 1e-9 } else { low - 1e-9 }
+}
+
+test "a setting that's only just out of range is refused" {
+  is_over = each(false, true)
+  expect Settings {
+    ..usual,
+    pulse_length_m: beside(0.00001, 10.0, is_over),
+  }.plan() fails :pulse_length_m
+
+  expect Settings { ..usual, spacing_m: beside(0.001, 0.5, is_over) }.plan() fails :spacing_m
+  expect Settings {
+    ..usual,
+    section_length_m: beside(1.0, 10_000.0, is_over),
+  }.plan() fails :section_length_m
+
+  expect Settings {
+    ..usual,
+    min_speed_m_s: beside(0.1, 100.0, is_over),
+  }.plan() fails :min_speed_m_s
+
+  expect Settings { ..usual, max_bridge_m: beside(0.0, 100.0, is_over) }.plan() fails :max_bridge_m
+  expect Settings {
+    ..usual,
+    max_acceleration_gap_s: beside(0.0001, 1.0, is_over),
+  }.plan() fails :max_acceleration_gap_s
+
+  expect Settings {
+    ..usual,
+    cutoff_wavelength_m: beside(10.0, 1000.0, is_over),
+  }.plan() fails :cutoff_wavelength_m
+
+  expect Settings { ..usual, min_run_m: beside(0.0, 1000.0, is_over) }.plan() fails :min_run_m
+  expect Settings {
+    ..usual,
+    bump_height_m: beside(0.0001, 1.0, is_over),
+  }.plan() fails :bump_height_m
+
+  expect Settings { ..usual, bump_length_m: beside(0.5, 20.0, is_over) }.plan() fails :bump_length_m
+}

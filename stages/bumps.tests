@@ -34,6 +34,17 @@ test "a bump has to reach the notable height, and is one bump until it falls bel
   expect peaks_of([0, 0, 0, 0, 20, 7, 30, 0, 0, 0, 0]) == [4, 6]
 }
 
+test "exactly half the notable height is still part of a bump, and a flat top peaks at its start" {
+  var finder = BumpFinder.new(Settings { pulse_length_m: 0.01, bump_height_m: 0.5 }.plan())
+  for index, height_m in [0.0, 0.0, 0.0, 0.0, 0.25, 0.5, 0.5, 0.0, 0.0, 0.0, 0.0, 0.0, 0.0] {
+    finder.push(Point { index, position_m: 0.0, quality: :measured, height_m })
+  }
+
+  finder.finish()
+  [bump] = finder.take_before(13) else panic("not one bump")
+  expect bump.start_m == 0.1 and bump.end_m == 0.175 and bump.peak_index == 5
+}
+
 test "a dip is told apart from the bump beside it" {
   expect bumps_of([0, 0, 0, 0, 20, -30, 0, 0, 0, 0]).map(bump => bump.height_m) == [0.02, -0.03]
 }

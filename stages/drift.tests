@@ -47,6 +47,13 @@ test "gravity leaves no trace from the first point on, however the speed changes
   for height in heights_of(cells) { expect height.abs() < 1e-6 }
 }
 
+test "a tiny change of speed isn't used to fit the road's own waves" {
+  steady = heights_of(cells_of(2400, 9.81, _ => 20.0, x => wave(x, 60.0)))
+  wavering =
+    heights_of(cells_of(2400, 9.81, x => 20.0 + 0.01 * (x / 15.0).sin(), x => wave(x, 60.0)))
+  for i in 0..2400 { expect wavering[i].is_near(steady[i], 1e-4) }
+}
+
 test "a hill is removed while the speed changes" {
   cells = cells_of(2000, 9.81, x => 20.0 + 5.0 * (x / 40.0).sin(), x => 0.05 * x - x * x / 10_000.0)
   for height in heights_of(cells) { expect height.abs() < 0.005 }

@@ -18,4 +18,13 @@ test "values that disagree are averaged by weight, and spare terms are left out"
   expect fit.solve() == [2.0, 0.0, 0.0, 0.0, 0.0]
 }
 
+test "a term that repeats an earlier one doesn't spoil those after it" {
+  var fit = Fit.new()
+  for x in [-1.0, 0.0, 0.0, 1.0] {
+    fit.add([1.0, x, x, x * x, 0.0], 2.0 + 3.0 * x + 4.0 * x * x, 1.0)
+  }
+
+  expect fit.solve() == [2.0, 3.0, 0.0, 4.0, 0.0]
+}
+
 expect Fit.new().solve() == [0.0; term_count]

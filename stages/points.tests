@@ -20,6 +20,12 @@ test "readings that are off center are moved to the middle of their cell" {
   expect heights_of(cells) == [some(0.5), some(1.5), some(2.5), some(3.5)]
 }
 
+test "a height lies between the readings on its two sides, and is never carried on past them" {
+  offset = each(0.1, 0.45)
+  heights = heights_of([measured(0.5, 0.0), measured(offset, 1.0), measured(0.5, 0.0)])
+  expect (heights[1] else 0.0).is_near(1.0 / (1.5 - offset), 1e-12)
+}
+
 test "a bridge is a straight line between its two sides" {
   cells = [measured(0.5, 1.0), unread(:bridged), unread(:bridged), measured(0.5, 4.0)]
   expect heights_of(cells) == [some(1.0), some(2.0), some(3.0), some(4.0)]

@@ -36,3 +36,20 @@ test "invalid stretches are listed by reason, and end with their section" {
 
   expect sectioner.next()?.invalid == [Stretch { start_m: 2.0, end_m: 2.25, reason: :too_slow }]
 }
+
+test "a bump is listed in the section where it peaks, even at a section's edge or the drive's end" {
+  peak = each(7, 8, 15, 16, 21)
+  var sectioner = sectioner_with("")
+  for index in 0..24 {
+    height_m = if index == peak { 0.05 } else { 0.0 }
+    sectioner.push([
+      Point { index, position_m: (F64(index) + 0.5) / 4.0, quality: :measured, height_m },
+    ])
+  }
+
+  sectioner.finish()
+  for number in 0..3 {
+    section = sectioner.next() else panic("a section is missing")
+    expect section.bumps.map(bump => Int(bump.peak_index)) == [peak].filter(i => i / 8 == number)
+  }
+}

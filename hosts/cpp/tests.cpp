@@ -74,6 +74,26 @@ static void mistakes_are_named_and_change_nothing() {
   EXPECT(profiler.points_driven() == 1 && profiler.points_delivered() == 1);
 }
 
+static void each_bad_setting_gets_its_own_name() {
+  std::pair<double Settings::*, std::string> fields[] = {
+      {&Settings::pulse_length_m, "pulse_length_m"},
+      {&Settings::spacing_m, "spacing_m"},
+      {&Settings::section_length_m, "section_length_m"},
+      {&Settings::min_speed_m_s, "min_speed_m_s"},
+      {&Settings::max_bridge_m, "max_bridge_m"},
+      {&Settings::max_acceleration_gap_s, "max_acceleration_gap_s"},
+      {&Settings::cutoff_wavelength_m, "cutoff_wavelength_m"},
+      {&Settings::min_run_m, "min_run_m"},
+      {&Settings::bump_height_m, "bump_height_m"},
+      {&Settings::bump_length_m, "bump_length_m"},
+  };
+  for (auto [field, name] : fields) {
+    Settings settings = default_settings(0.025);
+    settings.*field = -1;
+    EXPECT(message_of<BadSetting>([&] { Profiler{settings}; }) == name + " is out of range");
+  }
+}
+
 static void a_thread_for_each_instrument_gives_the_same_profile() {
   Car car([](double t) { return std::max(0.0, 12 + 14 * wave(t / 20)); }, wavy_road);
   std::vector<Batch> batches;
@@ -133,6 +153,7 @@ static void a_long_drive_stays_accurate_and_keeps_up() {
 int main() {
   the_road_comes_back_without_the_bounce();
   mistakes_are_named_and_change_nothing();
+  each_bad_setting_gets_its_own_name();
   a_thread_for_each_instrument_gives_the_same_profile();
   a_long_drive_stays_accurate_and_keeps_up();
   std::puts("The C++ tests passed.");

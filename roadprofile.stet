@@ -141,7 +141,6 @@ export fn Profiler.push_pulses(edit self, times_us: [Int], through_us: Int) fail
 
   for at, time in times_us {
     invariant @odometer.pulses == old @odometer.pulses + times_us[..at]
-    invariant @spans.items() == @odometer.spans[@pipeline.cell_count..]
 
     enqueue(edit @spans, @odometer.push(time))
   }

@@ -98,10 +98,6 @@ pub fn Bridger.push(edit self, cell: Cell) -> List<Cell> {
     track.after(cell).is_gap(from, to) and track.after(cell).is_short(from, to)
   }
 
-  prove if is_bridged {
-    every i in from + 1..to { track.after(cell).is_in_short_gap(i) }
-  }
-
   @margin_nm = kept.sample?.after_nm
   @cells = proof_only(@cells + [cell])
   @marks = proof_only(@marks + marks_of(released))

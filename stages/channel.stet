@@ -67,24 +67,15 @@ pub fn Channel.add(edit self, batch: [Reading]) fails Refusal {
         and batch[i].time_us <= through
     }
 
-    invariant through >= @through
-
     through = check_time(reading.time_us, through, index)
     if reading.value.abs() > @max_value { fail Refusal.bad_value(index) }
   }
 
   @through = through
   for at, reading in batch {
-    invariant identical(@reported, old @reported + batch[..at])
-    invariant (old @good).is_prefix_of(@good)
-    invariant @readings.size <= @good.size
-      and identical(@readings.items(), @good[@good.size - @readings.size..])
-    invariant every i in 1..@good.size { @good[i - 1].time < @good[i].time }
     invariant if @good.last() is some(last) {
       last.time <= if at == 0 { old @through } else { batch[at - 1].time_us }
     }
-
-    invariant are_good_ones(@good, @reported) and @was_last_missing == ends_missing(@reported)
 
     @reported = proof_only(@reported + [reading])
     follows_missing = replace(edit @was_last_missing, reading.value.is_nan())

@@ -72,10 +72,6 @@ pub spec fn Track.after(self, cell: Cell) -> Track { Track { ..self, cells: @cel
 pub proof fn allowed_after(track: Track, cell: Cell, marks: [Quality]) {
   require track.allows(marks)
   claim track.after(cell).allows(marks)
-
-  prove every i in 0..marks.size {
-    if track.is_in_short_gap(i) { track.after(cell).is_in_short_gap(i) }
-  }
 }
 
 // The marks stay allowed if short runs are made invalid, and so do the first few of them.

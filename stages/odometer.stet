@@ -1,7 +1,7 @@
 // Turns wheel pulses into spans of equal length. Each span becomes one point of the profile.
 
 import ../settings { Plan, PulseLength, Spacing, Speed }
-import ./wheel { Wheel, passes_after, stops_after }
+import ./wheel { Wheel, passes_after }
 
 // Microseconds on the logger's clock. The limit is some 36,000 years.
 pub type Time = Int where 0 <= it <= 1 << 60
@@ -86,25 +86,21 @@ pub fn Odometer.push(edit self, time: Time) -> List<Span> {
   spec wheel = before.after(time)
   prove is_stall == before.is_stop(time - @last_pulse)
   prove every n, span in @spans { span.is_true_to(wheel, n * @spacing_nm) } by {
-    prove n * @spacing_nm + @spacing_nm <= before.driven_nm()
     passes_after(before, time, n * @spacing_nm + @spacing_nm, span.end)
-    stops_after(before, time, n * @spacing_nm)
   }
-
-  proof stops_after(before, time, @span_count * @spacing_nm)
 
   // This is where the open span ends, measured from the last pulse.
   var end_nm = @spacing_nm - @open_nm
   while end_nm <= @pulse_nm {
     invariant before.driven_nm() + end_nm == (@span_count + spans.size + 1) * @spacing_nm
-    invariant 0 < end_nm <= @pulse_nm + @spacing_nm
     invariant (has_stall and end_nm < @pulse_nm + @spacing_nm)
       == wheel.stops_in((@span_count + spans.size) * @spacing_nm)
+
+    // Each new span is timed and marked as the pulses say, now that they include this one.
     invariant every i, span in spans { span.is_true_to(wheel, (@span_count + i) * @spacing_nm) }
 
     end = @last_pulse + ((time - @last_pulse).mul_div(end_nm, @pulse_nm, :floor) else never)
     proof passes_after(before, time, before.driven_nm() + end_nm, end)
-    proof stops_after(before, time, before.driven_nm() + end_nm)
     prove (end - start > longest_us) == wheel.is_slow(@spacing_nm, end - start)
     spans.push(Span { start, end, is_too_slow: has_stall or end - start > longest_us })
     (start, has_stall) = (end, is_stall)

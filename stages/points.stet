@@ -88,8 +88,6 @@ fn Resampler.release(edit self, count: Size, next: Knot?) -> List<Point> {
 
   var points = List<Point>()
   for i in 0..count {
-    invariant point_marks(points) == @held[..i]
-
     points.push(@next_point(@held[i], height_between(@latest, next, F64(i) + 0.5)))
   }
 

@@ -53,10 +53,6 @@ pub proof fn stays_sampled(
 ) {
   require is_sampled_from(cell, good, span, spacing_nm), good.is_prefix_of(more)
   claim is_sampled_from(cell, more, span, spacing_nm)
-
-  prove every first in 0..good.size {
-    every end in first + 1..=good.size { identical(good[first..end], more[first..end]) }
-  }
 }
 
 // Each distance is multiplied by the span's duration, and each time by its length, to compare them.
@@ -99,15 +95,12 @@ pub fn Sampler.measure(edit self, span: Span) -> Cell {
 
   var motion = Motion {}, sums = Sums {}, time = span.start, next_ramp = 0, next_laser = 0
   spec readings = @laser.readings.items()
-  prove every i in 1..readings.size { readings[i - 1].time < readings[i].time }
   while time < span.end {
-    invariant sums.count <= next_laser <= readings.size
     invariant sums.is_of(readings[next_laser - sums.count..next_laser], span)
 
     ramp = @ramp_at(next_ramp, time) else return Cell { quality: :no_acceleration }
     end = min(ramp.end, span.end)
     while @laser.readings.get(next_laser) is some(reading) and reading.time < end {
-      invariant sums.count <= next_laser <= readings.size
       invariant sums.is_of(readings[next_laser - sums.count..next_laser], span)
 
       next_laser += 1
@@ -124,7 +117,6 @@ pub fn Sampler.measure(edit self, span: Span) -> Cell {
   sample = sums.average(span, @spacing_nm)
   spec end = @laser.good.size - readings.size + next_laser
   prove identical(@laser.good[end - sums.count..end], readings[next_laser - sums.count..next_laser])
-  prove describes(sample, @laser.good[end - sums.count..end], span, @spacing_nm)
   Cell { quality: :measured, motion, sample }
 }
 

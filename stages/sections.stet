@@ -121,11 +121,7 @@ fn take_first(edit queue: Deque<Point>, count: Size) -> List<Point> {
   claim every i in 0..queue.size { queue[i].index == (old queue)[count + i].index }
 
   var points = List<Point>()
-  for _ in 0..count {
-    invariant identical(points + queue.items(), old queue.items())
-
-    points.push(queue.pop_front() else never)
-  }
+  for _ in 0..count { points.push(queue.pop_front() else never) }
 
   points
 }

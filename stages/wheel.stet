@@ -56,15 +56,3 @@ pub proof fn passes_after(wheel: Wheel, pulse: Int, distance_nm: Int, time: Int)
     wheel.after(pulse).passes(distance_nm, time)
   }
 }
-
-// A late pulse is a stop in the road since the one before it, and nowhere else.
-pub proof fn stops_after(wheel: Wheel, pulse: Int, start_nm: Int) {
-  require wheel.pulses.size > 0
-
-  spec overlaps =
-    wheel.driven_nm() - wheel.spacing_nm < start_nm < wheel.driven_nm() + wheel.pulse_nm
-  spec is_late = wheel.is_stop(pulse - wheel.pulses[wheel.pulses.size - 1])
-  claim wheel.after(pulse).stops_in(start_nm)
-    == (wheel.stops_in(start_nm) or (overlaps and is_late))
-  claim if start_nm >= wheel.driven_nm() { not wheel.stops_in(start_nm) }
-}

@@ -45,7 +45,9 @@ pub type Profiler {
   claim every pub method except [push_laser] {
     identical(@sampler.laser.reported, old @sampler.laser.reported)
   }
+  // Gaps and roughness are judged at the same spacing as the road was cut into.
   claim @sampler.spacing_nm == @odometer.spacing_nm == @pipeline.bridger.spacing_nm
+  claim @pipeline.sections.meter.spacing_nm == @odometer.spacing_nm
   // A drive keeps its scale and its limits, and stays finished.
   claim every pub method {
     @odometer.pulse_nm == old @odometer.pulse_nm

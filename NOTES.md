@@ -9,8 +9,9 @@
   least that far from the median of the road around it. A lone step from one level to another is
   neither, and shows only in the heights and the roughness.
 - **When is a silent laser missing readings?** The library isn't told the laser's rate, and a bridge
-  of 0 mustn't make every step a gap. So a step of up to 25 mm, or a spacing if that's less, is taken
-  as ordinary unless it has a NaN in it. A laser that steps farther needs `max_bridge_m` to cover that.
+  of 0 mustn't make every step a gap. So a step of up to 25 mm, or a spacing if that's less, is
+  taken as ordinary unless it has a NaN in it. A laser that steps farther needs a `max_bridge_m` at
+  least as long as its step.
 - **Can the car reverse?** Pulses have no direction here, so each one is a step forward. The logger
   has to leave out those from reversing, or from a sensor that chatters while the car stands.
 
@@ -30,9 +31,7 @@
   position is the middle of that. Less than a spacing at the end of a drive gives no point.
 - Speed is judged for each point, and exactly the minimum is fast enough. A stop marks every point
   that touches the road between its two pulses.
-- A laser gap is measured from the last good reading to the next, and exactly the chosen length is
-  bridged. Readings that never came count as missing, unless they leave no more than 25 mm unread,
-  and no more than a spacing.
+- A laser gap of exactly the chosen length is bridged.
 - A point with at least one good reading is `measured`, unless a gap that's too long lies within it,
   or between it and a measured point just before. It's then `no_laser`.
 - A gap at the start or end of a drive, or beside a slow stretch or an acceleration gap, isn't

@@ -76,8 +76,10 @@ int main() {
 | `bump_length_m` | 4 | The longest bump that's looked for |
 
 A laser gap runs from one good reading to the next, whether those between were NaN or never came.
-The one exception matters only if `max_bridge_m` is under 25 mm: a step with no NaN in it isn't a
-gap if it's within both 25 mm and a spacing.
+If a long one leaves no point without a reading, the point in which it ends is `no_laser`, unless
+the one in which it begins is already invalid. There's one exception, which matters only if
+`max_bridge_m` is under 25 mm: a step with no NaN in it isn't a gap if it's within both 25 mm and a
+spacing.
 
 dist/c/roadprofile.h has each setting's range, and describes every field of a section.
 
@@ -97,22 +99,37 @@ readings from a 16 kHz laser took 2.2 s and 5 MB.
   point's number into meters is only tested.
 - **A stopped car adds no road.** The number of points depends only on the number of pulses and on
   two settings.
-- **Short bridges only.** The stage that chooses bridges bridges a gap whole or not at all, and only
-  if the readings on its two sides are within the chosen length. Working out where those readings
-  were is only tested, and so is catching a long gap that leaves no point without a reading.
-- **Honest roughness.** A section's figures count no invalid point, and a section with no valid
-  points has no figures. An invalid point leaves the running totals as they were, and clears what
-  the IRI's simulated car remembers. That readings from an invalid stretch don't reach the heights
-  beside it is only tested.
-- **Slow is marked.** The odometer marks every spacing that took longer than the minimum speed
-  allows. That the mark reaches the output, and that faster road isn't marked, is only tested.
+- **Short bridges only.** In the sections that you get, and across their ends, a `bridged` point
+  lies between two of your good readings that are within `max_bridge_m` of each other. A `measured`
+  point has good readings, with no long gap among them or back to a `measured` point just before it.
+  So no point wholly inside a long gap is valid, and the gap leaves at least one point invalid.
+  Distances take the speed as steady within a point, and are good to a nanometer. These are only
+  tested: that every good reading is found and counted, that short gaps do come out `bridged`, and
+  the heights that a bridge is given.
+- **Honest roughness.** A section's RMS height is worked out from the heights of its valid points
+  and nothing else. Its IRI is the mean over those valid points that are past their run's first
+  11 m, and each of those depends only on the heights in its own run of valid road. With no such
+  points, there's no figure. The contact patch is the nearest whole number of points to 250 mm. That
+  the simulated car is the standard's is only tested, and so is that readings from an invalid
+  stretch don't reach the heights beside it.
+- **Slow is marked.** A point in a section is `too_slow` if and only if your pulses put it under
+  `min_speed_m_s`, or it touches the road between a stop's two pulses. Times are interpolated
+  between pulses, to the microsecond. A stop is a wait that's too slow for both a pulse's length
+  and a spacing. That a section's `invalid` list matches its points is only tested.
+- The pulse length, spacing, minimum speed, bridge length and acceleration gap are the ones that you
+  chose, to the nearest nanometer or microsecond, and stay so for the whole drive.
 - A batch that's refused changes nothing.
 
 ## What's only tested
-All of the floating-point work is tested and not proved, on simulated drives and not on a real car:
-the heights against known roads, the IRI against the standard's coefficients and the theory for sine
-waves, and the bumps against a plain median. So are turning the settings into whole units, getting
-the same profile from any batching, and the C++ wrapper, with a thread for each instrument.
+That the heights and the figures are accurate is tested and not proved, on simulated drives and not
+on a real car: the heights against known roads, the IRI against the standard's coefficients, the
+theory for sine waves and a plain simulation at several spacings, and the bumps against a plain
+median.
+
+Every point's mark, including `no_acceleration` and `too_short`, is compared with a plain model
+(model.tests) on random drives with crawls, stops and dropouts. Also only tested are turning the
+other settings into numbers of points, getting the same profile from any batching, and the C++
+wrapper, with a thread for each instrument.
 
 That only a valid point has a height is checked as each point is made. Some indexes and ranges are
 checked at run time too. A failed check would be a bug in the library, and would abort the process,
@@ -121,4 +138,4 @@ as running out of memory does.
 ## Where things are
 roadprofile.stet has the exports, and settings.stet the settings. Readings pass through stages/ in
 this order: channel and odometer, sampler, bridges, runs, drift, points, and sections, which uses
-roughness and bumps.
+roughness and bumps. The terms that the claims use are in wheel, gaps and figures, which never run.

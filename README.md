@@ -118,7 +118,7 @@ readings from a 16 kHz laser took 2.2 s and 5 MB.
   and a spacing. That a section's `invalid` list matches its points is only tested.
 - The pulse length, spacing, minimum speed, bridge length and acceleration gap are the ones that you
   chose, to the nearest nanometer or microsecond, and stay so for the whole drive.
-- A batch that's refused changes nothing.
+- A batch that's refused changes nothing. That a good batch is accepted is only tested.
 
 ## What's only tested
 That the heights and the figures are accurate is tested and not proved, on simulated drives and not

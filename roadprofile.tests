@@ -241,6 +241,12 @@ test "a gap in the accelerations is invalid, and so is a short run after it" {
   ]
 }
 
+test "the car's shaking during a 25 ms dropout of the accelerometer doesn't show as road" {
+  var recording = record(30, t => 6.0 * t, _ => 0.0)
+  blank(edit recording.acceleration, 14_999_000, 15_022_000)
+  expect worst_error(rebuild(recording), 0.0, 180.0, _ => 0.0) < 0.005
+}
+
 test "pulses alone still give every position" {
   recording = Recording { ..record(1, t => 20.0 * t, wavy_road), laser: [], acceleration: [] }
   expect invalid_of(rebuild(recording))

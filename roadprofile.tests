@@ -247,6 +247,25 @@ test "the car's shaking during a 25 ms dropout of the accelerometer doesn't show
   expect worst_error(rebuild(recording), 0.0, 180.0, _ => 0.0) < 0.005
 }
 
+// The accelerometer gives from 96 to 769 readings a second, and the car goes at 5.1 to 20.1 m/s.
+test "by default, no dropout of the accelerometer puts 5 mm of false road in a valid point" (
+  seed: u64,
+) {
+  set_time_limit(120s)
+  var rng = random.new(seed)
+  (speed_m_s, step_us) = (5.1 + 15.0 * rng.float().powi(3), 1300 * rng.between(1, 8))
+  var recording = record(16, t => speed_m_s * t, _ => 0.0)
+  recording.acceleration.retain(reading => reading.time_us % step_us == 0)
+  chosen = Settings { ..usual, spacing_m: 0.25 }
+
+  // With no dropout it's all valid, up to the last acceleration.
+  expect invalid_of(rebuild(recording, chosen)).all(stretch => stretch.start_m > 15.9 * speed_m_s)
+
+  start_us = rng.between(6_000_000, 10_000_000)
+  blank(edit recording.acceleration, start_us, start_us + rng.below(30_000))
+  expect worst_error(rebuild(recording, chosen), 0.0, 400.0, _ => 0.0) < 0.005
+}
+
 test "pulses alone still give every position" {
   recording = Recording { ..record(1, t => 20.0 * t, wavy_road), laser: [], acceleration: [] }
   expect invalid_of(rebuild(recording))

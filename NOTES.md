@@ -12,6 +12,9 @@
   of 0 mustn't make every step a gap. So a step of up to 25 mm, or a spacing if that's less, is
   taken as ordinary unless it has a NaN in it. A laser that steps farther needs a `max_bridge_m` at
   least as long as its step.
+- **How fast is the accelerometer?** The default `max_acceleration_gap_s` of 12 ms lets one of 100 Hz
+  work, and so lets a faster one's dropout leave a few millimeters of false road unmarked. At 5 ms
+  that would be under 0.3 mm, but an accelerometer under 200 Hz would need the setting raised.
 - **Can the car reverse?** Pulses have no direction here, so each one is a step forward. The logger
   has to leave out those from reversing, or from a sensor that chatters while the car stands.
 

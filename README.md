@@ -69,7 +69,7 @@ int main() {
 | `section_length_m` | 100 | The length of a section |
 | `min_speed_m_s` | 5 | Slower road is `too_slow` |
 | `max_bridge_m` | 0.3 | A longer gap in the laser's readings is `no_laser` |
-| `max_acceleration_gap_s` | 0.025 | A longer gap in the accelerations is `no_acceleration` |
+| `max_acceleration_gap_s` | 0.012 | A longer gap in the accelerations is `no_acceleration` |
 | `min_run_m` | 20 | A shorter run of good road is `too_short` |
 | `cutoff_wavelength_m` | 90 | Longer waves are removed, along with the drift |
 | `bump_height_m` | 0.015 | The smallest bump or dip that's reported |
@@ -89,6 +89,11 @@ cutoff keep their height to about 1%, and one at the cutoff keeps 71%. Near the 
 valid road, long waves are less exact. The demo's plain road is within 0.2 mm in the middle of a long
 run, and within 5 mm at an end. Heights on the two sides of an invalid stretch don't share a level.
 The car's pitch and roll aren't measured, so hard braking or cornering adds long waves.
+
+The body's motion is guessed during a dropout of the accelerometer that's too short to be marked.
+In a car that shakes by 0.5 g at 11 Hz, that leaves up to 4 mm of false road with the default
+`max_acceleration_gap_s`, and eight times as much with twice that. So set it just above your
+accelerometer's own step. The default suits one of 100 Hz.
 
 With the default settings, a section is ready about 170 m after the car has left it. 100 km of
 readings from a 16 kHz laser took 2.2 s and 5 MB.

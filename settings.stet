@@ -11,8 +11,9 @@ pub data Settings {
   min_speed_m_s: F64 = 5.0,
   // The longest distance between two good laser readings that's bridged, from 0 to 100.
   max_bridge_m: F64 = 0.3,
-  // The longest time between two accelerations that's trusted, from 0.0001 to 1.
-  max_acceleration_gap_s: F64 = 0.025,
+  // The longest time between two accelerations that's trusted, from 0.0001 to 1. The false road
+  // that a dropout leaves grows with the cube of its length, so keep this as short as you can.
+  max_acceleration_gap_s: F64 = 0.012,
   // Longer waves than this are removed along with the drift. From 10 to 1,000.
   cutoff_wavelength_m: F64 = 90.0,
   // The shortest run of good road in which drift can be told from the road, from 0 to 1,000.

@@ -3,7 +3,7 @@ const usual = Settings { pulse_length_m: 0.002 }
 test "the usual settings become whole numbers" {
   plan = usual.plan()
   expect plan.pulse_nm == 2_000_000 and plan.spacing_nm == 25_000_000
-  expect plan.max_bridge_nm == 300_000_000 and plan.max_acceleration_gap_us == 25_000
+  expect plan.max_bridge_nm == 300_000_000 and plan.max_acceleration_gap_us == 12_000
   expect plan.section_points == 4000 and plan.cutoff_points == 3600
   expect plan.min_run_points == 800 and plan.bump_points == 160
 }

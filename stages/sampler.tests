@@ -5,7 +5,7 @@ import ./channel { Reading }
 const span = Span { start: 10_000, end: 14_000, is_too_slow: false }
 
 fn sampler_with(laser: [(Int, F64)], acceleration: [(Int, F64)]) -> Sampler {
-  var sampler = Sampler.new(Settings { pulse_length_m: 0.01 }.plan())
+  var sampler = Sampler.new(Settings { pulse_length_m: 0.01, max_acceleration_gap_s: 0.025 }.plan())
   sampler.laser.add(laser.map(((time_us, value)) => Reading { time_us, value }))
   sampler.acceleration.add(acceleration.map(((time_us, value)) => Reading { time_us, value }))
   sampler

@@ -103,6 +103,22 @@ test "a hump across two sections is reported once, and so is a pothole" {
   expect speed_hump.start_m < 100.0
 }
 
+test "on the side of a long wave, a hump is found at its full height, with no dip beside it" {
+  // The wave's slope there is 1%.
+  height_m = each(0.075, 0.025)
+  road = record(
+    20,
+    t => 20.0 * t,
+    x => {
+      0.1 * (pi * (x - 200.0) / 30.0).sin() + height_m * hump(x, 200.0, 3.7)
+    },
+  )
+
+  bumps = rebuild(road).flat_map(section => section.bumps)
+  expect bumps.size == 1
+  expect bumps[0].peak_m.is_near(200.0, 0.1) and bumps[0].height_m.is_near(height_m, 0.002)
+}
+
 test "a bridge follows the road and not the body" {
   // At this speed the gap lasts for 50 ms, in which the body strays 0.6 mm from a straight line.
   var recording = record(10, t => 5.5 * t, _ => 0.0)

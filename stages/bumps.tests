@@ -1,3 +1,5 @@
+import math { pi }
+import random
 import ../settings { Settings }
 
 // The points are a quarter of a meter apart, and the window reaches four to each side. A height of
@@ -51,6 +53,56 @@ test "a dip is told apart from the bump beside it" {
 
 test "a slope isn't a bump, even at the ends of a run" {
   expect peaks_of([0, 20, 40, 60, 80, 100, 120, 140, 160, 180, 200, none, 500, 400]).is_empty()
+}
+
+// Finds the bumps in 30 m of road, with the default settings.
+fn bumps_along(road: fn(F64) -> F64) -> List<Bump> {
+  var finder = BumpFinder.new(Settings { pulse_length_m: 0.01 }.plan())
+  for index in 0..1200 {
+    position_m = (F64(index) + 0.5) * 0.025
+    finder.push(Point { index, position_m, quality: :measured, height_m: road(position_m) })
+  }
+
+  finder.finish()
+  finder.take_before(1200)
+}
+
+type Shape = rounded | pointed | flat_topped
+
+// Returns the height of a bump that's 1 high in its middle, where `u` is 0, and ends at -1 and 1.
+fn Shape.height_at(self, u: F64) -> F64 {
+  if u.abs() >= 1.0 { return 0.0 }
+  match self {
+    :rounded => (pi * u / 2.0).cos().powi(2)
+    :pointed => 1.0 - u.abs()
+    :flat_topped => min(1.0, 3.0 - 3.0 * u.abs())
+  }
+}
+
+test "a lone bump or dip is found once, at its full height, on any slope" (
+  shape: Shape,
+  seed: u64,
+) {
+  set_time_limit(120s)
+  var rng = random.new(seed)
+  (slope, length_m) = (0.2 * (rng.float() - 0.5), 0.1 + 3.9 * rng.float())
+  height_m = (0.016 + 0.1 * rng.float()) * if rng.chance(0.5) { 1.0 } else { -1.0 }
+  middle_m = (F64(rng.between(400, 800)) + 0.5) * 0.025
+  bumps = bumps_along(x => slope * x + height_m * shape.height_at(2.0 * (x - middle_m) / length_m))
+  expect bumps.size == 1
+  expect bumps[0].height_m.is_near(height_m, 1e-9)
+  expect bumps[0].peak_m.is_near(middle_m, length_m / 3.0 + 1e-9)
+}
+
+test "tilting a rough road changes none of its bumps, even at the ends of a run" (seed: u64) {
+  set_time_limit(120s)
+  var rng = random.new(seed)
+  slope = 0.2 * (rng.float() - 0.5)
+  waves = List.filled_by(6, _ => (0.02 * rng.float(), 0.3 + 9.0 * rng.float()))
+  level = bumps_along(x => waves.sum(((size, rate)) => size * (rate * x).sin()))
+  tilted = bumps_along(x => slope * x + waves.sum(((size, rate)) => size * (rate * x).sin()))
+  expect tilted.map(bump => bump.peak_index) == level.map(bump => bump.peak_index)
+  for i, bump in tilted { expect bump.height_m.is_near(level[i].height_m, 1e-9) }
 }
 
 test "bumps agree with a plain median" (heights_mm: List<i8?>) {

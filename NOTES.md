@@ -6,8 +6,9 @@
 - **Which roughness figures?** The spec names none. Each section has the International Roughness
   Index (IRI) and the RMS height.
 - **What makes a bump notable?** The caller chooses a height. A rise or a dip counts if it's at
-  least that far from the median of the road around it. A lone step from one level to another is
-  neither, and shows only in the heights and the roughness.
+  least that far from the median of the road around it, once that road's slope is taken out. So a
+  sharp change of grade counts. A lone step from one level to another is neither, and shows only in
+  the heights and the roughness.
 - **When is a silent laser missing readings?** The library isn't told the laser's rate, and a bridge
   of 0 mustn't make every step a gap. So a step of up to 25 mm, or a spacing if that's less, is
   taken as ordinary unless it has a NaN in it. A laser that steps farther needs a `max_bridge_m` at
@@ -41,8 +42,8 @@
   bridged.
 - Bridged points are valid, and count toward the roughness figures.
 - The IRI leaves out the first 11 m of each run of valid road, and carries on across sections.
-- A bump is listed once, in the section where it peaks. One at the very end of a run may be missed,
-  since there's no road beyond it to compare with.
+- A bump is listed once, in the section where it peaks. One within `bump_length_m` of the end of a
+  run may be missed or come out low, since there's little road beyond it to compare with.
 - A laser distance beyond 10 m either way, or an acceleration beyond 10,000 m/s², is taken for a
   mistake, and its batch is refused. The logger has to turn a sensor's own error codes into NaN.
 - `finish` may be called more than once. A new drive needs a new Profiler.

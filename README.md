@@ -17,7 +17,7 @@ Part of what it prints:
     500 to 600 m: IRI 1.44 m/km, RMS 5.4 mm, 90% valid
       too_slow from 515.0 to 525.0 m
     600 to 700 m: IRI 3.67 m/km, RMS 10.2 mm, 100% valid
-      bump of 69 mm at 620.0 m
+      bump of 71 mm at 620.0 m
 
 To ship the library, write `release` in place of `build`. test/hosts.sh runs the C++ tests.
 
@@ -129,7 +129,7 @@ readings from a 16 kHz laser took 2.2 s and 5 MB.
 That the heights and the figures are accurate is tested and not proved, on simulated drives and not
 on a real car: the heights against known roads, the IRI against the standard's coefficients, the
 theory for sine waves and a plain simulation at several spacings, and the bumps against a plain
-median.
+median and against known shapes on slopes.
 
 Every point's mark, including `no_acceleration` and `too_short`, is compared with a plain model
 (model.tests) on random drives with crawls, stops and dropouts. Also only tested are turning the
@@ -143,4 +143,5 @@ as running out of memory does.
 ## Where things are
 roadprofile.stet has the exports, and settings.stet the settings. Readings pass through stages/ in
 this order: channel and odometer, sampler, bridges, runs, drift, points, and sections, which uses
-roughness and bumps. The terms that the claims use are in wheel, gaps and figures, which never run.
+roughness, bumps and window. The terms that the claims use are in wheel, gaps and figures, which
+never run.

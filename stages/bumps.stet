@@ -1,8 +1,10 @@
 // Finds bumps and dips, by comparing each point with the median of the road around it. A mean would
-// be pulled up by a large bump, and would show a false dip on each side of it.
+// be pulled up by a large bump, and would show a false dip on each side of it. On a slope the
+// median would too, so the slope is taken out first.
 
 import ../settings { Plan, PointCount, Spacing }
 import ./points { Point, meters }
+import ./window { Window, median_slope }
 
 pub data Bump {
   // Where the road is at least half the notable height from its surroundings. This may reach into
@@ -16,15 +18,22 @@ pub data Bump {
   height_m: F64,
 }
 
+// The slope is measured in steps that are much shorter than the longest bump, but are long enough
+// that the road's texture doesn't swamp it.
+const steps_per_reach = 16
+
+// The slope changes slowly, and a new one means sorting the window again.
+const refreshes_per_reach = 4
+
 pub type BumpFinder {
   spacing_nm: Spacing,
   notable_m: F64,
   // How many points the window has on each side of its middle. Near the ends of a run it shrinks on
-  // both sides, since a lopsided window would take a slope for a bump.
+  // both sides, since a lopsided window would take a step or a curve for a bump.
   reach: PointCount,
-  // The latest heights of the current run, in the road's order and in order of height.
-  window: Deque<F64> = Deque(),
-  sorted: List<F64> = [],
+  // A run's first heights, which wait until there are enough of them to tell its slope.
+  opening: Deque<F64> = Deque(),
+  window: Window = Window.new(),
   // The index of the next point to be compared with its surroundings.
   next_index: Size = 0,
   // A rise or a dip that hasn't ended yet, and may not turn out to be notable.
@@ -44,16 +53,23 @@ pub fn BumpFinder.push(edit self, point: Point) {
     return
   }
 
-  @window.push_back(height_m)
-  @sorted.insert(@sorted.partition_point(other => other < height_m), height_m)
-  if @window.size > 2 * @reach + 1 { @drop_oldest() }
+  if @window.heights.is_empty() {
+    @opening.push_back(height_m)
+    if @opening.size == 2 * @reach + 1 { @begin_run() }
+    return
+  }
+
+  @window.push(height_m)
+  @window.drop_oldest()
+  if @window.moved >= @reach / refreshes_per_reach { @window.set_slope(@slope_of(@window.heights)) }
   @judge_middle()
 }
 
 // Ends the current run.
 pub fn BumpFinder.finish(edit self) {
-  while not @window.is_empty() {
-    @drop_oldest()
+  if not @opening.is_empty() { @begin_run() }
+  while not @window.heights.is_empty() {
+    @window.drop_oldest()
     @judge_middle()
   }
 
@@ -76,15 +92,22 @@ pub fn BumpFinder.take_before(edit self, index: Int) -> List<Bump> {
   bumps
 }
 
-fn BumpFinder.drop_oldest(edit self) {
-  oldest = @window.pop_front() else panic("the window isn't empty")
-  _ = @sorted.remove(@sorted.partition_point(other => other < oldest))
+fn BumpFinder.begin_run(edit self) {
+  @window.set_slope(@slope_of(@opening))
+  while @opening.pop_front() is some(height_m) {
+    @window.push(height_m)
+    @judge_middle()
+  }
+}
+
+fn BumpFinder.slope_of(self, heights: Deque<F64>) -> F64 {
+  median_slope(heights, max(1, @reach / steps_per_reach))
 }
 
 // Each time that the window changes to an odd size, its middle has moved on by one point.
 fn BumpFinder.judge_middle(edit self) {
-  if @window.size % 2 == 0 { return }
-  height_m = @window[@window.size / 2] - @sorted[@sorted.size / 2]
+  if @window.heights.size % 2 == 0 { return }
+  height_m = @window.middle_height()
   index = @next_index
   @next_index += 1
 

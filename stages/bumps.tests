@@ -105,18 +105,39 @@ test "tilting a rough road changes none of its bumps, even at the ends of a run"
   for i, bump in tilted { expect bump.height_m.is_near(level[i].height_m, 1e-9) }
 }
 
-test "bumps agree with a plain median" (heights_mm: List<i8?>) {
-  heights: List<Int?> = heights_mm.map(height => height.map(mm => Int(mm) * 16))
-  bumps = bumps_of(heights)
-  for index, height in heights {
-    var reach = 0
-    while reach < 4
-        and [index - reach - 1, index + reach + 1].all(i => heights.get(i) is some(some(_))) {
-      reach += 1
-    }
+test "a lone step is no bump, on any slope" {
+  (slope, step_m) = (each(0.0, 0.03, -0.03), each(0.1, -0.1))
+  at_m = each(1.0, 15.0, 29.0)
+  expect bumps_along(x => slope * x + if x > at_m { step_m } else { 0.0 }).is_empty()
+}
 
-    around = heights[index - reach..index + reach + 1].filter_map(each => each).sorted()
-    is_notable = height is some(mm) and mm != around[reach]
+test "a spike is found even in a run of three points" {
+  expect peaks_of([0, each(20, -20), 0]) == [1]
+}
+
+// Returns the median rise over the nine points of a run that are nearest to `index`.
+fn plain_slope(run: [Int], index: Int) -> Int {
+  nearest = run[(index - 4).clamp(0, max(0, run.size - 9))..].first_items(9)
+  rises = List.filled_by(nearest.size - 1, i => nearest[i + 1] - nearest[i]).sorted()
+  if rises.is_empty() { 0 } else { (rises[(rises.size - 1) / 2] + rises[rises.size / 2]) / 2 }
+}
+
+// With these heights, a point is either at the median or a notable height from it.
+test "bumps agree with a plain median" (heights_mm: List<i8?>) {
+  heights: List<Int?> = heights_mm.map(height => height.map(mm => Int(mm) * 32))
+  var are_notable = List<Bool>()
+  for chunk in heights.chunks_by(height => height is none) {
+    run = chunk.filter_map(height => height)
+    if run.is_empty() { are_notable.grow_by(chunk.size, false) }
+    for index, mm in run {
+      (reach, slope) = (min(4, min(index, run.size - 1 - index)), plain_slope(run, index))
+      around = List.filled_by(2 * reach + 1, i => run[index - reach + i] - slope * (i - reach))
+      are_notable.push(mm != around.sorted()[reach])
+    }
+  }
+
+  bumps = bumps_of(heights)
+  for index, is_notable in are_notable {
     middle_m = (F64(index) + 0.5) / 4.0
     expect bumps.count(bump => bump.start_m < middle_m < bump.end_m) == Int(is_notable)
   }

@@ -171,6 +171,21 @@ test "readings that never came are a gap, even within one point" {
     == [Stretch { start_m: 40.0, end_m: 40.5, reason: :no_laser }]
 }
 
+test "a point that's mostly in a long gap is invalid, even if the gap shows in the next one" {
+  // The last good reading is at 40.02 m, and the next is at 41.48 m.
+  var recording = record(4, t => 20.0 * t, wavy_road)
+  blank(edit recording.laser, 2_001_001, 2_074_000)
+  expect invalid_of(rebuild(recording, Settings { ..usual, spacing_m: 0.5, max_bridge_m: 0.05 }))
+    == [Stretch { start_m: 40.0, end_m: 41.5, reason: :no_laser }]
+}
+
+test "a long gap at the start of a drive is marked, even within one point" {
+  var recording = record(4, t => 20.0 * t, wavy_road)
+  blank(edit recording.laser, 0, 24_000)
+  expect invalid_of(rebuild(recording, Settings { ..usual, spacing_m: 0.5 }))
+    == [Stretch { start_m: 0.0, end_m: 0.5, reason: :no_laser }]
+}
+
 test "with no bridging, the laser may still step 25 mm from one reading to the next" {
   // At this speed the readings are 12.5 mm apart.
   var recording = record(2, t => 25.0 * t, wavy_road)

@@ -28,11 +28,13 @@ pub spec fn Track.is_short(self, from: Int, to: Int) -> Bool {
   before.after_nm + (to - from - 1) * @spacing_nm + after.before_nm <= limit_nm
 }
 
-// Says that a cell has good readings, with no long gap among them.
+// Says that a cell has good readings, and that no long stretch of it is without one.
 pub spec fn Track.is_read(self, i: Int) -> Bool {
   @cells.get(i)?.sample is some(sample)
     and sample.inner_gap_nm <= @longest_step(true)
     and sample.inner_step_nm <= @longest_step(false)
+    and sample.before_nm <= @longest_step(false)
+    and sample.after_nm <= @longest_step(false)
 }
 
 // Says that a cell lies in a gap that may be bridged.

@@ -36,8 +36,6 @@
 - Speed is judged for each point, and exactly the minimum is fast enough. A stop marks every point
   that touches the road between its two pulses.
 - A laser gap of exactly the chosen length is bridged.
-- A point with at least one good reading is `measured`, unless a gap that's too long lies within it,
-  or between it and a measured point just before. It's then `no_laser`.
 - A gap at the start or end of a drive, or beside a slow stretch or an acceleration gap, isn't
   bridged.
 - Bridged points are valid, and count toward the roughness figures.

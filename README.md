@@ -75,11 +75,11 @@ int main() {
 | `bump_height_m` | 0.015 | The smallest bump or dip that's reported |
 | `bump_length_m` | 4 | The longest bump that's looked for |
 
-A laser gap runs from one good reading to the next, whether those between were NaN or never came.
-If a long one leaves no point without a reading, the point in which it ends is `no_laser`, unless
-the one in which it begins is already invalid. There's one exception, which matters only if
-`max_bridge_m` is under 25 mm: a step with no NaN in it isn't a gap if it's within both 25 mm and a
-spacing.
+A laser gap runs from one good reading to the next, whether those between were NaN or never came. A
+point is `no_laser` if a long gap takes all of it, or more of it than `max_bridge_m`. If a long gap
+would still leave no invalid point, the one in which it ends is `no_laser`. There's one exception,
+which matters only if `max_bridge_m` is under 25 mm. A stretch that's within both 25 mm and a
+spacing is always allowed at a point's edge, or as a step with no NaN in it.
 
 dist/c/roadprofile.h has each setting's range, and describes every field of a section.
 
@@ -106,11 +106,11 @@ readings from a 16 kHz laser took 2.2 s and 5 MB.
   two settings.
 - **Short bridges only.** In the sections that you get, and across their ends, a `bridged` point
   lies between two of your good readings that are within `max_bridge_m` of each other. A `measured`
-  point has good readings, with no long gap among them or back to a `measured` point just before it.
-  So no point wholly inside a long gap is valid, and the gap leaves at least one point invalid.
-  Distances take the speed as steady within a point, and are good to a nanometer. These are only
-  tested: that every good reading is found and counted, that short gaps do come out `bridged`, and
-  the heights that a bridge is given.
+  point has good readings, and no long stretch without one, either within it or back to a `measured`
+  point just before it. So no point wholly inside a long gap is valid, and the gap leaves at least
+  one point invalid. Distances take the speed as steady within a point, and are good to a nanometer.
+  These are only tested: that every good reading is found and counted, that short gaps do come out
+  `bridged`, and the heights that a bridge is given.
 - **Honest roughness.** A section's RMS height is worked out from the heights of its valid points
   and nothing else. Its IRI is the mean over those valid points that are past their run's first
   11 m, and each of those depends only on the heights in its own run of valid road. With no such

@@ -84,6 +84,17 @@ fn first_from(readings: [Reading], time_us: Int) -> Int {
 }
 
 fn Rules.judge_gaps(self, spots: [Spot], edit qualities: [Quality]) {
+  // A point is lost if too much of it lies before its first reading, or after its last.
+  longest_nm = max(@max_bridge_mm, min(@spacing_mm, 25)) * 1_000_000
+  for in_point in spots.chunks_by(spot => spot.point) {
+    (first, last) = (in_point[0], in_point[in_point.size - 1])
+    (start_nm, end_nm) =
+      (first.point * @spacing_mm * 1_000_000, (first.point + 1) * @spacing_mm * 1_000_000)
+    if first.position_nm - start_nm > longest_nm or end_nm - last.position_nm > longest_nm {
+      qualities[first.point] = :no_laser
+    }
+  }
+
   // A long gap that leaves no point empty costs the point in which it ends.
   for i in 1..spots.size {
     (from, to) = (spots[i - 1], spots[i])

@@ -52,6 +52,8 @@ pub fn Bridger.push(edit self, cell: Cell) -> List<Cell> {
   spec hides_a_gap = cell.sample is some(sample)
     and (sample.inner_gap_nm > track.longest_step(true)
       or sample.inner_step_nm > track.longest_step(false)
+      or sample.before_nm > track.longest_step(false)
+      or sample.after_nm > track.longest_step(false)
       or (gap.is_empty()
         and old @margin_nm is some(margin)
         and margin + sample.before_nm > track.longest_step(sample.follows_missing)))
@@ -104,13 +106,12 @@ pub fn Bridger.push(edit self, cell: Cell) -> List<Cell> {
   released
 }
 
-// Says whether a gap that's too long lies within this cell, or between it and a measured neighbor
-// before it. Such a gap leaves no cell empty, and would otherwise be averaged over unnoticed.
+// Says whether too long a stretch of this cell has no reading, or too long a gap lies between it
+// and a measured neighbor before it. Either would otherwise be averaged over unnoticed.
 fn Bridger.hides_long_gap(self, cell: Cell) -> Bool {
   sample = cell.sample else return false
-  if @is_long_gap(sample.inner_gap_nm, true) or @is_long_gap(sample.inner_step_nm, false) {
-    return true
-  }
+  unread_nm = max(sample.inner_step_nm, max(sample.before_nm, sample.after_nm))
+  if @is_long_gap(sample.inner_gap_nm, true) or @is_long_gap(unread_nm, false) { return true }
 
   if not @held.is_empty() { return false }
   @margin_nm is some(margin) and @is_long_gap(margin + sample.before_nm, sample.follows_missing)

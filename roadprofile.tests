@@ -66,6 +66,12 @@ test "a crawl is marked from its start to its end" {
     == [Stretch { start_m: 40.0, end_m: 48.0, reason: :too_slow }]
 }
 
+test "exactly the minimum speed is fast enough, even if a point's time isn't whole microseconds" {
+  // The pulses are exactly 2,800 microseconds apart, and a point takes 3,571.4.
+  recording = record(5, t => 7.0 * t, wavy_road)
+  expect invalid_of(rebuild(recording, Settings { ..usual, min_speed_m_s: 7.0 })).is_empty()
+}
+
 test "whatever is read during a crawl, no figure or height changes" {
   recording = record(6, t => 20.0 * t - 16.0 * (t - 2.0).clamp(0.0, 2.0), wavy_road)
   var wild = copy recording

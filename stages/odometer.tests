@@ -24,6 +24,27 @@ test "the minimum speed itself is fast enough" {
   expect slow_marks(0.0125, [0, 2500, 5000, 7500, 10_001]) == [false, true]
 }
 
+test "at a steady speed, every span is slow or none is, however near the minimum" (
+  pulse_tenths_mm: u8,
+  spacing_mm: u8,
+  speed_m_s: u8,
+) {
+  (pulse_um, min_speed) = (Int(pulse_tenths_mm) * 100 + 100, Int(speed_m_s) % 40 + 1)
+  settings = Settings {
+    pulse_length_m: F64(pulse_um) / 1e6,
+    spacing_m: F64(Int(spacing_mm) + 1) / 1000.0,
+    min_speed_m_s: F64(min_speed),
+  }
+
+  wait_us = pulse_um / min_speed + each(-1, 0, 1)
+  var odometer = Odometer.new(settings.plan())
+  for pulse in 0..3000 {
+    for span in odometer.push(pulse * wait_us) {
+      expect span.is_too_slow == (wait_us * min_speed > pulse_um)
+    }
+  }
+}
+
 test "one late pulse doesn't make a span slow" {
   expect slow_marks(0.005, [0, 100, 200, 4000, 4100, 4200]) == [false]
 }

@@ -118,8 +118,8 @@ readings from a 16 kHz laser took 2.2 s and 5 MB.
   the simulated car is the standard's is only tested, and so is that readings from an invalid
   stretch don't reach the heights beside it.
 - **Slow is marked.** A point in a section is `too_slow` if and only if your pulses put it under
-  `min_speed_m_s`, or it touches the road between a stop's two pulses. Times are interpolated
-  between pulses, to the microsecond. A stop is a wait that's too slow for both a pulse's length
+  `min_speed_m_s`, or it touches the road between a stop's two pulses. The speed is taken as
+  steady between two pulses. A stop is a wait that's too slow for both a pulse's length
   and a spacing. That a section's `invalid` list matches its points is only tested.
 - The pulse length, spacing, minimum speed, bridge length and acceleration gap are the ones that you
   chose, to the nearest nanometer or microsecond, and stay so for the whole drive.

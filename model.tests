@@ -22,7 +22,7 @@ pub fn Rules.qualities(self, drive: Recording) -> List<Quality> {
   var qualities = List.filled(count, Quality.no_laser), spots = List<Spot>()
   for point in 0..count {
     (start, end) = (@time_at(drive.pulses, point), @time_at(drive.pulses, point + 1))
-    if (end - start) * @min_speed_m_s > @spacing_mm * 1000 or @touches_stop(drive.pulses, point) {
+    if @is_slow(drive.pulses, point) or @touches_stop(drive.pulses, point) {
       qualities[point] = :too_slow
     } else if not @follows_body(drive.acceleration, start, end) {
       qualities[point] = :no_acceleration
@@ -49,6 +49,16 @@ pub fn Rules.time_at(self, pulses: [Int], point: Int) -> Int {
   (pulse, past_mm) = (point * @spacing_mm / @pulse_mm, point * @spacing_mm % @pulse_mm)
   if past_mm == 0 { return pulses[pulse] }
   pulses[pulse] + (pulses[pulse + 1] - pulses[pulse]) * past_mm / @pulse_mm
+}
+
+// Adds up the time that each millimeter of a point took, multiplied by a pulse's length.
+fn Rules.is_slow(self, pulses: [Int], point: Int) -> Bool {
+  var total = 0
+  for mm in point * @spacing_mm..(point + 1) * @spacing_mm {
+    total += pulses[mm / @pulse_mm + 1] - pulses[mm / @pulse_mm]
+  }
+
+  total * @min_speed_m_s > @spacing_mm * 1000 * @pulse_mm
 }
 
 fn Rules.touches_stop(self, pulses: [Int], point: Int) -> Bool {

@@ -379,7 +379,7 @@ fn random_rules(edit rng: random.Rng) -> Rules {
   Rules {
     pulse_mm: rng.choice([5, 20, 25, 60, 700]) else never,
     spacing_mm: rng.choice([10, 25, 25, 100, 500]) else never,
-    min_speed_m_s: rng.choice([1, 5, 5]) else never,
+    min_speed_m_s: rng.choice([1, 5, 5, 6]) else never,
     max_bridge_mm: rng.choice([0, 3, 20, 50, 100, 300, 2000]) else never,
     max_acceleration_gap_ms: rng.choice([3, 10, 25]) else never,
     min_run_mm: rng.choice([0, 0, 300, 1000]) else never,

@@ -6,8 +6,14 @@ import ./wheel { Wheel, passes_after }
 // Microseconds on the logger's clock. The limit is some 36,000 years.
 pub type Time = Int where 0 <= it <= 1 << 60
 
-// The time in which the car covered one spacing of road.
-pub data Span { start: Time, end: Time, is_too_slow: Bool } where start <= end
+// A time that's interpolated between two pulses, and isn't rounded. A microsecond is as many ticks
+// as a pulse is nanometers long.
+type Ticks = i128
+
+// The time in which the car covered one spacing of road. The ticks are there for its speed, since
+// rounding could take that to the other side of the minimum.
+pub data Span { start: Time, end: Time, is_too_slow: Bool, start_ticks: Ticks, end_ticks: Ticks }
+  where start <= end
 
 // The road starts at the first pulse, and the car's speed is taken as steady between two pulses.
 pub type Odometer {
@@ -19,6 +25,7 @@ pub type Odometer {
   pub readonly last_pulse: Time = 0,
   // These describe the span that has begun and hasn't yet ended.
   open_start: Time = 0,
+  open_ticks: Ticks = 0,
   open_nm: Int = 0,
   open_has_stall: Bool = false,
   // Every pulse that has come in, and every span that has ended.
@@ -32,6 +39,13 @@ pub type Odometer {
   }
   claim every n, span in @spans {
     span.start == (@spans.get(n - 1)?.end else @pulses.first() else 0)
+  }
+  // So do their times in ticks.
+  claim if @pulse_count > 0 {
+    @open_ticks == (@spans.last()?.end_ticks else @pulses[0] * @pulse_nm)
+  }
+  claim every n, span in @spans {
+    span.start_ticks == (@spans.get(n - 1)?.end_ticks else (@pulses.first() else 0) * @pulse_nm)
   }
   // **Slow is marked.**
   claim every n, span in @spans { span.is_true_to(@wheel(), n * @spacing_nm) }
@@ -47,8 +61,9 @@ pub spec fn Odometer.wheel(self) -> Wheel {
 // Says that the span that begins at `start_nm` ends when the pulses say, and is marked if and only
 // if it was covered under the minimum speed or has a stop in it.
 pub spec fn Span.is_true_to(self, wheel: Wheel, start_nm: Int) -> Bool {
-  wheel.passes(start_nm + wheel.spacing_nm, @end)
-    and @is_too_slow == (wheel.is_slow(wheel.spacing_nm, @end - @start) or wheel.stops_in(start_nm))
+  wheel.passes(start_nm + wheel.spacing_nm, @end_ticks)
+    and @end == @end_ticks / wheel.pulse_nm
+    and @is_too_slow == (wheel.is_slow(@start_ticks, @end_ticks) or wheel.stops_in(start_nm))
 }
 
 pub fn Odometer.new(plan: Plan) -> Odometer {
@@ -69,24 +84,26 @@ pub fn Odometer.push(edit self, time: Time) -> List<Span> {
 
   // **Slow is marked.** A span that isn't marked was covered at the minimum speed or more.
   claim every span in result {
-    span.is_too_slow or (span.end - span.start) * @min_speed <= @spacing_nm * 1_000_000
+    span.is_too_slow
+      or (span.end_ticks - span.start_ticks) * @min_speed <= @spacing_nm * 1_000_000 * @pulse_nm
   }
 
   var spans = List<Span>()
   if @pulse_count == 0 {
     (@pulse_count, @last_pulse, @open_start) = (1, time, time)
+    @open_ticks = Ticks(time) * @pulse_nm
     @pulses = proof_only([time])
     return spans
   }
 
   is_stall = @has_stalled_by(time)
-  longest_us = longest_time(@spacing_nm, @min_speed)
-  var start = @open_start, has_stall = @open_has_stall or is_stall
+  longest_ticks = Ticks(@spacing_nm) * 1_000_000 * @pulse_nm / @min_speed
+  var start = @open_start, start_ticks = @open_ticks, has_stall = @open_has_stall or is_stall
   spec before = @wheel()
   spec wheel = before.after(time)
   prove is_stall == before.is_stop(time - @last_pulse)
   prove every n, span in @spans { span.is_true_to(wheel, n * @spacing_nm) } by {
-    passes_after(before, time, n * @spacing_nm + @spacing_nm, span.end)
+    passes_after(before, time, n * @spacing_nm + @spacing_nm, span.end_ticks)
   }
 
   // This is where the open span ends, measured from the last pulse.
@@ -99,16 +116,18 @@ pub fn Odometer.push(edit self, time: Time) -> List<Span> {
     // Each new span is timed and marked as the pulses say, now that they include this one.
     invariant every i, span in spans { span.is_true_to(wheel, (@span_count + i) * @spacing_nm) }
 
-    end = @last_pulse + ((time - @last_pulse).mul_div(end_nm, @pulse_nm, :floor) else never)
-    proof passes_after(before, time, before.driven_nm() + end_nm, end)
-    prove (end - start > longest_us) == wheel.is_slow(@spacing_nm, end - start)
-    spans.push(Span { start, end, is_too_slow: has_stall or end - start > longest_us })
-    (start, has_stall) = (end, is_stall)
+    end_ticks = Ticks(@last_pulse) * @pulse_nm + Ticks(time - @last_pulse) * end_nm
+    end = Int(end_ticks / @pulse_nm)
+    proof passes_after(before, time, before.driven_nm() + end_nm, end_ticks)
+    prove (end_ticks - start_ticks > longest_ticks) == wheel.is_slow(start_ticks, end_ticks)
+    is_too_slow = has_stall or end_ticks - start_ticks > longest_ticks
+    spans.push(Span { start, end, is_too_slow, start_ticks, end_ticks })
+    (start, start_ticks, has_stall) = (end, end_ticks, is_stall)
     end_nm += @spacing_nm
   }
 
   @open_nm = @pulse_nm + @spacing_nm - end_nm
-  (@open_start, @open_has_stall) = (start, has_stall and @open_nm > 0)
+  (@open_start, @open_ticks, @open_has_stall) = (start, start_ticks, has_stall and @open_nm > 0)
   (@pulse_count, @span_count, @last_pulse) = (@pulse_count + 1, @span_count + spans.size, time)
   @spans = proof_only(@spans + spans)
   @pulses = proof_only(@pulses + [time])
@@ -118,8 +137,5 @@ pub fn Odometer.push(edit self, time: Time) -> List<Span> {
 // Says whether the wait from the last pulse to `time` is so long that every span which it touches
 // is too slow. One late pulse among many in a span isn't a stall, since timestamps jitter.
 pub fn Odometer.has_stalled_by(self, time: Int) -> Bool {
-  time > @last_pulse + longest_time(max(@pulse_nm, @spacing_nm), @min_speed)
+  time > @last_pulse + max(@pulse_nm, @spacing_nm) * 1_000_000 / @min_speed
 }
-
-// Returns the most microseconds in which a distance can be covered without going under a speed.
-fn longest_time(distance_nm: PulseLength, speed: Speed) -> Int { distance_nm * 1_000_000 / speed }

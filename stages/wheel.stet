@@ -5,25 +5,25 @@ import ../settings { PulseLength, Spacing, Speed }
 // The time of every pulse so far, and the settings by which they're judged.
 pub spec data Wheel { pulses: [Int], pulse_nm: PulseLength, spacing_nm: Spacing, min_speed: Speed }
 
-// Says that the car had gone `distance_nm` at `time`, to the microsecond.
-pub spec fn Wheel.passes(self, distance_nm: Int, time: Int) -> Bool {
+// Says that the car had gone `distance_nm` at a time. A microsecond is `pulse_nm` ticks.
+pub spec fn Wheel.passes(self, distance_nm: Int, ticks: i128) -> Bool {
   opaque
   every k in 1..@pulses.size {
     past_nm = distance_nm - (k - 1) * @pulse_nm
     if 0 < past_nm <= @pulse_nm {
-      time == @pulses[k - 1] + (@pulses[k] - @pulses[k - 1]) * past_nm / @pulse_nm
+      ticks == @pulses[k - 1] * @pulse_nm + (@pulses[k] - @pulses[k - 1]) * past_nm
     }
   }
 }
 
-// Says that covering a distance in this time is under the minimum speed.
-pub spec fn Wheel.is_slow(self, distance_nm: Int, microseconds: Int) -> Bool {
-  microseconds * @min_speed > distance_nm * 1_000_000
+// Says that covering a spacing between these times is under the minimum speed.
+pub spec fn Wheel.is_slow(self, start_ticks: i128, end_ticks: i128) -> Bool {
+  (end_ticks - start_ticks) * @min_speed > @spacing_nm * 1_000_000 * @pulse_nm
 }
 
 // Says that a wait for a pulse is too long for both a pulse's length and a spacing.
 pub spec fn Wheel.is_stop(self, microseconds: Int) -> Bool {
-  @is_slow(max(@pulse_nm, @spacing_nm), microseconds)
+  microseconds * @min_speed > max(@pulse_nm, @spacing_nm) * 1_000_000
 }
 
 // Says that the spacing of road that begins at `start_nm` overlaps the road between a stop's
@@ -42,17 +42,17 @@ pub spec fn Wheel.driven_nm(self) -> Int { (@pulses.size - 1) * @pulse_nm }
 pub spec fn Wheel.after(self, time: Int) -> Wheel { Wheel { ..self, pulses: @pulses + [time] } }
 
 // A pulse times the road since the one before it, and changes no earlier time.
-pub proof fn passes_after(wheel: Wheel, pulse: Int, distance_nm: Int, time: Int) {
+pub proof fn passes_after(wheel: Wheel, pulse: Int, distance_nm: Int, ticks: i128) {
   require wheel.pulses.size > 0
 
   spec last = wheel.pulses[wheel.pulses.size - 1]
   spec past_nm = distance_nm - wheel.driven_nm()
-  claim if past_nm <= 0 and wheel.passes(distance_nm, time) {
-    wheel.after(pulse).passes(distance_nm, time)
+  claim if past_nm <= 0 and wheel.passes(distance_nm, ticks) {
+    wheel.after(pulse).passes(distance_nm, ticks)
   }
 
   claim if 0 < past_nm <= wheel.pulse_nm
-      and time == last + (pulse - last) * past_nm / wheel.pulse_nm {
-    wheel.after(pulse).passes(distance_nm, time)
+      and ticks == last * wheel.pulse_nm + (pulse - last) * past_nm {
+    wheel.after(pulse).passes(distance_nm, ticks)
   }
 }

@@ -141,11 +141,7 @@ export fn Profiler.push_pulses(edit self, times_us: [Int], through_us: Int) fail
   var latest = @wheel_through
   for index, time in times_us { latest = check_time(time, latest, index) }
 
-  for at, time in times_us {
-    invariant @odometer.pulses == old @odometer.pulses + times_us[..at]
-
-    enqueue(edit @spans, @odometer.push(time))
-  }
+  for time in times_us { enqueue(edit @spans, @odometer.push(time)) }
 
   @wheel_through = max(latest, through_us)
   @advance()

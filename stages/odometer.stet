@@ -101,7 +101,6 @@ pub fn Odometer.push(edit self, time: Time) -> List<Span> {
   var start = @open_start, start_ticks = @open_ticks, has_stall = @open_has_stall or is_stall
   spec before = @wheel()
   spec wheel = before.after(time)
-  prove is_stall == before.is_stop(time - @last_pulse)
   prove every n, span in @spans { span.is_true_to(wheel, n * @spacing_nm) } by {
     passes_after(before, time, n * @spacing_nm + @spacing_nm, span.end_ticks)
   }

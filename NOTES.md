@@ -13,9 +13,15 @@
   of 0 mustn't make every step a gap. So a step of up to 25 mm, or a spacing if that's less, is
   taken as ordinary unless it has a NaN in it. A laser that steps farther needs a `max_bridge_m` at
   least as long as its step.
-- **How fast is the accelerometer?** The default `max_acceleration_gap_s` of 12 ms lets one of 100 Hz
-  work, and so lets a faster one's dropout leave a few millimeters of false road unmarked. At 5 ms
-  that would be under 0.3 mm, but an accelerometer under 200 Hz would need the setting raised.
+- **How fast is the accelerometer?** The default `max_acceleration_gap_s` of 12 ms lets one of
+  100 Hz work, and so lets a faster one's dropout leave a few millimeters of false road unmarked. At
+  5 ms that would be under 0.3 mm, but an accelerometer under 200 Hz would need the setting raised.
+- **How exact do long waves have to be?** Drift can't be wholly told from road in a short run, or
+  when the speed wavers on a hill. Such road is still `measured`, and README.md gives the errors.
+  A default `min_run_m` near the cutoff would make short runs invalid, at the cost of more lost
+  road.
+- **Should there be an IRI at a wide spacing?** It's given at any spacing, and is about 16% low at
+  0.5 m. It could be left out above 0.25 m, or worked out from finer points than are handed out.
 - **Can the car reverse?** Pulses have no direction here, so each one is a step forward. The logger
   has to leave out those from reversing, or from a sensor that chatters while the car stands.
 
@@ -33,15 +39,19 @@
 ## Other rules that a user would notice
 - The road starts at the first pulse. Point n stands for the road from n to n + 1 spacings, and its
   position is the middle of that. Less than a spacing at the end of a drive gives no point.
-- Speed is judged for each point, and exactly the minimum is fast enough. A stop marks every point
-  that touches the road between its two pulses.
+- Speed is judged for each point, and exactly the minimum is fast enough. The pulses' times are
+  taken as exact, so their jitter can mark road that's driven just above it. A stop marks every
+  point that touches the road between its two pulses.
 - A laser gap of exactly the chosen length is bridged.
 - A gap at the start or end of a drive, or beside a slow stretch or an acceleration gap, isn't
   bridged.
 - Bridged points are valid, and count toward the roughness figures.
 - The IRI leaves out the first 11 m of each run of valid road, and carries on across sections.
 - A bump is listed once, in the section where it peaks. One within `bump_length_m` of the end of a
-  run may be missed or come out low, since there's little road beyond it to compare with.
+  run may be missed or come out low, since there's little road beyond it to compare with. So may one
+  that's longer than `bump_length_m`.
 - A laser distance beyond 10 m either way, or an acceleration beyond 10,000 m/s², is taken for a
   mistake, and its batch is refused. The logger has to turn a sensor's own error codes into NaN.
+- Any `through_us` is accepted, and can't be taken back. After one that's far too late, every pulse
+  is refused as out of order.
 - `finish` may be called more than once. A new drive needs a new Profiler.

@@ -2,8 +2,8 @@
 
 A library for a test car's C++ logger. It takes laser distances, vertical accelerations and wheel
 pulses, and gives the road's height at even distances, without the car's own bouncing. The profile
-comes in sections, each with its roughness (IRI and RMS height), its notable bumps, and the stretches
-that can't be trusted.
+comes in sections, each with its roughness (IRI and RMS height), its notable bumps, and the
+stretches that can't be trusted.
 
 ## Try it
 This builds the library and a small logger, which drives a simulated car. It needs C++20.
@@ -85,18 +85,30 @@ dist/c/roadprofile.h has each setting's range, and describes every field of a se
 
 ## What to expect
 The drift filter shifts nothing along the road. At a steady speed, waves up to two thirds of the
-cutoff keep their height to about 1%, and one at the cutoff keeps 71%. Near the ends of a run of
-valid road, long waves are less exact. The demo's plain road is within 0.2 mm in the middle of a long
-run, and within 5 mm at an end. Heights on the two sides of an invalid stretch don't share a level.
-The car's pitch and roll aren't measured, so hard braking or cornering adds long waves.
+cutoff keep their height to about 1%, one at the cutoff keeps 71%, and one of twice that keeps about
+5%. The demo's plain road is then within 0.2 mm in the middle of a long run of valid road, and
+within 5 mm at an end. Heights on the two sides of an invalid stretch don't share a level.
+
+Long waves are less exact in these cases, and nothing marks them:
+- **A short run** loses waves that are about as long as it is, so its RMS height is low. The demo's
+  road is up to 15 mm out in a run of 30 m. To avoid that, raise `min_run_m` toward the cutoff.
+- **A wavering speed** takes away road waves that keep step with it, and on a hill it adds some.
+  Wavering by 0.5 m/s every few seconds put the demo's road 3 mm out, and a smooth 5% hill 5 mm.
+- **Hills** leave more behind near the ends of a run. Ones that are 2 m high and 300 m apart leave
+  4 mm in the middle, and over 30 mm at an end. On very smooth road they add about 0.1 m/km to the
+  IRI.
+- **Hard braking or cornering** adds long waves, since the car's pitch and roll aren't measured.
 
 The body's motion is guessed during a dropout of the accelerometer that's too short to be marked.
 In a car that shakes by 0.5 g at 11 Hz, that leaves up to 4 mm of false road with the default
 `max_acceleration_gap_s`, and eight times as much with twice that. So set it just above your
 accelerometer's own step. The default suits one of 100 Hz.
 
+Each height is an average over its point, so a wide spacing lowers the IRI. On a rough road it was
+1% low at 0.125 m, 4% at 0.25 m and 16% at 0.5 m.
+
 With the default settings, a section is ready about 170 m after the car has left it. 100 km of
-readings from a 16 kHz laser took 2.2 s and 5 MB.
+readings from a 16 kHz laser took 4.5 s and 5 MB.
 
 ## What's proved
 - **Even spacing.** Points are numbered from 0, and none is skipped or repeated from one section to
@@ -118,9 +130,9 @@ readings from a 16 kHz laser took 2.2 s and 5 MB.
   the simulated car is the standard's is only tested, and so is that readings from an invalid
   stretch don't reach the heights beside it.
 - **Slow is marked.** A point in a section is `too_slow` if and only if your pulses put it under
-  `min_speed_m_s`, or it touches the road between a stop's two pulses. The speed is taken as
-  steady between two pulses. A stop is a wait that's too slow for both a pulse's length
-  and a spacing. That a section's `invalid` list matches its points is only tested.
+  `min_speed_m_s`, or it touches the road between a stop's two pulses. The speed is taken as steady
+  between two pulses. A stop is a wait that's too slow for both a pulse's length and a spacing. That
+  a section's `invalid` list matches its points is only tested.
 - The pulse length, spacing, minimum speed, bridge length and acceleration gap are the ones that you
   chose, to the nearest nanometer or microsecond, and stay so for the whole drive.
 - A batch that's refused changes nothing. That a good batch is accepted is only tested.

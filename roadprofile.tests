@@ -223,6 +223,15 @@ test "exactly the chosen length is bridged, wherever the gap begins" {
   expect points_of(rebuild(recording, chosen)).count(point => point.quality == :bridged) == 11
 }
 
+test "exactly the chosen length is bridged, even if a point's time isn't whole microseconds" {
+  // A point takes 3,571.4 microseconds. The gap is 0.28 m.
+  var recording = record(1, t => 7.0 * t, wavy_road)
+  last_good_us = 300_000 + 500 * each(0..7)
+  blank(edit recording.laser, last_good_us + 1, last_good_us + 40_000)
+  expect invalid_of(rebuild(recording, Settings { ..usual, max_bridge_m: 0.28, min_run_m: 0.0 }))
+    .is_empty()
+}
+
 test "one good reading is enough to end a short gap and begin a long one" {
   var recording = record(2, t => 20.0 * t, wavy_road)
   blank(edit recording.laser, 69_000, 90_000)

@@ -232,6 +232,27 @@ test "exactly the chosen length is bridged, even if a point's time isn't whole m
     .is_empty()
 }
 
+test "a gap is measured to the nanometer, at any steady speed and spacing" (seed: u64) {
+  set_time_limit(120s)
+  var rng = random.new(seed)
+  (speed_m_s, wait_us) = (rng.between(6, 40), rng.between(50, 5000))
+  var recording = record(1, _ => 0.0, _ => 0.0)
+  recording.pulses = List.filled_by(400_000 / wait_us, i => i * wait_us)
+  (last_good_us, gap_us) = (500 * rng.between(200, 300), 500 * rng.between(2, 100))
+  blank(edit recording.laser, last_good_us + 1, last_good_us + gap_us)
+
+  excess_nm = each(0, 1)
+  chosen = Settings {
+    ..usual,
+    pulse_length_m: F64(speed_m_s * wait_us) / 1e6,
+    spacing_m: F64(rng.between(10, 500)) / 1000.0,
+    max_bridge_m: F64(speed_m_s * gap_us * 1000 - excess_nm) / 1e9,
+    min_run_m: 0.0,
+  }
+
+  expect invalid_of(rebuild(recording, chosen)).is_empty() == (excess_nm == 0)
+}
+
 test "one good reading is enough to end a short gap and begin a long one" {
   var recording = record(2, t => 20.0 * t, wavy_road)
   blank(edit recording.laser, 69_000, 90_000)

@@ -30,7 +30,10 @@ pub fn Rules.qualities(self, drive: Recording) -> List<Quality> {
       for reading in first_from(drive.laser, start)..first_from(drive.laser, end) {
         if drive.laser[reading].value.is_nan() { continue }
         spacing_nm = @spacing_mm * 1_000_000
-        within_nm = ((drive.laser[reading].time_us - start) * spacing_nm).ceil_div(end - start)
+        (from, to) =
+          (@scaled_time_at(drive.pulses, point), @scaled_time_at(drive.pulses, point + 1))
+        within_nm =
+          ((drive.laser[reading].time_us * @pulse_mm - from) * spacing_nm).ceil_div(to - from)
         spots.push(Spot { reading, point, position_nm: point * spacing_nm + within_nm })
         qualities[point] = :measured
       }
@@ -44,11 +47,16 @@ pub fn Rules.qualities(self, drive: Recording) -> List<Quality> {
   })
 }
 
-// Returns when the car reached the start of a point.
+// Returns the first microsecond at which the car had reached the start of a point.
 pub fn Rules.time_at(self, pulses: [Int], point: Int) -> Int {
+  @scaled_time_at(pulses, point).ceil_div(@pulse_mm)
+}
+
+// Returns just when it got there, multiplied by a pulse's length.
+fn Rules.scaled_time_at(self, pulses: [Int], point: Int) -> Int {
   (pulse, past_mm) = (point * @spacing_mm / @pulse_mm, point * @spacing_mm % @pulse_mm)
-  if past_mm == 0 { return pulses[pulse] }
-  pulses[pulse] + (pulses[pulse + 1] - pulses[pulse]) * past_mm / @pulse_mm
+  if past_mm == 0 { return pulses[pulse] * @pulse_mm }
+  pulses[pulse] * @pulse_mm + (pulses[pulse + 1] - pulses[pulse]) * past_mm
 }
 
 // Adds up the time that each millimeter of a point took, multiplied by a pulse's length.

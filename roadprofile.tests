@@ -250,7 +250,10 @@ test "a gap is measured to the nanometer, at any steady speed and spacing" (seed
     min_run_m: 0.0,
   }
 
-  expect invalid_of(rebuild(recording, chosen)).is_empty() == (excess_nm == 0)
+  // The drive may end in a point that's between two readings, and that's never bridged.
+  sections = rebuild(recording, chosen)
+  end_m = sections[sections.size - 1].end_m
+  expect invalid_of(sections).all(stretch => stretch.end_m == end_m) == (excess_nm == 0)
 }
 
 test "one good reading is enough to end a short gap and begin a long one" {

@@ -8,12 +8,19 @@ pub type Time = Int where 0 <= it <= 1 << 60
 
 // A time that's interpolated between two pulses, and isn't rounded. A microsecond is as many ticks
 // as a pulse is nanometers long.
-type Ticks = i128
+pub type Ticks = i128
 
-// The time in which the car covered one spacing of road. The ticks are there for its speed, since
-// rounding could take that to the other side of the minimum.
-pub data Span { start: Time, end: Time, is_too_slow: Bool, start_ticks: Ticks, end_ticks: Ticks }
-  where start <= end
+// The time in which the car covered one spacing of road.
+pub data Span {
+  // Speeds and distances come from these, since rounding could take one past its limit.
+  start_ticks: Ticks,
+  end_ticks: Ticks,
+  ticks_per_us: PulseLength,
+  // The same times, rounded up. So a reading from `start` to just before `end` is in the span.
+  start: Time,
+  end: Time,
+  is_too_slow: Bool,
+} where start <= end
 
 // The road starts at the first pulse, and the car's speed is taken as steady between two pulses.
 pub type Odometer {
@@ -62,7 +69,8 @@ pub spec fn Odometer.wheel(self) -> Wheel {
 // if it was covered under the minimum speed or has a stop in it.
 pub spec fn Span.is_true_to(self, wheel: Wheel, start_nm: Int) -> Bool {
   wheel.passes(start_nm + wheel.spacing_nm, @end_ticks)
-    and @end == @end_ticks / wheel.pulse_nm
+    and @ticks_per_us == wheel.pulse_nm
+    and @end == (@end_ticks + wheel.pulse_nm - 1) / wheel.pulse_nm
     and @is_too_slow == (wheel.is_slow(@start_ticks, @end_ticks) or wheel.stops_in(start_nm))
 }
 
@@ -116,11 +124,11 @@ pub fn Odometer.push(edit self, time: Time) -> List<Span> {
     invariant every i, span in spans { span.is_true_to(wheel, (@span_count + i) * @spacing_nm) }
 
     end_ticks = Ticks(@last_pulse) * @pulse_nm + Ticks(time - @last_pulse) * end_nm
-    end = Int(end_ticks / @pulse_nm)
+    end = Int((end_ticks + @pulse_nm - 1) / @pulse_nm)
     proof passes_after(before, time, before.driven_nm() + end_nm, end_ticks)
     prove (end_ticks - start_ticks > longest_ticks) == wheel.is_slow(start_ticks, end_ticks)
     is_too_slow = has_stall or end_ticks - start_ticks > longest_ticks
-    spans.push(Span { start, end, is_too_slow, start_ticks, end_ticks })
+    spans.push(Span { start_ticks, end_ticks, ticks_per_us: @pulse_nm, start, end, is_too_slow })
     (start, start_ticks, has_stall) = (end, end_ticks, is_stall)
     end_nm += @spacing_nm
   }

@@ -3,7 +3,7 @@
 import ../settings { AccelerationGap, Plan, Spacing }
 import ./cell { Cell, Margin, Motion, Sample }
 import ./channel { Channel, GoodReading }
-import ./odometer { Span, Time }
+import ./odometer { Span, Ticks, Time }
 
 // No instrument on a car reads more than these, so a larger value is a fault or is in other units.
 pub const max_laser_m = 10.0
@@ -65,11 +65,13 @@ spec fn describes(
   opaque
   first = readings.first() else return false
   last = readings.last() else return false
-  duration = span.end - span.start
+  duration = span.end_ticks - span.start_ticks
   span.start <= first.time
     and last.time < span.end
-    and (first.time - span.start) * spacing_nm <= sample.before_nm * duration
-    and (span.end - last.time) * spacing_nm < (sample.after_nm + 1) * duration
+    and (first.time * span.ticks_per_us - span.start_ticks) * spacing_nm
+      <= sample.before_nm * duration
+    and (span.end_ticks - last.time * span.ticks_per_us) * spacing_nm
+      < (sample.after_nm + 1) * duration
     and sample.follows_missing == first.follows_missing
     and every i in 1..readings.size {
       limit_nm = if readings[i].follows_missing {
@@ -78,7 +80,8 @@ spec fn describes(
         sample.inner_step_nm
       }
 
-      (readings[i].time - readings[i - 1].time) * spacing_nm <= limit_nm * duration
+      (readings[i].time - readings[i - 1].time) * span.ticks_per_us * spacing_nm
+        <= limit_nm * duration
     }
 }
 
@@ -199,23 +202,25 @@ fn Sums.average(self, span: Span, spacing_nm: Spacing) -> Sample {
     height_m: @height_m / count,
     delay,
     delay_variance: @delay_squared / count - delay * delay,
-    before_nm: distance_in(span, spacing_nm, @first - span.start),
+    before_nm: distance_in(span, spacing_nm, ticks(span, @first) - span.start_ticks),
     // Both margins are measured from the start, so that a gap isn't rounded up at both of its ends.
-    after_nm: spacing_nm - distance_in(span, spacing_nm, @last - span.start),
+    after_nm: spacing_nm - distance_in(span, spacing_nm, ticks(span, @last) - span.start_ticks),
     follows_missing: @follows_missing,
-    inner_gap_nm: distance_in(span, spacing_nm, @inner_gap_us),
-    inner_step_nm: distance_in(span, spacing_nm, @inner_step_us),
+    inner_gap_nm: distance_in(span, spacing_nm, ticks(span, @inner_gap_us)),
+    inner_step_nm: distance_in(span, spacing_nm, ticks(span, @inner_step_us)),
   }
 }
 
 // Returns how far the car goes in a part of a span's time.
-fn distance_in(span: Span, spacing_nm: Spacing, microseconds: Int) -> Margin {
-  claim if span.end > span.start {
-    0 <= result * (span.end - span.start) - microseconds * spacing_nm < span.end - span.start
-  }
+fn distance_in(span: Span, spacing_nm: Spacing, part: Ticks) -> Margin {
+  spec whole = span.end_ticks - span.start_ticks
+  claim whole > 0 and 0 <= result * whole - part * spacing_nm < whole
 
-  spacing_nm.mul_div(microseconds, span.end - span.start, :ceiling)
-    else panic("a span that holds a reading takes some time")
+  duration = span.end_ticks - span.start_ticks
+  if duration <= 0 or part < 0 { panic("a reading isn't within its span") }
+  Int((part * spacing_nm + duration - 1) / duration)
 }
+
+fn ticks(span: Span, microseconds: Int) -> Ticks { Ticks(microseconds) * span.ticks_per_us }
 
 fn seconds(microseconds: Int) -> F64 { F64(microseconds) * 1e-6 }

@@ -1,8 +1,15 @@
 import ../settings { Settings }
 import ./channel { Reading }
 
-// It's 25 mm long, and lasts for 4 ms. The sampler doesn't use its ticks.
-const span = Span { start: 10_000, end: 14_000, is_too_slow: false, start_ticks: 0, end_ticks: 0 }
+// It's 25 mm long, and lasts for 4 ms.
+const span = Span {
+  start_ticks: 100_000_000,
+  end_ticks: 140_000_000,
+  ticks_per_us: 10_000,
+  start: 10_000,
+  end: 14_000,
+  is_too_slow: false,
+}
 
 fn sampler_with(laser: [(Int, F64)], acceleration: [(Int, F64)]) -> Sampler {
   var sampler = Sampler.new(Settings { pulse_length_m: 0.01, max_acceleration_gap_s: 0.025 }.plan())

@@ -1,29 +1,7 @@
 # Notes
 
 ## Open questions about the spec
-- **Should a stretch that was driven too slowly still have heights?** The spec says only that it's
-  marked. Its points keep their positions and have no height, so that nobody feeds one to a rig.
-- **Which roughness figures?** The spec names none. Each section has the International Roughness
-  Index (IRI) and the RMS height.
-- **What makes a bump notable?** The caller chooses a height. A rise or a dip counts if it's at
-  least that far from the median of the road around it, once that road's slope is taken out. So a
-  sharp change of grade counts. A lone step from one level to another is neither, and shows only in
-  the heights and the roughness.
-- **When is a silent laser missing readings?** The library isn't told the laser's rate, and a bridge
-  of 0 mustn't make every step a gap. So a step of up to 25 mm, or a spacing if that's less, is
-  taken as ordinary unless it has a NaN in it. A laser that steps farther needs a `max_bridge_m` at
-  least as long as its step.
-- **How fast is the accelerometer?** The default `max_acceleration_gap_s` of 12 ms lets one of
-  100 Hz work, and so lets a faster one's dropout leave a few millimeters of false road unmarked. At
-  5 ms that would be under 0.3 mm, but an accelerometer under 200 Hz would need the setting raised.
-- **How exact do long waves have to be?** Drift can't be wholly told from road in a short run, or
-  when the speed wavers on a hill. Such road is still `measured`, and README.md gives the errors.
-  A default `min_run_m` near the cutoff would make short runs invalid, at the cost of more lost
-  road.
-- **Should there be an IRI at a wide spacing?** It's given at any spacing, and is about 16% low at
-  0.5 m. It could be left out above 0.25 m, or worked out from finer points than are handed out.
-- **Can the car reverse?** Pulses have no direction here, so each one is a step forward. The logger
-  has to leave out those from reversing, or from a sensor that chatters while the car stands.
+None.
 
 ## Rules that must always hold
 1. **Even spacing.** Points are evenly spaced, and no position is skipped or repeated.
@@ -39,14 +17,29 @@
 ## Other rules that a user would notice
 - The road starts at the first pulse. Point n stands for the road from n to n + 1 spacings, and its
   position is the middle of that. Less than a spacing at the end of a drive gives no point.
+- Pulses have no direction, so each one is a step forward. The logger has to leave out those from
+  reversing, or from a sensor that chatters while the car stands.
+- A stretch that was driven too slowly keeps its positions and has no heights.
 - Speed is judged for each point, and exactly the minimum is fast enough. The pulses' times are
   taken as exact, so their jitter can mark road that's driven just above it. A stop marks every
   point that touches the road between its two pulses.
+- The library isn't told the laser's rate. A step of up to 25 mm, or a spacing if that's less, is
+  ordinary unless it has a NaN in it, even with a bridge of 0. A laser that steps farther needs a
+  `max_bridge_m` at least as long as its step.
 - A laser gap of exactly the chosen length is bridged.
 - A gap at the start or end of a drive, or beside a slow stretch or an acceleration gap, isn't
   bridged.
+- The default `max_acceleration_gap_s` is 12 ms, so that an accelerometer of 100 Hz works. A shorter
+  dropout isn't marked, and can leave a few millimeters of false road. At 5 ms that's under 0.3 mm.
+- Drift can't be wholly told from road in a short run, or when the speed wavers on a hill. Such road
+  is still `measured`, with the errors that README.md gives. The default `min_run_m` is 20 m.
+- The roughness figures are the International Roughness Index (IRI) and the RMS height.
+- The IRI is given at any spacing, though it's about 16% low at 0.5 m.
 - Bridged points are valid, and count toward the roughness figures.
 - The IRI leaves out the first 11 m of each run of valid road, and carries on across sections.
+- A rise or a dip is notable if it's at least `bump_height_m` from the median of the road around it,
+  once that road's slope is taken out. So a sharp change of grade counts. A lone step from one level
+  to another doesn't, and shows only in the heights and the roughness.
 - A bump is listed once, in the section where it peaks. One within `bump_length_m` of the end of a
   run may be missed or come out low, since there's little road beyond it to compare with. So may one
   that's longer than `bump_length_m`.

@@ -13,8 +13,14 @@ None.
    as road.
 7. **Batches don't matter.** The same readings give the same profile however they're batched and
    interleaved, and a batch that's refused changes nothing.
+8. **Safe to play.** A rig signal starts and ends at 0, and never goes beyond the rig's travel.
+9. **Nothing is left out silently.** Road that a signal leaves out is always listed, and its heights
+   never reach the signal.
+10. **One signal.** No sample is skipped or repeated, and the same points give the same samples and
+    parts, however they're batched.
 
 ## Other rules that a user would notice
+### The profile
 - The road starts at the first pulse. Point n stands for the road from n to n + 1 spacings, and its
   position is the middle of that. Less than a spacing at the end of a drive gives no point.
 - Pulses have no direction, so each one is a step forward. The logger has to leave out those from
@@ -48,3 +54,34 @@ None.
 - Any `through_us` is accepted, and can't be taken back. After one that's far too late, every pulse
   is refused as out of order.
 - `finish` may be called more than once. A new drive needs a new Profiler.
+
+### The rig signal
+- A setting that's out of range, or NaN, is refused by name. A length is checked as it's given, and
+  then counts to the nearest nanometer.
+- A point is playable if it's measured or bridged, and its height isn't beyond the travel. Exactly
+  the travel is playable. The height is judged as it's given, before any fade or rounding.
+- A piece is an unbroken run of playable points, whatever the sections. Pieces at least two fades
+  long are laid end to end, from 0, to make the track. All other road takes no time.
+- Where a point's middle is d from its piece's nearer end, and d is less than the fade, its height
+  is multiplied by (1 − cos(π d / fade)) / 2. The track is level across each point, and is 0 beyond
+  both ends. Its heights and the samples' are kept to a picometer.
+- The step is speed / rate, and the patch is the greatest of the contact length, the step and the
+  spacing. Sample n, from 0, has the time n / rate. Its front is the track's mean over the patch
+  that ends n steps along, and its rear is the same, a wheelbase farther back.
+- The place that's n steps along is rounded to a nanometer, and not the step, so rounding doesn't
+  add up.
+- The last sample is the first whose rear patch starts at or past the track's end. An empty track
+  has no samples.
+- A sample is ready once every point under its front patch is settled. A point is settled once its
+  piece is two fades long and has gone a fade past the point's middle, or has ended. That's so even
+  for a height of 0, which no fade would change.
+- Each point is in exactly one part: played, invalid, beyond the travel, or too short to fade.
+  Neighbors with the same fate make one part, even if they're invalid for different reasons. A
+  played part's start time is the track before it divided by the speed.
+- A part is ready once the point after it has come, or the signal has ended. Its meters come from
+  its points' numbers and the spacing setting. A point's `position_m` is ignored.
+- The first point may have any number from 0 up, and each later one must be the next. A batch is
+  refused whole if it breaks that, has a valid point without a finite height, or comes after the
+  end, even if it's empty. An invalid point's height is ignored. Ending twice is harmless.
+- Memory doesn't grow with the drive, even within one piece, if the caller keeps collecting both
+  samples and parts.

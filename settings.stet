@@ -105,6 +105,6 @@ fn Settings.check(self) fails BadSetting {
   if not 0.5 <= @bump_length_m <= 20.0 { fail :bump_length_m }
 }
 
-fn whole(x: F64) -> Int {
+pub fn whole(x: F64) -> Int {
   x.round().to_int() else panic("a setting was checked, but is huge")
 }

@@ -1,0 +1,71 @@
+// What the caller chooses for a rig signal, and the same choices once they've been checked.
+
+import ../settings { Spacing, whole }
+
+pub data RigSettings {
+  // The distance between the profile's points, from 0.001 to 0.5.
+  spacing_m: F64,
+  // How fast the road is played, from 1 to 70.
+  speed_m_s: F64,
+  // Samples a second, from 50 to 10,000. It needn't be whole.
+  rate_hz: F64,
+  // How far the rear wheel is behind the front one, from 0 to 10.
+  wheelbase_m: F64 = 2.7,
+  // How much road a tire touches at once, from 0 to 1.
+  contact_length_m: F64 = 0.2,
+  // How much of each end of a piece is faded toward 0, from 0.5 to 50.
+  fade_length_m: F64 = 2.0,
+  // How far the rig can move from 0, either way, from 0.001 to 10.
+  travel_m: F64 = 0.1,
+}
+
+// Names the setting that's out of its range.
+pub type BadRigSetting =
+  | spacing_m
+  | speed_m_s
+  | rate_hz
+  | wheelbase_m
+  | contact_length_m
+  | fade_length_m
+  | travel_m
+
+// These are nanometers.
+pub type Wheelbase = Int where 0 <= it <= 10_000_000_000
+pub type ContactLength = Int where 0 <= it <= 1_000_000_000
+pub type FadeLength = Int where 500_000_000 <= it <= 50_000_000_000
+pub type Travel = Int where 1_000_000 <= it <= 10_000_000_000
+
+// The settings, with their lengths in whole nanometers.
+pub data RigPlan {
+  spacing_nm: Spacing,
+  speed_m_s: F64,
+  rate_hz: F64,
+  wheelbase_nm: Wheelbase,
+  contact_nm: ContactLength,
+  fade_nm: FadeLength,
+  travel_nm: Travel,
+}
+
+pub fn RigSettings.plan(self) -> RigPlan fails BadRigSetting {
+  @check()
+  RigPlan {
+    spacing_nm: whole(@spacing_m * 1e9),
+    speed_m_s: @speed_m_s,
+    rate_hz: @rate_hz,
+    wheelbase_nm: whole(@wheelbase_m * 1e9),
+    contact_nm: whole(@contact_length_m * 1e9),
+    fade_nm: whole(@fade_length_m * 1e9),
+    travel_nm: whole(@travel_m * 1e9),
+  }
+}
+
+// A NaN fails every comparison, so it's refused too.
+fn RigSettings.check(self) fails BadRigSetting {
+  if not 0.001 <= @spacing_m <= 0.5 { fail :spacing_m }
+  if not 1.0 <= @speed_m_s <= 70.0 { fail :speed_m_s }
+  if not 50.0 <= @rate_hz <= 10_000.0 { fail :rate_hz }
+  if not 0.0 <= @wheelbase_m <= 10.0 { fail :wheelbase_m }
+  if not 0.0 <= @contact_length_m <= 1.0 { fail :contact_length_m }
+  if not 0.5 <= @fade_length_m <= 50.0 { fail :fade_length_m }
+  if not 0.001 <= @travel_m <= 10.0 { fail :travel_m }
+}

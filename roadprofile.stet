@@ -2,7 +2,10 @@
 //
 // Push each instrument's readings as they come, in batches of any size and in any order among the
 // three, and call `next_section` until it gives none. All times are microseconds on one clock.
+//
+// A RigSignal then turns the profile's points into heights against time, which a rig can play.
 
+import ./rig/signal
 import ./settings { rounds_to }
 import ./stages/channel { Reading, Refusal, check_time }
 import ./stages/figures { valid_heights }
@@ -15,6 +18,7 @@ import ./stages/sections { Section }
 
 pub type Settings = settings.Settings
 pub type BadSetting = settings.BadSetting
+pub type RigSignal = signal.RigSignal
 
 // Returns the usual settings for a wheel that gives a pulse every `pulse_length_m` meters.
 export fn default_settings(pulse_length_m: F64) -> Settings { Settings { pulse_length_m } }

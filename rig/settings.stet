@@ -59,6 +59,9 @@ pub fn RigSettings.plan(self) -> RigPlan fails BadRigSetting {
   }
 }
 
+// Says whether a piece with this many points is at least two fades long.
+pub fn RigPlan.can_fade(self, points: Size) -> Bool { i128(points) * @spacing_nm >= 2 * @fade_nm }
+
 // A NaN fails every comparison, so it's refused too.
 fn RigSettings.check(self) fails BadRigSetting {
   if not 0.001 <= @spacing_m <= 0.5 { fail :spacing_m }

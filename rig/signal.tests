@@ -1,0 +1,140 @@
+import ../stages/cell { Quality }
+import ./parts { Fate }
+
+const coarse = RigSettings {
+  ..default_rig_settings(0.5, 25.0, 50.0),
+  wheelbase_m: 1.0,
+  fade_length_m: 1.0,
+}
+
+// Some neighboring points that are alike: how many, their quality and their height in millimeters.
+type Stretch = (Int, Quality, F64?)
+
+fn road(stretches: [Stretch], first_index: Int = 0) -> List<RigPoint> {
+  var points = List<RigPoint>()
+  for (count, quality, height_mm) in stretches {
+    for _ in 0..count {
+      height_m = height_mm.map(height => height / 1000.0)
+      points.push(RigPoint { index: first_index + points.size, quality, height_m })
+    }
+  }
+
+  points
+}
+
+fn level(count: Int, height_mm: F64 = 10.0) -> Stretch { (count, :measured, height_mm) }
+
+fn unread(count: Int, quality: Quality = :no_laser) -> Stretch { (count, quality, none) }
+
+fn played(start_m: F64, end_m: F64, start_time_s: F64) -> Part {
+  Part { start_m, end_m, fate: :played, start_time_s }
+}
+
+fn left_out(start_m: F64, end_m: F64, fate: Fate) -> Part {
+  Part { start_m, end_m, fate, start_time_s: none }
+}
+
+data Output { parts: List<Part> = [] }
+
+fn Output.collect(edit self, edit signal: RigSignal) {
+  while signal.next_part() is some(part) { @parts.push(part) }
+}
+
+fn play(points: [RigPoint], chosen: RigSettings = coarse, batch_size: Int = 10_000) -> Output {
+  var signal = RigSignal.new(chosen), output = Output {}
+  for batch in points.chunks(batch_size) {
+    signal.push(batch)
+    output.collect(edit signal)
+  }
+
+  signal.finish()
+  output.collect(edit signal)
+  output
+}
+
+test "one piece is played whole" {
+  output = play(road([level(6)]))
+  expect output.parts == [played(0.0, 3.0, 0.0)]
+}
+
+test "pieces are joined across the road that's left out, in one batch or a point at a time" {
+  before: List<Stretch> = [level(4), unread(1000, :too_slow), level(3, 20.0), (1, :no_laser, 50.0)]
+  after: List<Stretch> = [level(1, -10.0), (1, :bridged, -10.0), level(2, -10.0)]
+  output = play(road(before + after, 200), batch_size: each(1, 10_000))
+  expect output.parts == [
+    played(100.0, 102.0, 0.0),
+    left_out(102.0, 602.0, :invalid),
+    left_out(602.0, 603.5, :too_short_to_fade),
+    left_out(603.5, 604.0, :invalid),
+    played(604.0, 606.0, 0.08),
+  ]
+}
+
+test "a point beyond the travel is left out, and one at just the travel is played" {
+  points = road([level(4), level(1, each(-10.1, 10.0000001, 1e300)), level(4)])
+  output = play(points, RigSettings { ..coarse, travel_m: 0.01 })
+  expect output.parts
+    == [played(0.0, 2.0, 0.0), left_out(2.0, 2.5, :beyond_travel), played(2.5, 4.5, 0.08)]
+}
+
+test "a road may have nothing to play" {
+  expect play(road([level(3), unread(5)]))
+    == Output { parts: [left_out(0.0, 1.5, :too_short_to_fade), left_out(1.5, 4.0, :invalid)] }
+  expect play([]) == Output {}
+}
+
+test "invalid points make one part, whatever their reasons and heights" {
+  points = road([unread(1, :too_short), (1, :too_slow, F64.nan()), (1, :no_acceleration, 1e9)])
+  expect play(points) == Output { parts: [left_out(0.0, 1.5, :invalid)] }
+}
+
+test "a part is ready as soon as the point after it has come" {
+  points = road([unread(2), level(4), unread(1)])
+  var signal = RigSignal.new(coarse), output = Output {}, counts = List<Int>()
+  for batch in points.chunks(1) {
+    signal.push(batch)
+    output.collect(edit signal)
+    counts.push(output.parts.size)
+  }
+
+  expect counts == [0, 0, 1, 1, 1, 1, 2]
+}
+
+test "a bad batch is refused whole, and the signal carries on" {
+  points = road([level(7)])
+  height_m = each(some(F64.nan()), some(-F64.infinity()), none)
+  var signal = RigSignal.new(coarse), output = Output {}
+  signal.push(points[..3])
+  expect signal.push([points[3], points[5]]) fails :not_next(1)
+  expect signal.push(points[2..4]) fails :not_next(0)
+  expect signal.push([points[3], RigPoint { ..points[4], height_m }]) fails :bad_height(1)
+  signal.push(points[3..6])
+  signal.finish()
+  expect signal.push(points[6..]) fails :finished
+  expect signal.push([]) fails :finished
+
+  signal.finish()
+  output.collect(edit signal)
+  expect output == play(points[..6])
+  expect RigSignal.new(RigSettings { ..coarse, rate_hz: 49.0 }) fails :rate_hz
+}
+
+test "an empty or refused batch doesn't decide the first point's number" {
+  var signal = RigSignal.new(coarse)
+  signal.push([])
+  expect signal.push(road([level(2)], each(-1, Int.min_value()))) fails :negative_index(0)
+  expect signal.push(road([level(1), (1, :bridged, none)], 7)) fails :bad_height(1)
+  signal.push(road([level(4)], 2))
+  signal.finish()
+  expect signal.next_part() == played(1.0, 3.0, 0.0)
+}
+
+test "a point may have the greatest number there is, and nothing follows it" {
+  last = road([unread(1)], Int.max_value())
+  var signal = RigSignal.new(coarse)
+  signal.push(last)
+  expect signal.push(last) fails :not_next(0)
+  expect signal.push(road([unread(1)], Int.min_value())) fails :negative_index(0)
+  signal.finish()
+  expect signal.next_part() == left_out(F64(1 << 62), F64(1 << 62), :invalid)
+}

@@ -1,10 +1,22 @@
 // Turns a profile's points into a signal that a rig can play.
 //
-// Push the points in order, in batches of any size, and call `next_part` until it gives none.
+// Push the points in order, in batches of any size, and call `next_sample` and `next_part` until
+// each gives none.
 
+import ./fader { Fader }
 import ./parts { Part, PartLister }
 import ./point { RigPoint }
 import ./settings { BadRigSetting, RigPlan, RigSettings }
+import ./track { Patch, Track }
+
+// Where the rig should hold each wheel at one time. Up is positive.
+pub data RigSample {
+  // Counts from 0.
+  index: Size,
+  time_s: F64,
+  front_m: F64,
+  rear_m: F64,
+}
 
 // Why a batch was refused. A number is the index in the batch of the first point at fault.
 pub type RigRefusal =
@@ -29,11 +41,21 @@ pub type RigSignal {
   first_index: Int = 0,
   is_finished: Bool = false,
   parts: PartLister,
+  fader: Fader,
+  track: Track,
+  // How many samples have been handed out, and whether that's all of them.
+  sample_count: Size = 0,
+  is_played_out: Bool = false,
 }
 
 export fn RigSignal.new(chosen: RigSettings) -> RigSignal fails BadRigSetting {
   plan = chosen.plan()
-  RigSignal { plan, parts: PartLister.new(plan) }
+  RigSignal {
+    plan,
+    parts: PartLister.new(plan),
+    fader: Fader.new(plan),
+    track: Track.new(plan.spacing_nm),
+  }
 }
 
 // Takes the profile's next points, or none of them. The very first may have any number from 0 up.
@@ -48,11 +70,58 @@ export fn RigSignal.push(edit self, points: [RigPoint]) fails RigRefusal {
   }
 
   @first_index = first_index
-  for point in points { @parts.push(point.kind(@plan.travel_nm)) }
+  for point in points {
+    kind = point.kind(@plan.travel_nm)
+    @parts.push(kind)
+    if kind == :playable {
+      @fader.push(point.valid_height(), edit @track)
+    } else {
+      @fader.end_piece(edit @track)
+    }
+  }
 }
 
 // Ends the signal, so that all that's left can be collected. Later points are refused.
-export fn RigSignal.finish(edit self) { @is_finished = true }
+export fn RigSignal.finish(edit self) {
+  @fader.end_piece(edit @track)
+  @is_finished = true
+}
+
+// Returns the next sample, or none if the points so far don't settle it or there are no more.
+export fn RigSignal.next_sample(edit self) -> RigSample? {
+  length_nm = @track.length_nm()
+  if length_nm == 0 or @is_played_out { return none }
+  index = @sample_count
+  front = front_patch(@plan, index)
+  if front.end_nm > length_nm and not @is_finished { return none }
+
+  rear = front.moved_back(@plan.wheelbase_nm)
+  sample = RigSample {
+    index,
+    time_s: F64(index) / @plan.rate_hz,
+    front_m: F64(@track.mean_pm(front)) / 1e12,
+    rear_m: F64(@track.mean_pm(rear)) / 1e12,
+  }
+
+  @sample_count += 1
+  @is_played_out = rear.start_nm >= length_nm
+  @track.forget_before(rear.start_nm)
+  sample
+}
 
 // Returns what became of the next stretch of road, or none if that isn't known yet.
 export fn RigSignal.next_part(edit self) -> Part? { @parts.next(@first_index, @is_finished) }
+
+// Returns the track under the front tire at a sample. If the step is the greatest of the three
+// lengths, a patch starts just where the one before it ended, however the two were rounded.
+fn front_patch(plan: RigPlan, index: Size) -> Patch {
+  end_nm = position_nm(plan, index)
+  start_nm = min(position_nm(plan, index - 1), end_nm - max(plan.contact_nm, plan.spacing_nm))
+  Patch { start_nm, end_nm }
+}
+
+// The step is seldom whole nanometers. If it were rounded, the error would add up along the track.
+fn position_nm(plan: RigPlan, steps: Int) -> Int {
+  exact_nm = F64(steps) * (plan.speed_m_s * 1e9 / plan.rate_hz)
+  exact_nm.round().to_int() else panic("the track is over 9 million kilometers long")
+}

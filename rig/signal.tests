@@ -34,11 +34,17 @@ fn left_out(start_m: F64, end_m: F64, fate: Fate) -> Part {
   Part { start_m, end_m, fate, start_time_s: none }
 }
 
-data Output { parts: List<Part> = [] }
+data Output { samples: List<RigSample> = [], parts: List<Part> = [] }
 
 fn Output.collect(edit self, edit signal: RigSignal) {
   while signal.next_part() is some(part) { @parts.push(part) }
+  while signal.next_sample() is some(sample) { @samples.push(sample) }
 }
+
+// These give millimeters, to the nearest 0.001.
+fn Output.front(self) -> List<F64> { @samples.map(sample => (sample.front_m * 1e6).round() / 1e3) }
+
+fn Output.rear(self) -> List<F64> { @samples.map(sample => (sample.rear_m * 1e6).round() / 1e3) }
 
 fn play(points: [RigPoint], chosen: RigSettings = coarse, batch_size: Int = 10_000) -> Output {
   var signal = RigSignal.new(chosen), output = Output {}
@@ -54,13 +60,37 @@ fn play(points: [RigPoint], chosen: RigSettings = coarse, batch_size: Int = 10_0
 
 test "one piece is played whole" {
   output = play(road([level(6)]))
+  expect output.front() == [0.0, 1.464, 8.536, 10.0, 10.0, 8.536, 1.464, 0.0, 0.0, 0.0]
+  expect output.rear() == [0.0, 0.0, 0.0, 1.464, 8.536, 10.0, 10.0, 8.536, 1.464, 0.0]
+  expect output.samples[9] == RigSample { index: 9, time_s: 0.18, front_m: 0.0, rear_m: 0.0 }
   expect output.parts == [played(0.0, 3.0, 0.0)]
+}
+
+test "the step may be shorter or longer than the spacing" {
+  finer = play(road([level(6)]), RigSettings { ..coarse, rate_hz: 100.0 })
+  expect finer.samples.size == 19
+  expect finer.front()[..7] == [0.0, 0.732, 1.464, 5.0, 8.536, 9.268, 10.0]
+
+  faster = play(road([level(6)]), RigSettings { ..coarse, speed_m_s: 50.0 })
+  expect faster.front() == [0.0, 5.0, 10.0, 5.0, 0.0, 0.0]
+  expect faster.rear() == [0.0, 0.0, 5.0, 10.0, 5.0, 0.0]
+}
+
+test "the tire spreads a lone point over its contact length" {
+  points = road([level(400, 0.0), level(1, 40.0), level(399, 0.0)])
+  output = play(points, default_rig_settings(0.025, 10.0, 1000.0))
+  var bump: List<F64> = [2.0, 4.0]
+  bump += List.filled(18, 5.0) + [3.0, 1.0]
+  expect output.front() == List.filled(1001, 0.0) + bump + List.filled(2291 - 1023, 0.0)
+  expect output.rear() == List.filled(1271, 0.0) + bump + List.filled(2291 - 1293, 0.0)
 }
 
 test "pieces are joined across the road that's left out, in one batch or a point at a time" {
   before: List<Stretch> = [level(4), unread(1000, :too_slow), level(3, 20.0), (1, :no_laser, 50.0)]
   after: List<Stretch> = [level(1, -10.0), (1, :bridged, -10.0), level(2, -10.0)]
   output = play(road(before + after, 200), batch_size: each(1, 10_000))
+  expect output.front()
+    == [0.0, 1.464, 8.536, 8.536, 1.464, -1.464, -8.536, -8.536, -1.464, 0.0, 0.0, 0.0]
   expect output.parts == [
     played(100.0, 102.0, 0.0),
     left_out(102.0, 602.0, :invalid),
@@ -73,6 +103,8 @@ test "pieces are joined across the road that's left out, in one batch or a point
 test "a point beyond the travel is left out, and one at just the travel is played" {
   points = road([level(4), level(1, each(-10.1, 10.0000001, 1e300)), level(4)])
   output = play(points, RigSettings { ..coarse, travel_m: 0.01 })
+  expect output.front()
+    == [0.0, 1.464, 8.536, 8.536, 1.464, 1.464, 8.536, 8.536, 1.464, 0.0, 0.0, 0.0]
   expect output.parts
     == [played(0.0, 2.0, 0.0), left_out(2.0, 2.5, :beyond_travel), played(2.5, 4.5, 0.08)]
 }
@@ -88,16 +120,41 @@ test "invalid points make one part, whatever their reasons and heights" {
   expect play(points) == Output { parts: [left_out(0.0, 1.5, :invalid)] }
 }
 
-test "a part is ready as soon as the point after it has come" {
-  points = road([unread(2), level(4), unread(1)])
-  var signal = RigSignal.new(coarse), output = Output {}, counts = List<Int>()
+test "samples and parts are ready as soon as the points so far settle them" {
+  points = road([unread(2), level(5), unread(1), level(4)])
+  var signal = RigSignal.new(coarse), output = Output {}, counts = List<(Int, Int)>()
   for batch in points.chunks(1) {
     signal.push(batch)
     output.collect(edit signal)
-    counts.push(output.parts.size)
+    counts.push((output.samples.size, output.parts.size))
   }
 
-  expect counts == [0, 0, 1, 1, 1, 1, 2]
+  expect counts.map(count => count.0) == [0, 0, 0, 0, 0, 3, 4, 6, 6, 6, 6, 8]
+  expect counts.map(count => count.1) == [0, 0, 1, 1, 1, 1, 1, 2, 3, 3, 3, 3]
+}
+
+test "a step that isn't whole nanometers neither drifts nor changes where the signal ends" {
+  // Each of these is a step of a third or two thirds of a meter, and the track is 3 km long.
+  (speed_m_s, rate_hz, thirds) = each((25.0, 75.0, 1), (100.0 / 3.0, 50.0, 2), (50.0, 75.0, 2))
+  chosen = RigSettings { ..coarse, spacing_m: 0.25, speed_m_s, rate_hz, travel_m: 1.0 }
+  output = play(road([level(11_000, 0.0), level(1000, 1000.0)]), chosen)
+  expect output.samples.size == 3001 * 3 / thirds + thirds + 1
+
+  // The patch that ends at the rise has none of it, and the next one has nothing else.
+  rise = 2750 * 3 / thirds
+  expect output.samples[rise].front_m == 0.0 and output.samples[rise + 1].front_m == 1.0
+}
+
+test "a caller who keeps collecting leaves little held, however long a piece or a hole is" {
+  points = road([level(3000), unread(3000), level(3000, 500.0), level(3000)])
+  var signal = RigSignal.new(coarse), output = Output {}
+  for batch in points.chunks(100) {
+    signal.push(batch)
+    output.collect(edit signal)
+
+    // That's a fade, and then a wheelbase and a patch.
+    expect signal.fader.held.size <= 2 and signal.track.totals.size - 1 <= 3
+  }
 }
 
 test "a bad batch is refused whole, and the signal carries on" {

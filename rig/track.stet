@@ -6,6 +6,10 @@ import ../settings { Spacing }
 // A stretch of the track, in nanometers from its start. It may lie past either end.
 pub data Patch { start_nm: Int, end_nm: Int } where start_nm < end_nm
 
+pub fn Patch.moved_back(self, distance_nm: Int) -> Patch {
+  Patch { start_nm: @start_nm - distance_nm, end_nm: @end_nm - distance_nm }
+}
+
 pub type Track {
   spacing_nm: Spacing,
   // How many points have been forgotten.

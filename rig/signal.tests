@@ -1,4 +1,6 @@
+import random { Rng }
 import ../stages/cell { Quality }
+import ./model { Rig }
 import ./parts { Fate }
 
 const coarse = RigSettings {
@@ -194,4 +196,110 @@ test "a point may have the greatest number there is, and nothing follows it" {
   expect signal.push(road([unread(1)], Int.min_value())) fails :negative_index(0)
   signal.finish()
   expect signal.next_part() == left_out(F64(1 << 62), F64(1 << 62), :invalid)
+}
+
+fn random_rig(edit rng: Rng) -> Rig {
+  Rig {
+    spacing_mm: rng.choice([25, 70, 200, 333, 500]) else never,
+    speed_m_s: rng.choice([5, 10, 25, 33, 70]) else never,
+    tenths_of_hz: rng.choice([500, 750, 1000, 2048, 3333]) else never,
+    wheelbase_mm: rng.choice([0, 1000, 2700, 10_000]) else never,
+    contact_mm: rng.choice([0, 200, 1000]) else never,
+    fade_mm: rng.choice([500, 700, 750, 2000]) else never,
+    travel_mm: rng.choice([1, 70, 100]) else never,
+  }
+}
+
+fn settings_for(rig: Rig) -> RigSettings {
+  RigSettings {
+    spacing_m: F64(rig.spacing_mm) / 1000.0,
+    speed_m_s: F64(rig.speed_m_s),
+    rate_hz: F64(rig.tenths_of_hz) / 10.0,
+    wheelbase_m: F64(rig.wheelbase_mm) / 1000.0,
+    contact_length_m: F64(rig.contact_mm) / 1000.0,
+    fade_length_m: F64(rig.fade_mm) / 1000.0,
+    travel_m: F64(rig.travel_mm) / 1000.0,
+  }
+}
+
+// Many of its pieces are about two fades long, and some lie right at the travel.
+fn troubled_road(rig: Rig, edit rng: Rng) -> List<RigPoint> {
+  (travel_mm, two_fades) = (F64(rig.travel_mm), 2 * rig.fade_mm / rig.spacing_mm)
+  var stretches = List<Stretch>()
+  for _ in 0..rng.below(8) {
+    is_at_travel = rng.chance(0.3)
+    for _ in 0..(rng.choice([0, 1, two_fades, two_fades + 1, 3 * two_fades]) else never) {
+      height_mm = if is_at_travel { travel_mm } else { travel_mm * (2.0 * rng.float() - 1.0) }
+      stretches.push((1, if rng.chance(0.1) { :bridged } else { :measured }, height_mm))
+    }
+
+    for _ in 0..rng.below(4) {
+      travels = rng.choice([-1.01, -1.0, 0.5, 3.0]) else never
+      stretches.push((1, rng.choice(Quality.all) else never, travels * travel_mm))
+    }
+  }
+
+  road(stretches, rng.below(1000))
+}
+
+test "on a troubled road, the samples and parts are those of a plain model" (seed: u64) {
+  var rng = random.new(seed)
+  rig = random_rig(edit rng)
+  (chosen, points) = (settings_for(rig), troubled_road(rig, edit rng))
+  (output, expected) = (play(points, chosen), rig.samples(points))
+  expect output.parts == rig.parts(points) and output.samples.size == expected.size
+
+  // Each end of a patch may be half a nanometer from the model's.
+  tolerance = 2.0 * chosen.travel_m * 1e-9 / chosen.spacing_m + 2e-12
+  for n, sample in output.samples {
+    expect sample.index == n and sample.time_s == F64(n) / chosen.rate_hz
+    expect sample.front_m.is_near(expected[n].0, tolerance)
+    expect sample.rear_m.is_near(expected[n].1, tolerance)
+    expect max(sample.front_m.abs(), sample.rear_m.abs()) <= chosen.travel_m
+    if n == 0 or n == expected.size - 1 { expect sample.front_m == 0.0 and sample.rear_m == 0.0 }
+  }
+}
+
+test "any batching gives the same signal, and each sample as soon as it's settled" (seed: u64) {
+  var rng = random.new(seed)
+  rig = random_rig(edit rng)
+  points = troubled_road(rig, edit rng)
+  var signal = RigSignal.new(settings_for(rig)), output = Output {}, fed = 0
+  while fed < points.size {
+    batch = points[fed..].first_items(rng.below(2 + 3 * rig.fade_mm / rig.spacing_mm))
+    if not batch.is_empty() { expect signal.push(batch + batch) fails :not_next(_) }
+    signal.push(batch)
+    fed += batch.size
+    if rng.chance(0.5) {
+      output.collect(edit signal)
+      expect output.samples.size == rig.ready_count(points[..fed])
+    }
+  }
+
+  signal.finish()
+  output.collect(edit signal)
+  expect output == play(points, settings_for(rig))
+}
+
+test "whatever the heights of the road that's left out, the signal is the same" (seed: u64) {
+  var rng = random.new(seed)
+  rig = random_rig(edit rng)
+  var points = troubled_road(rig, edit rng)
+  chosen = settings_for(rig)
+  output = play(points, chosen)
+  for edit point in points {
+    middle_m = (F64(point.index) + 0.5) * chosen.spacing_m
+    [part] = output.parts.filter(each => each.start_m < middle_m < each.end_m) else {
+      panic("a point isn't in exactly one part")
+    }
+
+    match part.fate {
+      :played => {}
+      :invalid => point.height_m = F64.nan()
+      :beyond_travel => point.height_m = 1e9
+      :too_short_to_fade => point.height_m = rng.float() * chosen.travel_m
+    }
+  }
+
+  expect play(points, chosen) == output
 }

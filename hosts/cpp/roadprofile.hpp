@@ -4,9 +4,11 @@
 
 #include <memory>
 #include <mutex>
+#include <optional>
 #include <span>
 #include <stdexcept>
 #include <string>
+#include <vector>
 
 // Without this the C types are hidden, and gcc warns about every class that holds one.
 #ifndef STET_HIDES_NOTHING
@@ -140,6 +142,104 @@ class Profiler {
 
   mutable std::mutex mutex_;
   roadprofile_Profiler handle_;
+};
+
+using RigSettings = roadprofile_RigSettings;
+using RigSample = roadprofile_RigSample;
+using Part = roadprofile_Part;
+
+inline RigSettings default_rig_settings(double spacing_m, double speed_m_s, double rate_hz) {
+  return roadprofile_default_rig_settings(spacing_m, speed_m_s, rate_hz);
+}
+
+struct BadRigSetting : std::invalid_argument {
+  roadprofile_BadRigSetting setting;
+
+  explicit BadRigSetting(roadprofile_BadRigSetting which)
+      : invalid_argument(name(which) + " is out of range"), setting(which) {}
+
+ private:
+  static std::string name(roadprofile_BadRigSetting setting) {
+    switch (setting) {
+      case roadprofile_BadRigSetting_spacing_m: return "spacing_m";
+      case roadprofile_BadRigSetting_speed_m_s: return "speed_m_s";
+      case roadprofile_BadRigSetting_rate_hz: return "rate_hz";
+      case roadprofile_BadRigSetting_wheelbase_m: return "wheelbase_m";
+      case roadprofile_BadRigSetting_contact_length_m: return "contact_length_m";
+      case roadprofile_BadRigSetting_fade_length_m: return "fade_length_m";
+      case roadprofile_BadRigSetting_travel_m: return "travel_m";
+    }
+    return "a setting";
+  }
+};
+
+// None of the batch was taken, and the RigSignal can still be used.
+struct RigRefused : std::invalid_argument {
+  roadprofile_RigRefusal refusal;
+
+  explicit RigRefused(roadprofile_RigRefusal why) : invalid_argument(describe(why)), refusal(why) {}
+
+ private:
+  static std::string describe(roadprofile_RigRefusal why) {
+    auto point = [](int64_t at) { return "point " + std::to_string(at) + " of the batch"; };
+    switch (why.kind) {
+      case roadprofile_RigRefusal_negative_index: return point(why.negative_index) + " has a negative number";
+      case roadprofile_RigRefusal_not_next: return point(why.not_next) + " doesn't have the next number";
+      case roadprofile_RigRefusal_bad_height: return point(why.bad_height) + " is valid but has no finite height";
+      case roadprofile_RigRefusal_finished: return "the signal has been finished";
+    }
+    return "the batch was refused";
+  }
+};
+
+// Calls take turns, so one thread may push while another collects.
+class RigSignal {
+ public:
+  explicit RigSignal(const RigSettings &settings) {
+    roadprofile_RigSignalOrBadRigSetting made = roadprofile_RigSignal_new(&settings);
+    if (made.kind == roadprofile_RigSignalOrBadRigSetting_failed) throw BadRigSetting(made.failed);
+    handle_ = made.ok;
+  }
+
+  RigSignal(const RigSignal &) = delete;
+  RigSignal &operator=(const RigSignal &) = delete;
+  ~RigSignal() { roadprofile_drop_RigSignal(&handle_); }
+
+  // Takes a section's points, or saved ones. Their `position_m` isn't read.
+  void push(std::span<const Point> points) {
+    std::vector<roadprofile_RigPoint> batch;
+    batch.reserve(points.size());
+    for (const Point &point : points) {
+      batch.push_back({.index = point.index, .quality = point.quality, .height_m = point.height_m});
+    }
+
+    std::lock_guard lock(mutex_);
+    roadprofile_NothingOrRigRefusal outcome = roadprofile_RigSignal_push(&handle_, {batch.data(), batch.size()});
+    if (outcome.kind == roadprofile_NothingOrRigRefusal_failed) throw RigRefused(outcome.failed);
+  }
+
+  void finish() {
+    std::lock_guard lock(mutex_);
+    roadprofile_RigSignal_finish(&handle_);
+  }
+
+  // Returns nothing if the points so far don't settle the next sample, or if there are no more.
+  std::optional<RigSample> next_sample() {
+    std::lock_guard lock(mutex_);
+    roadprofile_RigSampleOrNone next = roadprofile_RigSignal_next_sample(&handle_);
+    return next.is_some ? std::optional(next.value) : std::nullopt;
+  }
+
+  // Returns nothing if the next part's end isn't known yet, or if there are no more.
+  std::optional<Part> next_part() {
+    std::lock_guard lock(mutex_);
+    roadprofile_PartOrNone next = roadprofile_RigSignal_next_part(&handle_);
+    return next.is_some ? std::optional(next.value) : std::nullopt;
+  }
+
+ private:
+  std::mutex mutex_;
+  roadprofile_RigSignal handle_;
 };
 
 }  // namespace roadprofile

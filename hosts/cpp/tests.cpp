@@ -3,6 +3,7 @@
 #include <atomic>
 #include <cstdio>
 #include <thread>
+#include <tuple>
 
 #include "car.hpp"
 
@@ -150,11 +151,141 @@ static void a_long_drive_stays_accurate_and_keeps_up() {
   EXPECT(next_index == 1'192'000 && invalid_points >= 1 && invalid_points <= 2);
 }
 
+struct Played {
+  std::vector<RigSample> samples;
+  std::vector<Part> parts;
+
+  void collect(RigSignal &signal) {
+    while (auto sample = signal.next_sample()) samples.push_back(*sample);
+    while (auto part = signal.next_part()) parts.push_back(*part);
+  }
+
+  bool operator==(const Played &other) const {
+    auto sample = [](const RigSample &s) { return std::tuple(s.index, s.time_s, s.front_m, s.rear_m); };
+    auto part = [](const Part &p) {
+      return std::tuple(p.start_m, p.end_m, p.fate, p.start_time_s.is_some ? p.start_time_s.value : -1);
+    };
+    return std::ranges::equal(samples, other.samples, {}, sample, sample) &&
+           std::ranges::equal(parts, other.parts, {}, part, part);
+  }
+};
+
+static Point saved(int64_t index, double height_m, roadprofile_Quality quality = roadprofile_Quality_measured) {
+  return {.index = index, .position_m = 0, .quality = quality, .height_m = {.is_some = true, .value = height_m}};
+}
+
+static void bad_saved_points_are_refused_and_change_nothing() {
+  RigSettings settings = default_rig_settings(0.5, 25, 50);
+  settings.wheelbase_m = settings.fade_length_m = 1;
+  RigSignal signal(settings);
+  auto refusal = [&](std::vector<Point> batch) { return message_of<RigRefused>([&] { signal.push(batch); }); };
+
+  Point heightless = saved(3, 0.01);
+  heightless.height_m.is_some = false;
+  EXPECT(refusal({saved(-1, 0.01)}) == "point 0 of the batch has a negative number");
+  EXPECT(refusal({saved(0, 0.01), saved(1, 0.01), saved(2, 0.01)}) == "no error");
+  EXPECT(refusal({saved(3, 0.01), saved(5, 0.01)}) == "point 1 of the batch doesn't have the next number");
+  EXPECT(refusal({saved(INT64_MAX, 0.01)}) == "point 0 of the batch doesn't have the next number");
+  EXPECT(refusal({saved(3, 0.01), saved(4, NAN)}) == "point 1 of the batch is valid but has no finite height");
+  EXPECT(refusal({heightless}) == "point 0 of the batch is valid but has no finite height");
+  EXPECT(refusal({}) == "no error");
+  EXPECT(refusal({saved(3, 0.01), saved(4, 0.05, roadprofile_Quality_no_laser)}) == "no error");
+  signal.finish();
+  signal.finish();
+  EXPECT(refusal({saved(5, 0.01)}) == "the signal has been finished");
+
+  Played played;
+  played.collect(signal);
+  EXPECT(played.samples.size() == 8 && std::abs(played.samples[4].front_m - 0.001464) < 0.0000005);
+  EXPECT(played.parts.size() == 2 && played.parts[1].fate == roadprofile_Fate_invalid);
+}
+
+static void each_bad_rig_setting_gets_its_own_name() {
+  std::pair<double RigSettings::*, std::string> fields[] = {
+      {&RigSettings::spacing_m, "spacing_m"},
+      {&RigSettings::speed_m_s, "speed_m_s"},
+      {&RigSettings::rate_hz, "rate_hz"},
+      {&RigSettings::wheelbase_m, "wheelbase_m"},
+      {&RigSettings::contact_length_m, "contact_length_m"},
+      {&RigSettings::fade_length_m, "fade_length_m"},
+      {&RigSettings::travel_m, "travel_m"},
+  };
+  for (auto [field, name] : fields) {
+    RigSettings settings = default_rig_settings(0.025, 20, 1000);
+    settings.*field = NAN;
+    EXPECT(message_of<BadRigSetting>([&] { RigSignal{settings}; }) == name + " is out of range");
+  }
+}
+
+static void a_live_drive_played_on_another_thread_is_the_same_as_a_saved_one() {
+  Car car([](double t) { return std::max(0.0, 12 + 14 * wave(t / 20)); }, wavy_road);
+  Profiler profiler(default_settings(Car::pulse_length_m));
+  RigSettings settings = default_rig_settings(0.025, 20, 1000);
+  RigSignal live(settings), later(settings);
+  std::vector<Point> points;
+  std::atomic<bool> is_done = false;
+  std::jthread logger([&] {
+    for (int second = 1; second <= 50; second++) {
+      push(profiler, car.drive(1'000'000));
+      if (second == 50) profiler.finish();
+      while (Section section = profiler.next_section()) {
+        live.push(items(section->points));
+        for (Point point : items(section->points)) points.push_back(point);
+      }
+    }
+    live.finish();
+    is_done = true;
+  });
+
+  Played played, expected;
+  while (!is_done) played.collect(live);
+  played.collect(live);
+  later.push(points);
+  later.finish();
+  expected.collect(later);
+  EXPECT(played == expected && played.parts.size() == 5 && played.samples.size() > 30'000);
+
+  // The road's steepest slope is under 0.0085, and a fade adds under 0.004.
+  for (size_t n = 1; n < played.samples.size(); n++) {
+    EXPECT(std::abs(played.samples[n].front_m - played.samples[n - 1].front_m) * 1000 < 0.0125 * 20);
+  }
+}
+
+static void a_hundred_kilometers_are_played_without_drift() {
+  RigSignal signal(default_rig_settings(0.025, 20, 204.8));
+  Played played;
+  std::vector<Point> batch(4000);
+  for (int64_t index = 0; index < 4'000'000;) {
+    for (Point &point : batch) point = saved(index++, 0.01);
+    signal.push(batch);
+    played.collect(signal);
+    EXPECT(!played.samples.empty());
+  }
+  signal.finish();
+  played.collect(signal);
+
+  EXPECT(played.samples.size() == 1'024'031);
+  for (int64_t n = 0; n < 1'024'031; n++) {
+    const RigSample &sample = played.samples[n];
+    EXPECT(sample.index == n && sample.time_s == n / 204.8);
+    EXPECT((sample.front_m == 0.01) == (n >= 23 && n <= 1'023'979));
+  }
+  EXPECT(played.samples.back().front_m == 0 && played.samples.back().rear_m == 0);
+
+  const Part &part = played.parts.at(0);
+  EXPECT(played.parts.size() == 1 && part.start_m == 0 && part.end_m == 100'000);
+  EXPECT(part.fate == roadprofile_Fate_played && part.start_time_s.is_some && part.start_time_s.value == 0);
+}
+
 int main() {
   the_road_comes_back_without_the_bounce();
   mistakes_are_named_and_change_nothing();
   each_bad_setting_gets_its_own_name();
   a_thread_for_each_instrument_gives_the_same_profile();
   a_long_drive_stays_accurate_and_keeps_up();
+  bad_saved_points_are_refused_and_change_nothing();
+  each_bad_rig_setting_gets_its_own_name();
+  a_live_drive_played_on_another_thread_is_the_same_as_a_saved_one();
+  a_hundred_kilometers_are_played_without_drift();
   std::puts("The C++ tests passed.");
 }

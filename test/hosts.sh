@@ -13,3 +13,12 @@ dist/tests
 
 compile logger
 dist/logger dist/profile.csv | diff hosts/cpp/logger.expected -
+
+# With a second file, it also lists the parts. The signal is checked by its ends and its peaks.
+{
+  dist/logger dist/profile.csv dist/signal.csv | grep '^rig:'
+  sed -n '1,2p;$p' dist/signal.csv
+  awk -F, 'NR > 1 { if ($3 > front) { front = $3; f = $2 }; if ($4 > rear) { rear = $4; r = $2 } }
+    END { printf "%d samples; front %.3f at %.2f s; rear %.3f at %.2f s\n", NR - 1, front, f, rear, r }' \
+    dist/signal.csv
+} | diff hosts/cpp/signal.expected -

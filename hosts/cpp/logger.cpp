@@ -1,5 +1,6 @@
 // A small logger. It drives a simulated car for a minute, and prints a report on each section.
-// Given a file name, it also writes the profile there as CSV.
+// Given a file name, it also writes the profile there as CSV. Given a second, it writes the signal
+// that plays the drive on a rig at 20 m/s, and prints what became of each part of the road.
 #include <algorithm>
 #include <cstdio>
 #include <fstream>
@@ -60,19 +61,56 @@ static void write_rows(std::ostream &csv, const roadprofile_Section &section) {
   }
 }
 
+static const char *fate_name(roadprofile_Fate fate) {
+  switch (fate) {
+    case roadprofile_Fate_played: return "played";
+    case roadprofile_Fate_invalid: return "invalid";
+    case roadprofile_Fate_beyond_travel: return "beyond_travel";
+    case roadprofile_Fate_too_short_to_fade: return "too_short_to_fade";
+  }
+  return "unknown";
+}
+
+static void write_ready(std::ostream &csv, roadprofile::RigSignal &signal) {
+  while (auto sample = signal.next_sample()) {
+    csv << sample->index << ',' << sample->time_s << ',' << sample->front_m << ',' << sample->rear_m << '\n';
+  }
+  while (auto part = signal.next_part()) {
+    std::printf("rig: %.1f to %.1f m %s", part->start_m, part->end_m, fate_name(part->fate));
+    if (part->start_time_s.is_some) std::printf(" from %.2f s", part->start_time_s.value);
+    std::printf("\n");
+  }
+}
+
+static bool flush(std::ostream &csv, const char *path) {
+  if (csv.flush()) return true;
+  std::fprintf(stderr, "Couldn't write %s.\n", path);
+  return false;
+}
+
 int main(int argc, char **argv) {
-  std::ofstream csv;
+  std::ofstream csv, signal_csv;
   if (argc > 1) {
     csv.open(argv[1]);
     csv << std::fixed << std::setprecision(6) << "position_m,height_m,quality\n";
   }
+  if (argc > 2) {
+    signal_csv.open(argv[2]);
+    signal_csv << std::fixed << std::setprecision(6) << "sample,time_s,front_m,rear_m\n";
+  }
 
   Car car(speed, road);
-  roadprofile::Profiler profiler(roadprofile::default_settings(Car::pulse_length_m));
+  roadprofile::Settings settings = roadprofile::default_settings(Car::pulse_length_m);
+  roadprofile::Profiler profiler(settings);
+  roadprofile::RigSignal signal(roadprofile::default_rig_settings(settings.spacing_m, 20, 1000));
   auto collect = [&] {
     while (roadprofile::Section section = profiler.next_section()) {
       report(*section);
       if (csv.is_open()) write_rows(csv, *section);
+      if (signal_csv.is_open()) {
+        signal.push(items(section->points));
+        write_ready(signal_csv, signal);
+      }
     }
   };
 
@@ -86,9 +124,9 @@ int main(int argc, char **argv) {
 
   profiler.finish();
   collect();
+  signal.finish();
+  write_ready(signal_csv, signal);
 
-  if (argc > 1 && !csv.flush()) {
-    std::fprintf(stderr, "Couldn't write %s.\n", argv[1]);
-    return 1;
-  }
+  if (argc > 1 && !flush(csv, argv[1])) return 1;
+  if (argc > 2 && !flush(signal_csv, argv[2])) return 1;
 }

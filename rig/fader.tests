@@ -11,7 +11,7 @@ fn laid(piece_sizes: [Int], fade_length_m: F64 = 1.0) -> List<Int> {
     travel_m: 1.0,
   }.plan()
 
-  var fader = Fader.new(plan), track = Track.new(plan.spacing_nm)
+  var fader = Fader.new(plan), track = Track.new(plan.spacing_nm, plan.travel_nm)
   for size in piece_sizes {
     fader.end_piece(edit track)
     for _ in 0..size { fader.push(1.0, edit track) }

@@ -26,3 +26,7 @@ pub fn RigPoint.kind(self, travel_nm: Travel) -> Kind {
 pub fn RigPoint.valid_height(self) -> F64 {
   @height_m else panic("a valid point without a height is refused")
 }
+
+pub spec fn is_within(height_m: F64, travel_nm: Travel) -> Bool {
+  height_m.abs() <= F64(travel_nm) / 1e9
+}

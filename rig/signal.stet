@@ -7,7 +7,7 @@ import ./fader { Fader }
 import ./parts { Part, PartLister }
 import ./point { RigPoint }
 import ./settings { BadRigSetting, RigPlan, RigSettings }
-import ./track { Patch, Track }
+import ./track { Patch, Track, is_reachable }
 
 // Where the rig should hold each wheel at one time. Up is positive.
 pub data RigSample {
@@ -47,6 +47,9 @@ pub type RigSignal {
   sample_count: Size = 0,
   is_played_out: Bool = false,
 }
+  claim identical(@fader.plan, @plan)
+  claim @track.spacing_nm == @plan.spacing_nm and @track.travel_nm == @plan.travel_nm
+  claim @is_finished or not @is_played_out
 
 export fn RigSignal.new(chosen: RigSettings) -> RigSignal fails BadRigSetting {
   plan = chosen.plan()
@@ -54,7 +57,7 @@ export fn RigSignal.new(chosen: RigSettings) -> RigSignal fails BadRigSetting {
     plan,
     parts: PartLister.new(plan),
     fader: Fader.new(plan),
-    track: Track.new(plan.spacing_nm),
+    track: Track.new(plan.spacing_nm, plan.travel_nm),
   }
 }
 
@@ -89,6 +92,15 @@ export fn RigSignal.finish(edit self) {
 
 // Returns the next sample, or none if the points so far don't settle it or there are no more.
 export fn RigSignal.next_sample(edit self) -> RigSample? {
+  // **Safe to play.**
+  claim if result is some(sample) {
+    is_reachable(sample.front_m, @plan.travel_nm) and is_reachable(sample.rear_m, @plan.travel_nm)
+  }
+
+  claim if result is some(sample) and (sample.index == 0 or @is_played_out) {
+    sample.front_m == 0.0 and sample.rear_m == 0.0
+  }
+
   length_nm = @track.length_nm()
   if length_nm == 0 or @is_played_out { return none }
   index = @sample_count
@@ -99,8 +111,8 @@ export fn RigSignal.next_sample(edit self) -> RigSample? {
   sample = RigSample {
     index,
     time_s: F64(index) / @plan.rate_hz,
-    front_m: F64(@track.mean_pm(front)) / 1e12,
-    rear_m: F64(@track.mean_pm(rear)) / 1e12,
+    front_m: @track.mean_m(front),
+    rear_m: @track.mean_m(rear),
   }
 
   @sample_count += 1
@@ -115,6 +127,8 @@ export fn RigSignal.next_part(edit self) -> Part? { @parts.next(@first_index, @i
 // Returns the track under the front tire at a sample. If the step is the greatest of the three
 // lengths, a patch starts just where the one before it ended, however the two were rounded.
 fn front_patch(plan: RigPlan, index: Size) -> Patch {
+  claim if index == 0 { result.end_nm == 0 }
+
   end_nm = position_nm(plan, index)
   start_nm = min(position_nm(plan, index - 1), end_nm - max(plan.contact_nm, plan.spacing_nm))
   Patch { start_nm, end_nm }
@@ -122,6 +136,8 @@ fn front_patch(plan: RigPlan, index: Size) -> Patch {
 
 // The step is seldom whole nanometers. If it were rounded, the error would add up along the track.
 fn position_nm(plan: RigPlan, steps: Int) -> Int {
+  claim if steps == 0 { result == 0 }
+
   exact_nm = F64(steps) * (plan.speed_m_s * 1e9 / plan.rate_hz)
   exact_nm.round().to_int() else panic("the track is over 9 million kilometers long")
 }

@@ -2,6 +2,7 @@ import random { Rng }
 import ../stages/cell { Quality }
 import ./model { Rig }
 import ./parts { Fate }
+import ./settings { Travel }
 
 const coarse = RigSettings {
   ..default_rig_settings(0.5, 25.0, 50.0),
@@ -109,6 +110,15 @@ test "a point beyond the travel is left out, and one at just the travel is playe
     == [0.0, 1.464, 8.536, 8.536, 1.464, 1.464, 8.536, 8.536, 1.464, 0.0, 0.0, 0.0]
   expect output.parts
     == [played(0.0, 2.0, 0.0), left_out(2.0, 2.5, :beyond_travel), played(2.5, 4.5, 0.08)]
+}
+
+test "road at the very travel is played at it, and not one bit beyond" (travel_nm: Travel) {
+  travel_m = F64(travel_nm) / 1e9
+  height_m = each(travel_m, -travel_m)
+  points = List.filled_by(9, index => RigPoint { index, quality: :measured, height_m })
+  output = play(points, RigSettings { ..coarse, rate_hz: 75.0, travel_m })
+  expect output.samples.all(sample => max(sample.front_m.abs(), sample.rear_m.abs()) <= travel_m)
+  expect output.samples[7].front_m == height_m
 }
 
 test "a road may have nothing to play" {

@@ -2,7 +2,7 @@ const mm = 1_000_000
 
 // Each point is a millimeter long.
 fn track_of(heights_pm: [Int]) -> Track {
-  var track = Track.new(mm)
+  var track = Track.new(mm, 10_000 * mm)
   for height_pm in heights_pm { track.push(height_pm) }
   track
 }

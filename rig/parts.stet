@@ -2,6 +2,7 @@
 
 import ../stages/points { meters }
 import ./point { Kind }
+import ./rules { is_run, is_two_fades_long }
 import ./settings { RigPlan }
 
 pub type Fate =
@@ -27,18 +28,49 @@ pub data Part {
 data Run { kind: Kind, start: Size, end: Size }
 
 pub type PartLister {
-  plan: RigPlan,
+  pub readonly plan: RigPlan,
   // How many points have come in.
   pub readonly count: Size = 0,
   // The runs that haven't been handed out. Only the last one can still grow.
   runs: Deque<Run> = Deque(),
   // How many points of the parts that have been handed out were played.
   played: Size = 0,
+  // The kind of every point that has come in.
+  pub readonly kinds: ProofOnly<List<Kind>> = proof_only([]),
+}
+  claim @kinds.size == @count and (@runs.last()?.end else @count) == @count
+  claim every run in @runs.items() { is_run(@kinds, run.start, run.end, run.kind) }
+  claim every i in 1..@runs.size { @runs[i].start == @runs[i - 1].end }
+
+// How many points are in the parts that have been handed out.
+pub spec fn PartLister.listed(self) -> Size { @runs.first()?.start else @count }
+
+// Says that `part` is the whole run of points from `start` to just before `end`, with their fate.
+pub spec fn PartLister.describes(
+  self,
+  part: Part,
+  first_index: Int,
+  start: Size,
+  end: Size,
+) -> Bool {
+  is_long_enough = is_two_fades_long(@plan, end - start)
+  has_its_fate = match part.fate {
+    :played => is_run(@kinds, start, end, :playable) and is_long_enough
+    :too_short_to_fade => is_run(@kinds, start, end, :playable) and not is_long_enough
+    :invalid => is_run(@kinds, start, end, :invalid)
+    :beyond_travel => is_run(@kinds, start, end, :beyond_travel)
+  }
+
+  has_its_fate
+    and identical(part.start_m, meters(F64(i128(first_index) + start), @plan.spacing_nm))
+    and identical(part.end_m, meters(F64(i128(first_index) + end), @plan.spacing_nm))
 }
 
 pub fn PartLister.new(plan: RigPlan) -> PartLister { PartLister { plan } }
 
 pub fn PartLister.push(edit self, kind: Kind) {
+  claim @kinds == old @kinds + [kind] and @listed() == (old self).listed()
+
   if edit @runs.last() is some(run) and run.kind == kind {
     run.end += 1
   } else {
@@ -46,10 +78,18 @@ pub fn PartLister.push(edit self, kind: Kind) {
   }
 
   @count += 1
+  @kinds = proof_only(@kinds + [kind])
 }
 
 // Returns the next part, if its end is known. `first_index` is the number of the first point.
 pub fn PartLister.next(edit self, first_index: Int, is_finished: Bool) -> Part? {
+  claim if result is some(part) {
+    @describes(part, first_index, (old self).listed(), @listed())
+      and (is_finished or @listed() < @count)
+  } else {
+    @listed() == (old self).listed() and (@listed() == @count or not is_finished)
+  }
+
   if @runs.size == 1 and not is_finished { return none }
   run = try @runs.pop_front()
   fate: Fate = match run.kind {

@@ -6,6 +6,7 @@
 import ./fader { Fader }
 import ./parts { Part, PartLister }
 import ./point { RigPoint }
+import ./rules { are_well_formed, is_well_formed, kind_of, kinds_of }
 import ./settings { BadRigSetting, RigPlan, RigSettings }
 import ./track { Patch, Track, is_reachable }
 
@@ -46,12 +47,20 @@ pub type RigSignal {
   // How many samples have been handed out, and whether that's all of them.
   sample_count: Size = 0,
   is_played_out: Bool = false,
+  // Every point that has been taken.
+  fed: ProofOnly<List<RigPoint>> = proof_only([]),
 }
-  claim identical(@fader.plan, @plan)
+  claim are_well_formed(@fed) and (@fed.first()?.index else @first_index) == @first_index
+  claim @parts.kinds == kinds_of(@plan, @fed)
+  claim identical(@fader.plan, @plan) and identical(@parts.plan, @plan)
   claim @track.spacing_nm == @plan.spacing_nm and @track.travel_nm == @plan.travel_nm
   claim @is_finished or not @is_played_out
+  claim every pub method except [push] { identical(@fed, old @fed) }
+  claim every pub method except [next_part] { @parts.listed() == (old @parts).listed() }
 
 export fn RigSignal.new(chosen: RigSettings) -> RigSignal fails BadRigSetting {
+  claim if succeeds { result.fed.is_empty() and not result.is_finished }
+
   plan = chosen.plan()
   RigSignal {
     plan,
@@ -63,18 +72,27 @@ export fn RigSignal.new(chosen: RigSettings) -> RigSignal fails BadRigSetting {
 
 // Takes the profile's next points, or none of them. The very first may have any number from 0 up.
 export fn RigSignal.push(edit self, points: [RigPoint]) fails RigRefusal {
+  claim succeeds == (not @is_finished and are_well_formed(old @fed + points))
+  claim if fails { identical(self, old self) } else { identical(@fed, old @fed + points) }
+
   if @is_finished { fail :finished }
   first = points.first() else return
   first_index = if @parts.count == 0 { first.index } else { @first_index }
   for at, point in points {
+    invariant every i in 0..at { is_well_formed(points[i], first_index + @fed.size + i) }
+
+    prove identical((@fed + points)[@fed.size + at], point)
     if point.index < 0 { fail :negative_index(at) }
     if point.index != i128(first_index) + @parts.count + at { fail :not_next(at) }
     if point.lacks_height() { fail :bad_height(at) }
   }
 
   @first_index = first_index
-  for point in points {
+  for at, point in points {
+    invariant @parts.kinds == kinds_of(@plan, @fed + points[..at])
+
     kind = point.kind(@plan.travel_nm)
+    prove kind == kind_of(@plan, point)
     @parts.push(kind)
     if kind == :playable {
       @fader.push(point.valid_height(), edit @track)
@@ -82,10 +100,14 @@ export fn RigSignal.push(edit self, points: [RigPoint]) fails RigRefusal {
       @fader.end_piece(edit @track)
     }
   }
+
+  @fed = proof_only(@fed + points)
 }
 
 // Ends the signal, so that all that's left can be collected. Later points are refused.
 export fn RigSignal.finish(edit self) {
+  claim @is_finished
+
   @fader.end_piece(edit @track)
   @is_finished = true
 }
@@ -122,7 +144,18 @@ export fn RigSignal.next_sample(edit self) -> RigSample? {
 }
 
 // Returns what became of the next stretch of road, or none if that isn't known yet.
-export fn RigSignal.next_part(edit self) -> Part? { @parts.next(@first_index, @is_finished) }
+export fn RigSignal.next_part(edit self) -> Part? {
+  // **Nothing is left out silently.** Each part carries on from the one before, until all are
+  // listed.
+  claim if result is some(part) {
+    @parts.describes(part, @first_index, (old @parts).listed(), @parts.listed())
+      and (@is_finished or @parts.listed() < @fed.size)
+  } else {
+    @parts.listed() == (old @parts).listed() and (@parts.listed() == @fed.size or not @is_finished)
+  }
+
+  @parts.next(@first_index, @is_finished)
+}
 
 // Returns the track under the front tire at a sample. If the step is the greatest of the three
 // lengths, a patch starts just where the one before it ended, however the two were rounded.

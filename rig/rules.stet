@@ -1,5 +1,6 @@
 // What becomes of the points that a signal is fed, in terms that only claims use.
 
+import math { pi }
 import ./point { Kind, RigPoint, is_within }
 import ./settings { RigPlan }
 
@@ -36,4 +37,49 @@ pub spec fn is_run(kinds: [Kind], start: Int, end: Int, kind: Kind) -> Bool {
 
 pub spec fn is_two_fades_long(plan: RigPlan, points: Int) -> Bool {
   points * plan.spacing_nm >= 2 * plan.fade_nm
+}
+
+// The heights since the last point that isn't playable.
+pub spec fn open_piece(plan: RigPlan, points: [RigPoint]) -> [F64] {
+  last = points.last() else return []
+  if kind_of(plan, last) == :playable and last.height_m is some(height_m) {
+    open_piece(plan, points[..points.size - 1]) + [height_m]
+  } else {
+    []
+  }
+}
+
+// The track that the pieces before that point make.
+pub spec fn closed_track(plan: RigPlan, points: [RigPoint]) -> [Int] {
+  last = points.last() else return []
+  earlier = points[..points.size - 1]
+  closed_track(plan, earlier)
+    + if kind_of(plan, last) == :playable { [] } else { faded(plan, open_piece(plan, earlier)) }
+}
+
+// The whole track, in picometers, if these are all the points. It reads a height only through
+// `faded`, so nothing that's left out can reach it.
+pub spec fn track_of(plan: RigPlan, points: [RigPoint]) -> [Int] {
+  closed_track(plan, points) + faded(plan, open_piece(plan, points))
+}
+
+pub spec fn faded(plan: RigPlan, piece: [F64]) -> [Int] {
+  if not is_two_fades_long(plan, piece.size) { return [] }
+  range_list(0, piece.size).map(i => faded_height(plan, piece[i], min(i, piece.size - 1 - i)))
+}
+
+// Says that a point's middle is less than a fade from an end, with this many points between.
+pub spec fn is_near_end(plan: RigPlan, between: Int) -> Bool {
+  (2 * between + 1) * plan.spacing_nm < 2 * plan.fade_nm
+}
+
+pub spec fn faded_height(plan: RigPlan, height_m: F64, between: Int) -> Int {
+  opaque
+  factor = if is_near_end(plan, between) {
+    (1.0 - (pi * ((F64(between) + 0.5) * F64(plan.spacing_nm)) / F64(plan.fade_nm)).cos()) / 2.0
+  } else {
+    1.0
+  }
+
+  (height_m * factor * 1e12).round().to_int() else 0
 }

@@ -6,7 +6,9 @@
 import ./fader { Fader }
 import ./parts { Part, PartLister }
 import ./point { RigPoint }
-import ./rules { are_well_formed, is_well_formed, kind_of, kinds_of }
+import ./rules {
+  are_well_formed, closed_track, is_well_formed, kind_of, kinds_of, open_piece, track_of,
+}
 import ./settings { BadRigSetting, RigPlan, RigSettings }
 import ./track { Patch, Track, is_reachable }
 
@@ -54,6 +56,13 @@ pub type RigSignal {
   claim @parts.kinds == kinds_of(@plan, @fed)
   claim identical(@fader.plan, @plan) and identical(@parts.plan, @plan)
   claim @track.spacing_nm == @plan.spacing_nm and @track.travel_nm == @plan.travel_nm
+  claim @fader.has_laid(@track)
+  // **Nothing is left out silently.** Only the pieces that are played are in the track.
+  claim if @is_finished {
+    @track.heights == track_of(@plan, @fed) and @fader.piece.is_empty()
+  } else {
+    @fader.before == closed_track(@plan, @fed) and identical(@fader.piece, open_piece(@plan, @fed))
+  }
   claim @is_finished or not @is_played_out
   claim every pub method except [push] { identical(@fed, old @fed) }
   claim every pub method except [next_part] { @parts.listed() == (old @parts).listed() }
@@ -90,6 +99,9 @@ export fn RigSignal.push(edit self, points: [RigPoint]) fails RigRefusal {
   @first_index = first_index
   for at, point in points {
     invariant @parts.kinds == kinds_of(@plan, @fed + points[..at])
+    invariant @fader.has_laid(@track) and (old @track.heights).is_prefix_of(@track.heights)
+    invariant @fader.before == closed_track(@plan, @fed + points[..at])
+    invariant identical(@fader.piece, open_piece(@plan, @fed + points[..at]))
 
     kind = point.kind(@plan.travel_nm)
     prove kind == kind_of(@plan, point)

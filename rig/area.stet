@@ -59,3 +59,15 @@ pub proof fn area_is_limited(shape: Shape, limit: Int, start_nm: Int, end_nm: In
 
   if start_nm < end_nm { area_is_limited(shape, limit, start_nm, end_nm - 1) }
 }
+
+// Laying more points doesn't change the area up to the track's present end.
+pub proof fn area_stays(shape: Shape, longer: Shape, position_nm: Int) {
+  require shape.heights.is_prefix_of(longer.heights), shape.spacing_nm == longer.spacing_nm
+  require position_nm <= shape.length_nm()
+  claim longer.area_before(position_nm) == shape.area_before(position_nm)
+
+  if position_nm > 0 {
+    area_stays(shape, longer, position_nm - 1)
+    prove (position_nm - 1) / shape.spacing_nm < shape.heights.size
+  }
+}

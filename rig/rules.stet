@@ -1,6 +1,7 @@
 // What becomes of the points that a signal is fed, in terms that only claims use.
 
 import math { pi }
+import ./area { Shape }
 import ./point { Kind, RigPoint, is_within }
 import ./settings { RigPlan }
 
@@ -82,4 +83,25 @@ pub spec fn faded_height(plan: RigPlan, height_m: F64, between: Int) -> Int {
   }
 
   (height_m * factor * 1e12).round().to_int() else 0
+}
+
+// Where the front patch of sample n ends, and where it starts.
+pub spec fn patch_end(plan: RigPlan, n: Int) -> Int {
+  opaque
+  (F64(n) * (plan.speed_m_s * 1e9 / plan.rate_hz)).round().to_int() else 0
+}
+
+pub spec fn patch_start(plan: RigPlan, n: Int) -> Int {
+  step = patch_end(plan, n) - patch_end(plan, n - 1)
+  patch_end(plan, n) - max(plan.contact_nm, max(step, plan.spacing_nm))
+}
+
+// The height at sample n of a wheel that's `behind_nm` behind the front one.
+pub spec fn wheel_height(plan: RigPlan, track: Shape, n: Int, behind_nm: Int) -> F64 {
+  mean_pm = track.mean(patch_start(plan, n) - behind_nm, patch_end(plan, n) - behind_nm)
+  if Int.min_value() <= mean_pm <= Int.max_value() { F64(mean_pm) / 1e12 } else { F64.nan() }
+}
+
+pub spec fn has_left_track(plan: RigPlan, track: Shape, n: Int) -> Bool {
+  patch_start(plan, n) - plan.wheelbase_nm >= track.length_nm()
 }

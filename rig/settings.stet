@@ -1,6 +1,6 @@
 // What the caller chooses for a rig signal, and the same choices once they've been checked.
 
-import ../settings { Spacing, whole }
+import ../settings { Spacing, rounds_to, whole }
 
 pub data RigSettings {
   // The distance between the profile's points, from 0.001 to 0.5.
@@ -46,7 +46,20 @@ pub data RigPlan {
   travel_nm: Travel,
 }
 
+// Says that these are the settings that the caller chose.
+pub spec fn RigPlan.comes_from(self, chosen: RigSettings) -> Bool {
+  rounds_to(chosen.spacing_m * 1e9, @spacing_nm)
+    and @speed_m_s == chosen.speed_m_s
+    and @rate_hz == chosen.rate_hz
+    and rounds_to(chosen.wheelbase_m * 1e9, @wheelbase_nm)
+    and rounds_to(chosen.contact_length_m * 1e9, @contact_nm)
+    and rounds_to(chosen.fade_length_m * 1e9, @fade_nm)
+    and rounds_to(chosen.travel_m * 1e9, @travel_nm)
+}
+
 pub fn RigSettings.plan(self) -> RigPlan fails BadRigSetting {
+  claim if succeeds { result.comes_from(self) }
+
   @check()
   RigPlan {
     spacing_nm: whole(@spacing_m * 1e9),

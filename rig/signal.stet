@@ -7,19 +7,12 @@ import ./fader { Fader }
 import ./parts { Part, PartLister }
 import ./point { RigPoint }
 import ./rules {
-  are_well_formed, closed_track, is_well_formed, kind_of, kinds_of, open_piece, track_of,
+  are_well_formed, closed_track, has_left_track, is_well_formed, kind_of, kinds_of, open_piece,
+  patch_end, track_of,
 }
+import ./sample { RigSample, are_settled, front_patch, stay_settled }
 import ./settings { BadRigSetting, RigPlan, RigSettings }
-import ./track { Patch, Track, is_reachable }
-
-// Where the rig should hold each wheel at one time. Up is positive.
-pub data RigSample {
-  // Counts from 0.
-  index: Size,
-  time_s: F64,
-  front_m: F64,
-  rear_m: F64,
-}
+import ./track { Track, is_reachable }
 
 // Why a batch was refused. A number is the index in the batch of the first point at fault.
 pub type RigRefusal =
@@ -49,8 +42,9 @@ pub type RigSignal {
   // How many samples have been handed out, and whether that's all of them.
   sample_count: Size = 0,
   is_played_out: Bool = false,
-  // Every point that has been taken.
+  // Every point that has been taken, and every sample that has been handed out.
   fed: ProofOnly<List<RigPoint>> = proof_only([]),
+  samples: ProofOnly<List<RigSample>> = proof_only([]),
 }
   claim are_well_formed(@fed) and (@fed.first()?.index else @first_index) == @first_index
   claim @parts.kinds == kinds_of(@plan, @fed)
@@ -63,12 +57,26 @@ pub type RigSignal {
   } else {
     @fader.before == closed_track(@plan, @fed) and identical(@fader.piece, open_piece(@plan, @fed))
   }
-  claim @is_finished or not @is_played_out
+  // **One signal.** Every sample so far is right for the track, and so at the end for the points.
+  claim @samples.size == @sample_count and (@sample_count == 0 or @track.heights.size > 0)
+  claim every n, sample in @samples { sample.is_true_to(@plan, @track.shape(), n) }
+  claim @is_finished or (are_settled(@samples, @plan, @track.shape()) and not @is_played_out)
+  // They end with the first whose rear patch has left the track.
+  claim @is_played_out
+    == (@sample_count > 0 and has_left_track(@plan, @track.shape(), @sample_count - 1))
+  claim every n in 0..@sample_count - 1 { not has_left_track(@plan, @track.shape(), n) }
+  claim every pub method { identical(@plan, old @plan) }
+  claim every pub method except [finish] { @is_finished == old @is_finished }
+  claim every pub method except [next_sample] { identical(@samples, old @samples) }
   claim every pub method except [push] { identical(@fed, old @fed) }
   claim every pub method except [next_part] { @parts.listed() == (old @parts).listed() }
 
 export fn RigSignal.new(chosen: RigSettings) -> RigSignal fails BadRigSetting {
-  claim if succeeds { result.fed.is_empty() and not result.is_finished }
+  claim if succeeds {
+    result.fed.is_empty() and result.samples.is_empty() and not result.is_finished
+  }
+
+  claim if succeeds { result.plan.comes_from(chosen) }
 
   plan = chosen.plan()
   RigSignal {
@@ -114,18 +122,29 @@ export fn RigSignal.push(edit self, points: [RigPoint]) fails RigRefusal {
   }
 
   @fed = proof_only(@fed + points)
+  proof stay_settled(@samples, @plan, (old @track).shape(), @track.shape())
 }
 
 // Ends the signal, so that all that's left can be collected. Later points are refused.
 export fn RigSignal.finish(edit self) {
   claim @is_finished
 
+  if @is_finished { return }
   @fader.end_piece(edit @track)
   @is_finished = true
+  proof stay_settled(@samples, @plan, (old @track).shape(), @track.shape())
 }
 
 // Returns the next sample, or none if the points so far don't settle it or there are no more.
 export fn RigSignal.next_sample(edit self) -> RigSample? {
+  // **One signal.** A sample is only withheld if it's past what's laid, or there are no more.
+  claim if result is some(sample) {
+    identical(@samples, old @samples + [sample]) and sample.index == old @samples.size
+  } else {
+    is_waiting = not @is_finished and patch_end(@plan, @samples.size) > @track.shape().length_nm()
+    identical(self, old self) and (is_waiting or @is_played_out or @track.heights.is_empty())
+  }
+
   // **Safe to play.**
   claim if result is some(sample) {
     is_reachable(sample.front_m, @plan.travel_nm) and is_reachable(sample.rear_m, @plan.travel_nm)
@@ -149,6 +168,8 @@ export fn RigSignal.next_sample(edit self) -> RigSample? {
     rear_m: @track.mean_m(rear),
   }
 
+  prove sample.is_true_to(@plan, @track.shape(), index)
+  @samples = proof_only(@samples + [sample])
   @sample_count += 1
   @is_played_out = rear.start_nm >= length_nm
   @track.forget_before(rear.start_nm)
@@ -167,22 +188,4 @@ export fn RigSignal.next_part(edit self) -> Part? {
   }
 
   @parts.next(@first_index, @is_finished)
-}
-
-// Returns the track under the front tire at a sample. If the step is the greatest of the three
-// lengths, a patch starts just where the one before it ended, however the two were rounded.
-fn front_patch(plan: RigPlan, index: Size) -> Patch {
-  claim if index == 0 { result.end_nm == 0 }
-
-  end_nm = position_nm(plan, index)
-  start_nm = min(position_nm(plan, index - 1), end_nm - max(plan.contact_nm, plan.spacing_nm))
-  Patch { start_nm, end_nm }
-}
-
-// The step is seldom whole nanometers. If it were rounded, the error would add up along the track.
-fn position_nm(plan: RigPlan, steps: Int) -> Int {
-  claim if steps == 0 { result == 0 }
-
-  exact_nm = F64(steps) * (plan.speed_m_s * 1e9 / plan.rate_hz)
-  exact_nm.round().to_int() else panic("the track is over 9 million kilometers long")
 }

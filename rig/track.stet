@@ -48,6 +48,7 @@ pub fn Track.push(edit self, height_pm: Int) {
 
 // Returns the mean height over a patch. The track is 0 beyond both its ends.
 pub fn Track.mean_m(self, patch: Patch) -> F64 {
+  claim identical(result, F64(@shape().mean(patch.start_nm, patch.end_nm)) / 1e12)
   claim is_reachable(result, @travel_nm)
   claim if patch.end_nm <= 0 or patch.start_nm >= @shape().length_nm() { result == 0.0 }
 

@@ -30,7 +30,6 @@ pub proof fn area_within(shape: Shape, point: Int, into_nm: Int) {
 
   if into_nm > 0 {
     area_within(shape, point, into_nm - 1)
-    prove (point * shape.spacing_nm + into_nm - 1) / shape.spacing_nm == point
   } else if point > 0 {
     area_within(shape, point - 1, shape.spacing_nm)
   }
@@ -42,7 +41,6 @@ pub proof fn area_past_end(shape: Shape, position_nm: Int) {
 
   if position_nm > shape.length_nm() {
     area_past_end(shape, position_nm - 1)
-    prove (position_nm - 1) / shape.spacing_nm >= shape.heights.size
   } else if shape.heights.size > 0 {
     area_within(shape, shape.heights.size - 1, shape.spacing_nm)
   }
@@ -66,8 +64,5 @@ pub proof fn area_stays(shape: Shape, longer: Shape, position_nm: Int) {
   require position_nm <= shape.length_nm()
   claim longer.area_before(position_nm) == shape.area_before(position_nm)
 
-  if position_nm > 0 {
-    area_stays(shape, longer, position_nm - 1)
-    prove (position_nm - 1) / shape.spacing_nm < shape.heights.size
-  }
+  if position_nm > 0 { area_stays(shape, longer, position_nm - 1) }
 }

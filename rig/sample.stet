@@ -56,6 +56,7 @@ pub proof fn stay_settled(samples: [RigSample], plan: RigPlan, track: Shape, lon
   require are_settled(samples, plan, track)
   claim are_settled(samples, plan, longer) and longer.length_nm() >= track.length_nm()
 
+  // Both ends of both patches lie within the shorter track.
   prove every n, sample in samples { sample.is_true_to(plan, longer, n) } by {
     area_stays(track, longer, patch_start(plan, n))
     area_stays(track, longer, patch_end(plan, n))

@@ -74,8 +74,6 @@ fn Track.mean_pm(self, patch: Patch) -> Int {
 // Forgets the points that a patch doesn't touch if it starts at `position_nm` or later.
 pub fn Track.forget_before(edit self, position_nm: Int) {
   while @totals.size > 1 and (@dropped + 1) * @spacing_nm <= position_nm {
-    invariant @totals.items() == (old @totals).items()[@dropped - old @dropped..]
-
     @totals.pop_front()
     @dropped += 1
   }
@@ -98,6 +96,5 @@ fn Track.area_before(self, position_nm: Int) -> i128 {
   at = position_nm / @spacing_nm - @dropped
   height_pm = @totals[at + 1] - @totals[at]
   proof area_within(@shape(), @dropped + at, position_nm % @spacing_nm)
-  prove height_pm == @heights[@dropped + at]
   @totals[at] * @spacing_nm + height_pm * (position_nm % @spacing_nm)
 }

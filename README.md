@@ -3,14 +3,14 @@
 A library for a test car's C++ logger. It takes laser distances, vertical accelerations and wheel
 pulses, and gives the road's height at even distances, without the car's own bouncing. The profile
 comes in sections, each with its roughness (IRI and RMS height), its notable bumps, and the
-stretches that can't be trusted.
+stretches that can't be trusted. The library can then turn a profile into a signal that a rig plays.
 
 ## Try it
 This builds the library and a small logger, which drives a simulated car. It needs C++20.
 
     stet build --lib c roadprofile.stet -o dist/c
     c++ -std=c++20 -O2 -Idist/c hosts/cpp/logger.cpp dist/c/libroadprofile.a -pthread -o dist/logger
-    dist/logger dist/profile.csv
+    dist/logger dist/profile.csv dist/signal.csv
 
 Part of what it prints:
 
@@ -18,6 +18,18 @@ Part of what it prints:
       too_slow from 515.0 to 525.0 m
     600 to 700 m: IRI 3.67 m/km, RMS 10.2 mm, 100% valid
       bump of 71 mm at 620.0 m
+    700 to 800 m: IRI 1.44 m/km, RMS 5.6 mm, 98% valid
+      no_laser from 730.0 to 732.0 m
+    rig: 525.0 to 730.0 m played from 25.75 s
+    rig: 730.0 to 732.0 m invalid
+
+The first file is the profile. The second is the drive as a rig signal, at 20 m/s and 1,000 Hz. Here
+the front wheel is on that bump, and the rear one hasn't reached it:
+
+    sample,time_s,front_m,rear_m
+    …
+    30500,30.500000,0.069767,-0.006260
+    30501,30.501000,0.069974,-0.006206
 
 To ship the library, write `release` in place of `build`. test/hosts.sh runs the C++ tests.
 
@@ -83,6 +95,62 @@ spacing is always allowed at a point's edge, or as a step with no NaN in it.
 
 dist/c/roadprofile.h has each setting's range, and describes every field of a section.
 
+## Play it on a rig
+A rig plays heights against time, without a break, and a profile has holes whose two sides don't
+share a level. A `RigSignal` leaves out the road that can't be played, fades each piece that's left
+to 0 at both ends, and joins the pieces into a track. It gives **samples** of that track under a
+front and a rear tire, and **parts** that say what became of the road.
+
+```cpp
+#include <cstdio>
+#include <span>
+
+#include "roadprofile.hpp"
+
+// The points may be saved ones, or come live as `roadprofile::items(section->points)`.
+void play(std::span<const std::vector<roadprofile::Point>> batches, double speed_m_s) {
+  roadprofile::RigSignal signal(roadprofile::default_rig_settings(0.025, speed_m_s, 1000));
+  auto collect = [&] {
+    while (auto sample = signal.next_sample()) {
+      std::printf("%.3f %.6f %.6f\n", sample->time_s, sample->front_m, sample->rear_m);
+    }
+    while (auto part = signal.next_part()) {
+      if (part->fate == roadprofile_Fate_played) continue;
+      std::fprintf(stderr, "Left out %.2f to %.2f m\n", part->start_m, part->end_m);
+    }
+  };
+
+  for (auto &points : batches) {
+    signal.push(points);
+    collect();
+  }
+  signal.finish();
+  collect();
+}
+```
+
+| Setting | Range | Default | What it sets |
+|-|-|-|-|
+| `spacing_m` | 0.001 to 0.5 | | The profile's spacing. It isn't checked against the points' positions |
+| `speed_m_s` | 1 to 70 | | How fast the road is played |
+| `rate_hz` | 50 to 10,000 | | Samples a second, whole or not |
+| `wheelbase_m` | 0 to 10 | 2.7 | How far the rear wheel is behind the front |
+| `contact_length_m` | 0 to 1 | 0.2 | A sample is the mean over this, a step or a spacing, whichever is greatest |
+| `fade_length_m` | 0.5 to 50 | 2 | How much of each end of a piece is faded |
+| `travel_m` | 0.001 to 10 | 0.1 | How far the rig can move from 0, either way |
+
+- **Each part has one fate:** `played`, with its start time, `invalid`, `beyond_travel`, or
+  `too_short_to_fade` if it's under two fades long. Road that's left out takes no time.
+- **Points come in order,** from any number. A bad setting or batch throws, and says what was wrong.
+  None of a refused batch is taken. A saved `quality` that's none of the six aborts the process.
+- **Collect both samples and parts,** since they wait in memory until you do. Samples come about a
+  fade behind the points, once a piece is two fades long. 100 km at 20 m/s and 1,000 Hz took 0.4 s
+  and 4 MB, and 10,000 km took no more memory. A track has to be under 9 million km.
+- **Only the travel is limited,** and not how fast the rig moves. A fade from a height h adds up to
+  π h × speed / (2 × fade), so lengthen it for a slow rig.
+
+NOTES.md has the exact rules.
+
 ## What to expect
 The drift filter shifts nothing along the road. At a steady speed, waves up to two thirds of the
 cutoff keep their height to about 1%, one at the cutoff keeps 71%, and one of twice that keeps about
@@ -137,6 +205,22 @@ readings from a 16 kHz laser took 4.5 s and 5 MB.
   chose, to the nearest nanometer or microsecond, and stay so for the whole drive.
 - A batch that's refused changes nothing. That a good batch is accepted is only tested.
 
+Of a rig signal:
+- **Safe to play.** The first and the last sample are 0 at both wheels, and no sample is beyond the
+  travel by more than a tenth of a picometer. That it isn't beyond by even that is only tested. That
+  a fade's factor is from 0 to 1 is checked on every point.
+- **Nothing is left out silently.** Each part starts where the one before it ended, is a whole run
+  of points with one fate, and gives that fate. After `finish`, every point is listed. The track is
+  made of the faded pieces that are played, and of no other heights. A part's start time, and
+  turning its points' numbers into meters, are only tested.
+- **One signal.** Samples are numbered from 0, and none is skipped or repeated. Each has its time,
+  and the means under its two patches of the track that all your points make, however you batch them
+  or collect. After `finish`, they go on to the first whose rear patch has left the track, and stop.
+  That a patch's place, which is worked out in floats, doesn't drift is only tested.
+- A batch is refused if and only if it's misnumbered, has a valid point without a finite height, or
+  comes after the end, and it then changes nothing. The reason that it gives is only tested.
+- The settings are the ones that you chose, with lengths to the nearest nanometer.
+
 ## What's only tested
 That the heights and the figures are accurate is tested and not proved, on simulated drives and not
 on a real car: the heights against known roads, the IRI against the standard's coefficients, the
@@ -148,6 +232,10 @@ Every point's mark, including `no_acceleration` and `too_short`, is compared wit
 other settings into numbers of points, getting the same profile from any batching, and the C++
 wrapper, with a thread for each instrument.
 
+A rig signal's samples and parts, and how soon each sample is ready, are compared with a plain model
+(rig/model.tests) on random roads. Also only tested are its settings' ranges, how soon a part is
+ready, and that it holds little however long the drive.
+
 That only a valid point has a height is checked as each point is made. Some indexes and ranges are
 checked at run time too. A failed check would be a bug in the library, and would abort the process,
 as running out of memory does.
@@ -157,3 +245,6 @@ roadprofile.stet has the exports, and settings.stet the settings. Readings pass 
 this order: channel and odometer, sampler, bridges, runs, drift, points, and sections, which uses
 roughness, bumps and window. The terms that the claims use are in wheel, gaps and figures, which
 never run.
+
+The rig signal is in rig/, with its exports in signal. Each point goes to parts, and through fader
+to track, where samples are taken. The terms for its claims are in rules and area.

@@ -16,6 +16,8 @@ Part of what it prints:
 
     500 to 600 m: IRI 1.44 m/km, RMS 5.4 mm, 90% valid
       too_slow from 515.0 to 525.0 m
+    rig: 0.0 to 515.0 m played from 0.00 s
+    rig: 515.0 to 525.0 m invalid
     600 to 700 m: IRI 3.67 m/km, RMS 10.2 mm, 100% valid
       bump of 71 mm at 620.0 m
     700 to 800 m: IRI 1.44 m/km, RMS 5.6 mm, 98% valid

@@ -1,7 +1,11 @@
 # Notes
 
 ## Open questions about the spec
-None.
+- **Should the height scale change which road is beyond the travel?** Its ticket doesn't say. The
+  travel is the rig's, so a height is judged once it's scaled. Above 1, that leaves out and lists
+  road that the rig can't reach, as rules 8 and 11 need. Below 1, it plays road that's left out at
+  full height. So runs at two scales may differ in their parts and their length. The other choice is
+  to leave that road out below 1 too, so that a part is brought up in steps on the very same road.
 
 ## Rules that must always hold
 1. **Even spacing.** Points are evenly spaced, and no position is skipped or repeated.
@@ -18,6 +22,8 @@ None.
    never reach the signal.
 10. **One signal.** No sample is skipped or repeated, and the same points give the same samples and
     parts, however they're batched.
+11. **True to scale.** Whatever is played is the road times the chosen height scale, the same at
+    both wheels and from start to end. At a scale of 1, the setting changes no sample and no part.
 
 ## Other rules that a user would notice
 ### The profile
@@ -58,8 +64,12 @@ None.
 ### The rig signal
 - A setting that's out of range, or NaN, is refused by name. A length is checked as it's given, and
   then counts to the nearest nanometer.
-- A point is playable if it's measured or bridged, and its height isn't beyond the travel. Exactly
-  the travel is playable. The height is judged as it's given, before any fade or rounding.
+- The height scale multiplies each valid point's height, and no length. The travel isn't scaled.
+- A scaled height counts to the nearest picometer, so 0.1 m at a scale of 3 is exactly 0.3 m. At a
+  scale of 1, a height is taken just as it's given.
+- A point is playable if it's measured or bridged, and its scaled height isn't beyond the travel.
+  Exactly the travel is playable. The height is judged before any fade. One that's too tall is
+  never clipped, and the scale is never lowered to fit it.
 - A piece is an unbroken run of playable points, whatever the sections. Pieces at least two fades
   long are laid end to end, from 0, to make the track. All other road takes no time.
 - Where a point's middle is d from its piece's nearer end, and d is less than the fade, its height

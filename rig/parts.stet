@@ -9,7 +9,7 @@ pub type Fate =
   | played
   // The points aren't measured or bridged.
   | invalid
-  // Their heights are more than the rig can reach.
+  // Their heights, once they're scaled, are more than the rig can reach.
   | beyond_travel
   // They could be played, but there's less than two fades of them.
   | too_short_to_fade

@@ -1,7 +1,7 @@
 // A profile's point as a rig signal takes it, and whether it can be played.
 
 import ../stages/cell { Quality }
-import ./settings { Travel }
+import ./settings { HeightScale, RigPlan, Travel }
 
 // A point of a profile, live or saved. Unlike a Point it may hold anything, since a saved one may
 // have been edited, and a bad one has to be refused without stopping the program.
@@ -18,13 +18,18 @@ pub fn RigPoint.lacks_height(self) -> Bool {
   @quality.is_valid() and not (@height_m is some(height_m) and height_m.is_finite())
 }
 
-pub fn RigPoint.kind(self, travel_nm: Travel) -> Kind {
+// The travel is the rig's, so it limits the height that would be played, and not the road's own.
+pub fn RigPoint.kind(self, plan: RigPlan) -> Kind {
   if not @quality.is_valid() { return :invalid }
-  if @valid_height().abs() <= F64(travel_nm) / 1e9 { :playable } else { :beyond_travel }
+  height_m = @scaled_height(plan.height_scale)
+  if height_m.abs() <= F64(plan.travel_nm) / 1e9 { :playable } else { :beyond_travel }
 }
 
-pub fn RigPoint.valid_height(self) -> F64 {
-  @height_m else panic("a valid point without a height is refused")
+// A product is rounded to a picometer, as the track is. In floats 0.1 × 3 is just over 0.3, so road
+// that's scaled to exactly the travel would otherwise be left out.
+pub fn RigPoint.scaled_height(self, scale: HeightScale) -> F64 {
+  height_m = @height_m else panic("a valid point without a height is refused")
+  if scale == 1.0 { height_m } else { (height_m * scale * 1e12).round() / 1e12 }
 }
 
 pub spec fn is_within(height_m: F64, travel_nm: Travel) -> Bool {

@@ -16,9 +16,15 @@ pub spec fn is_well_formed(point: RigPoint, index: Int) -> Bool {
   point.index == index and index >= 0 and (has_height or point.quality is not :measured | :bridged)
 }
 
+// How tall a height of the road is on the rig, before any fade.
+pub spec fn scaled(plan: RigPlan, height_m: F64) -> F64 {
+  if plan.height_scale == 1.0 { return height_m }
+  (height_m * plan.height_scale * 1e12).round() / 1e12
+}
+
 pub spec fn kind_of(plan: RigPlan, point: RigPoint) -> Kind {
   if point.quality is not :measured | :bridged { return :invalid }
-  if point.height_m is some(height_m) and is_within(height_m, plan.travel_nm) {
+  if point.height_m is some(height_m) and is_within(scaled(plan, height_m), plan.travel_nm) {
     :playable
   } else {
     :beyond_travel
@@ -40,11 +46,11 @@ pub spec fn is_two_fades_long(plan: RigPlan, points: Int) -> Bool {
   points * plan.spacing_nm >= 2 * plan.fade_nm
 }
 
-// The heights since the last point that isn't playable.
+// The scaled heights since the last point that isn't playable.
 pub spec fn open_piece(plan: RigPlan, points: [RigPoint]) -> [F64] {
   last = points.last() else return []
   if kind_of(plan, last) == :playable and last.height_m is some(height_m) {
-    open_piece(plan, points[..points.size - 1]) + [height_m]
+    open_piece(plan, points[..points.size - 1]) + [scaled(plan, height_m)]
   } else {
     []
   }

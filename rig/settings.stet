@@ -17,6 +17,8 @@ pub data RigSettings {
   fade_length_m: F64 = 2.0,
   // How far the rig can move from 0, either way, from 0.001 to 10.
   travel_m: F64 = 0.1,
+  // How many times as tall the road is played, from 0.1 to 10. The travel isn't scaled.
+  height_scale: F64 = 1.0,
 }
 
 // Names the setting that's out of its range.
@@ -28,12 +30,15 @@ pub type BadRigSetting =
   | contact_length_m
   | fade_length_m
   | travel_m
+  | height_scale
 
 // These are nanometers.
 pub type Wheelbase = Int where 0 <= it <= 10_000_000_000
 pub type ContactLength = Int where 0 <= it <= 1_000_000_000
 pub type FadeLength = Int where 500_000_000 <= it <= 50_000_000_000
 pub type Travel = Int where 1_000_000 <= it <= 10_000_000_000
+
+pub type HeightScale = F64 where 0.1 <= it <= 10.0
 
 // The settings, with their lengths in whole nanometers.
 pub data RigPlan {
@@ -44,6 +49,7 @@ pub data RigPlan {
   contact_nm: ContactLength,
   fade_nm: FadeLength,
   travel_nm: Travel,
+  height_scale: HeightScale,
 }
 
 // Says that these are the settings that the caller chose.
@@ -55,6 +61,7 @@ pub spec fn RigPlan.comes_from(self, chosen: RigSettings) -> Bool {
     and rounds_to(chosen.contact_length_m * 1e9, @contact_nm)
     and rounds_to(chosen.fade_length_m * 1e9, @fade_nm)
     and rounds_to(chosen.travel_m * 1e9, @travel_nm)
+    and @height_scale == chosen.height_scale
 }
 
 pub fn RigSettings.plan(self) -> RigPlan fails BadRigSetting {
@@ -69,6 +76,7 @@ pub fn RigSettings.plan(self) -> RigPlan fails BadRigSetting {
     contact_nm: whole(@contact_length_m * 1e9),
     fade_nm: whole(@fade_length_m * 1e9),
     travel_nm: whole(@travel_m * 1e9),
+    height_scale: @height_scale,
   }
 }
 
@@ -84,4 +92,5 @@ fn RigSettings.check(self) fails BadRigSetting {
   if not 0.0 <= @contact_length_m <= 1.0 { fail :contact_length_m }
   if not 0.5 <= @fade_length_m <= 50.0 { fail :fade_length_m }
   if not 0.001 <= @travel_m <= 10.0 { fail :travel_m }
+  if not 0.1 <= @height_scale <= 10.0 { fail :height_scale }
 }

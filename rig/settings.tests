@@ -9,6 +9,7 @@ test "the defaults become whole nanometers" {
     contact_nm: 200_000_000,
     fade_nm: 2_000_000_000,
     travel_nm: 100_000_000,
+    height_scale: 1.0,
   }
 }
 
@@ -26,6 +27,7 @@ test "every rig setting may be at either end of its range" {
     contact_length_m: each(0.0, 1.0),
     fade_length_m: each(0.5, 50.0),
     travel_m: each(0.001, 10.0),
+    height_scale: each(0.1, 10.0),
   }
 
   expect chosen.plan() succeeds
@@ -45,6 +47,7 @@ test "a rig setting that's out of range, or NaN, is named" {
     :contact_length_m => chosen.contact_length_m = outside(0.0, 1.0)
     :fade_length_m => chosen.fade_length_m = outside(0.5, 50.0)
     :travel_m => chosen.travel_m = outside(0.001, 10.0)
+    :height_scale => chosen.height_scale = outside(0.1, 10.0)
   }
 
   _ = chosen.plan() catch named {

@@ -111,11 +111,11 @@ export fn RigSignal.push(edit self, points: [RigPoint]) fails RigRefusal {
     invariant @fader.before == closed_track(@plan, @fed + points[..at])
     invariant identical(@fader.piece, open_piece(@plan, @fed + points[..at]))
 
-    kind = point.kind(@plan.travel_nm)
+    kind = point.kind(@plan)
     prove kind == kind_of(@plan, point)
     @parts.push(kind)
     if kind == :playable {
-      @fader.push(point.valid_height(), edit @track)
+      @fader.push(point.scaled_height(@plan.height_scale), edit @track)
     } else {
       @fader.end_piece(edit @track)
     }

@@ -121,6 +121,88 @@ test "road at the very travel is played at it, and not one bit beyond" (travel_n
   expect output.samples[7].front_m == height_m
 }
 
+fn at_scale(height_scale: F64) -> RigSettings { RigSettings { ..coarse, height_scale } }
+
+test "a road is played at half height, at both wheels and within the fades" {
+  output = play(road([level(6)]), at_scale(0.5))
+  expect output.front() == [0.0, 0.732, 4.268, 5.0, 5.0, 4.268, 0.732, 0.0, 0.0, 0.0]
+  expect output.rear() == [0.0, 0.0, 0.0, 0.732, 4.268, 5.0, 5.0, 4.268, 0.732, 0.0]
+  expect output.samples[9].time_s == 0.18 and output.parts == [played(0.0, 3.0, 0.0)]
+}
+
+test "a road is played taller and faster" {
+  output = play(road([level(6)]), RigSettings { ..at_scale(2.5), speed_m_s: 50.0 })
+  expect output.front() == [0.0, 12.5, 25.0, 12.5, 0.0, 0.0]
+  expect output.rear() == [0.0, 0.0, 12.5, 25.0, 12.5, 0.0]
+}
+
+test "dips and bridged road are scaled too, across a join, and parts keep the profile's meters" {
+  before: List<Stretch> = [level(4), unread(2), level(3, 20.0), unread(1, :too_slow)]
+  after: List<Stretch> = [level(1, -20.0), (1, :bridged, -20.0), level(2, -20.0)]
+  output = play(road(before + after, 200), at_scale(1.5), each(1, 10_000))
+  expect output.front()
+    == [0.0, 2.197, 12.803, 12.803, 2.197, -4.393, -25.607, -25.607, -4.393, 0.0, 0.0, 0.0]
+  expect output.parts == [
+    played(100.0, 102.0, 0.0),
+    left_out(102.0, 103.0, :invalid),
+    left_out(103.0, 104.5, :too_short_to_fade),
+    left_out(104.5, 105.0, :invalid),
+    played(105.0, 107.0, 0.08),
+  ]
+}
+
+test "the scale changes neither the tire's contact length nor the wheelbase" {
+  points = road([level(400, 0.0), level(1, 40.0), level(399, 0.0)])
+  chosen = RigSettings { ..default_rig_settings(0.025, 10.0, 1000.0), height_scale: 2.0 }
+  output = play(points, chosen)
+  var bump: List<F64> = [4.0, 8.0]
+  bump += List.filled(18, 10.0) + [6.0, 2.0]
+  expect output.front() == List.filled(1001, 0.0) + bump + List.filled(2291 - 1023, 0.0)
+  expect output.rear() == List.filled(1271, 0.0) + bump + List.filled(2291 - 1293, 0.0)
+}
+
+test "a road is played at either end of the scale's range" {
+  points = road([level(6, 4.0)])
+  expect play(points, at_scale(0.1)).front()
+    == [0.0, 0.059, 0.341, 0.4, 0.4, 0.341, 0.059, 0.0, 0.0, 0.0]
+  expect play(points, at_scale(10.0)).front()
+    == [0.0, 5.858, 34.142, 40.0, 40.0, 34.142, 5.858, 0.0, 0.0, 0.0]
+}
+
+test "a scale that's out of range, or NaN, is refused by name" {
+  scale = each(0.099, 10.001, 0.0, -1.0, F64.infinity(), F64.nan())
+  expect RigSignal.new(at_scale(scale)) fails :height_scale
+}
+
+test "road that the scale takes beyond the travel is left out and listed, and the rest is scaled" {
+  points = road([level(4), level(1, each(50.000001, -60.0, F64.max_value())), level(4)])
+  output = play(points, at_scale(2.0))
+  expect output.front()
+    == [0.0, 2.929, 17.071, 17.071, 2.929, 2.929, 17.071, 17.071, 2.929, 0.0, 0.0, 0.0]
+  expect output.parts
+    == [played(0.0, 2.0, 0.0), left_out(2.0, 2.5, :beyond_travel), played(2.5, 4.5, 0.08)]
+}
+
+test "road that the scale brings within the travel is played" {
+  points = road([level(6, 160.0)])
+  expect play(points) == Output { parts: [left_out(0.0, 3.0, :beyond_travel)] }
+  expect play(points, at_scale(0.5)) == play(road([level(6, 80.0)]))
+}
+
+test "road that's scaled to exactly the travel is played at it, however the floats round" {
+  (tenths, height_mm) = (each(1, 3, 11, 15, 30, 70, 100), each(25, 50, -70, 100, 999))
+  travel_m = F64(tenths * height_mm.abs()) / 10_000.0
+  chosen = RigSettings { ..at_scale(F64(tenths) / 10.0), travel_m }
+  output = play(road([level(6, F64(height_mm))]), chosen)
+  expect output.parts == [played(0.0, 3.0, 0.0)] and output.samples[3].front_m.abs() == travel_m
+}
+
+test "at a scale of 1, a height that's one bit beyond the travel is left out" {
+  height_m = F64.from_bits(coarse.travel_m.bits() + 1)
+  points = List.filled_by(6, index => RigPoint { index, quality: :measured, height_m })
+  expect play(points, at_scale(1.0)) == Output { parts: [left_out(0.0, 3.0, :beyond_travel)] }
+}
+
 test "a road may have nothing to play" {
   expect play(road([level(3), unread(5)]))
     == Output { parts: [left_out(0.0, 1.5, :too_short_to_fade), left_out(1.5, 4.0, :invalid)] }

@@ -168,6 +168,7 @@ struct BadRigSetting : std::invalid_argument {
       case roadprofile_BadRigSetting_contact_length_m: return "contact_length_m";
       case roadprofile_BadRigSetting_fade_length_m: return "fade_length_m";
       case roadprofile_BadRigSetting_travel_m: return "travel_m";
+      case roadprofile_BadRigSetting_height_scale: return "height_scale";
     }
     return "a setting";
   }

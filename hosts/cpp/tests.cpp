@@ -209,11 +209,31 @@ static void each_bad_rig_setting_gets_its_own_name() {
       {&RigSettings::contact_length_m, "contact_length_m"},
       {&RigSettings::fade_length_m, "fade_length_m"},
       {&RigSettings::travel_m, "travel_m"},
+      {&RigSettings::height_scale, "height_scale"},
   };
   for (auto [field, name] : fields) {
     RigSettings settings = default_rig_settings(0.025, 20, 1000);
     settings.*field = NAN;
     EXPECT(message_of<BadRigSetting>([&] { RigSignal{settings}; }) == name + " is out of range");
+  }
+}
+
+static void one_saved_drive_is_played_at_several_scales() {
+  std::vector<Point> points;
+  for (int64_t index = 0; index < 6; index++) points.push_back(saved(index, 0.02));
+  RigSettings settings = default_rig_settings(0.5, 25, 50);
+  settings.wheelbase_m = settings.fade_length_m = 1;
+  EXPECT(settings.height_scale == 1);
+
+  for (auto [scale, height_m] : {std::pair(0.25, 0.005), {1, 0.02}, {1.5, 0.03}}) {
+    settings.height_scale = scale;
+    RigSignal signal(settings);
+    signal.push(points);
+    signal.finish();
+    Played played;
+    played.collect(signal);
+    EXPECT(played.samples.size() == 10);
+    EXPECT(played.samples[3].front_m == height_m && played.samples[5].rear_m == height_m);
   }
 }
 
@@ -285,6 +305,7 @@ int main() {
   a_long_drive_stays_accurate_and_keeps_up();
   bad_saved_points_are_refused_and_change_nothing();
   each_bad_rig_setting_gets_its_own_name();
+  one_saved_drive_is_played_at_several_scales();
   a_live_drive_played_on_another_thread_is_the_same_as_a_saved_one();
   a_hundred_kilometers_are_played_without_drift();
   std::puts("The C++ tests passed.");

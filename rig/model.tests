@@ -13,6 +13,11 @@ pub data Rig {
   contact_mm: Int,
   fade_mm: Int,
   travel_mm: Int,
+  scale_percent: Int,
+}
+
+fn Rig.height_m(self, point: RigPoint) -> F64 {
+  (point.height_m else never) * (F64(@scale_percent) / 100.0)
 }
 
 // Groups the points by their fate.
@@ -29,11 +34,10 @@ fn Rig.stretches(self, points: [RigPoint]) -> List<(Fate, List<RigPoint>)> {
 
 fn Rig.own_fate(self, point: RigPoint) -> Fate {
   if point.quality is not :measured | :bridged { return :invalid }
-  if (point.height_m else never).abs() > F64(@travel_mm) / 1000.0 {
-    :beyond_travel
-  } else {
-    :played
-  }
+
+  // A scaled height counts to the nearest picometer.
+  reach_m = F64(@travel_mm) / 1000.0 + if @scale_percent == 100 { 0.0 } else { 0.5e-12 }
+  if @height_m(point).abs() > reach_m { :beyond_travel } else { :played }
 }
 
 pub fn Rig.parts(self, points: [RigPoint]) -> List<Part> {
@@ -60,7 +64,7 @@ fn Rig.track(self, points: [RigPoint]) -> List<F64> {
     for i, point in piece {
       d = min(F64(i) + 0.5, F64(piece.size - i) - 0.5) * F64(@spacing_mm)
       factor = if d < F64(@fade_mm) { (1.0 - (pi * d / F64(@fade_mm)).cos()) / 2.0 } else { 1.0 }
-      track.push((point.height_m else never) * factor)
+      track.push(@height_m(point) * factor)
     }
   }
 

@@ -299,6 +299,7 @@ fn random_rig(edit rng: Rng) -> Rig {
     contact_mm: rng.choice([0, 200, 1000]) else never,
     fade_mm: rng.choice([500, 700, 750, 2000]) else never,
     travel_mm: rng.choice([1, 70, 100]) else never,
+    scale_percent: if rng.chance(0.5) { 100 } else { 10 + rng.below(991) },
   }
 }
 
@@ -311,23 +312,25 @@ fn settings_for(rig: Rig) -> RigSettings {
     contact_length_m: F64(rig.contact_mm) / 1000.0,
     fade_length_m: F64(rig.fade_mm) / 1000.0,
     travel_m: F64(rig.travel_mm) / 1000.0,
+    height_scale: F64(rig.scale_percent) / 100.0,
   }
 }
 
-// Many of its pieces are about two fades long, and some lie right at the travel.
+// Many of its pieces are about two fades long, and some are scaled right to the travel.
 fn troubled_road(rig: Rig, edit rng: Rng) -> List<RigPoint> {
-  (travel_mm, two_fades) = (F64(rig.travel_mm), 2 * rig.fade_mm / rig.spacing_mm)
+  tallest_mm = F64(rig.travel_mm * 100) / F64(rig.scale_percent)
+  two_fades = 2 * rig.fade_mm / rig.spacing_mm
   var stretches = List<Stretch>()
   for _ in 0..rng.below(8) {
     is_at_travel = rng.chance(0.3)
     for _ in 0..(rng.choice([0, 1, two_fades, two_fades + 1, 3 * two_fades]) else never) {
-      height_mm = if is_at_travel { travel_mm } else { travel_mm * (2.0 * rng.float() - 1.0) }
+      height_mm = if is_at_travel { tallest_mm } else { tallest_mm * (2.0 * rng.float() - 1.0) }
       stretches.push((1, if rng.chance(0.1) { :bridged } else { :measured }, height_mm))
     }
 
     for _ in 0..rng.below(4) {
       travels = rng.choice([-1.01, -1.0, 0.5, 3.0]) else never
-      stretches.push((1, rng.choice(Quality.all) else never, travels * travel_mm))
+      stretches.push((1, rng.choice(Quality.all) else never, travels * tallest_mm))
     }
   }
 
@@ -349,6 +352,24 @@ test "on a troubled road, the samples and parts are those of a plain model" (see
     expect sample.rear_m.is_near(expected[n].1, tolerance)
     expect max(sample.front_m.abs(), sample.rear_m.abs()) <= chosen.travel_m
     if n == 0 or n == expected.size - 1 { expect sample.front_m == 0.0 and sample.rear_m == 0.0 }
+  }
+}
+
+test "where the rig has room, a scale is the same as multiplying each sample by hand" (seed: u64) {
+  var rng = random.new(seed)
+  rig = random_rig(edit rng)
+  points = troubled_road(rig, edit rng)
+  chosen = RigSettings { ..settings_for(rig), travel_m: 10.0 }
+  scale = chosen.height_scale
+  (output, full) = (play(points, chosen), play(points, RigSettings { ..chosen, height_scale: 1.0 }))
+  expect output.parts == full.parts and output.samples.size == full.samples.size
+
+  // Each signal is rounded by up to two picometers.
+  tolerance = 2e-12 * (1.0 + scale)
+  for n, sample in output.samples {
+    expect sample.time_s == full.samples[n].time_s
+    expect sample.front_m.is_near(full.samples[n].front_m * scale, tolerance)
+    expect sample.rear_m.is_near(full.samples[n].rear_m * scale, tolerance)
   }
 }
 
@@ -389,7 +410,7 @@ test "whatever the heights of the road that's left out, the signal is the same" 
       :played => {}
       :invalid => point.height_m = F64.nan()
       :beyond_travel => point.height_m = 1e9
-      :too_short_to_fade => point.height_m = rng.float() * chosen.travel_m
+      :too_short_to_fade => point.height_m = rng.float() * chosen.travel_m / chosen.height_scale
     }
   }
 

@@ -20,6 +20,11 @@ pub fn RigPoint.lacks_height(self) -> Bool {
 
 // The travel is the rig's, so it limits the height that would be played, and not the road's own.
 pub fn RigPoint.kind(self, plan: RigPlan) -> Kind {
+  // No road is left out as too tall if the rig could reach it. The margin is only for the prover.
+  claim if result == :beyond_travel and @height_m is some(road_m) {
+    not (road_m * plan.height_scale).abs() <= F64(plan.travel_nm) / 1e9 - 1e-12
+  }
+
   if not @quality.is_valid() { return :invalid }
   height_m = @scaled_height(plan.height_scale)
   if height_m.abs() <= F64(plan.travel_nm) / 1e9 { :playable } else { :beyond_travel }
@@ -28,6 +33,13 @@ pub fn RigPoint.kind(self, plan: RigPlan) -> Kind {
 // A product is rounded to a picometer, as the track is. In floats 0.1 × 3 is just over 0.3, so road
 // that's scaled to exactly the travel would otherwise be left out.
 pub fn RigPoint.scaled_height(self, scale: HeightScale) -> F64 {
+  // **True to scale.** No rig has a travel of over 10 m.
+  claim if @height_m is some(road_m) and result.abs() <= 10.0 {
+    (result - road_m * scale).abs() <= 1e-12
+  }
+
+  claim if @height_m is some(road_m) and scale == 1.0 { identical(result, road_m) }
+
   height_m = @height_m else panic("a valid point without a height is refused")
   if scale == 1.0 { height_m } else { (height_m * scale * 1e12).round() / 1e12 }
 }

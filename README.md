@@ -140,9 +140,13 @@ void play(std::span<const std::vector<roadprofile::Point>> batches, double speed
 | `contact_length_m` | 0 to 1 | 0.2 | A sample is the mean over this, a step or a spacing, whichever is greatest |
 | `fade_length_m` | 0.5 to 50 | 2 | How much of each end of a piece is faded |
 | `travel_m` | 0.001 to 10 | 0.1 | How far the rig can move from 0, either way |
+| `height_scale` | 0.1 to 10 | 1 | How many times as tall the road is played. Lower it to bring a new part up in steps, or raise it to shorten a durability test |
 
 - **Each part has one fate:** `played`, with its start time, `invalid`, `beyond_travel`, or
   `too_short_to_fade` if it's under two fades long. Road that's left out takes no time.
+- **The travel isn't scaled.** Road is `beyond_travel` if its height times `height_scale` is, and is
+  never clipped. So a higher scale can leave out the tallest bumps, and a lower one can play road
+  that full height leaves out. Check each run's parts.
 - **Points come in order,** from any number. A bad setting or batch throws, and says what was wrong.
   None of a refused batch is taken. A saved `quality` that's none of the six aborts the process.
 - **Collect both samples and parts,** since they wait in memory until you do. Samples come about a
@@ -219,6 +223,10 @@ Of a rig signal:
   and the means under its two patches of the track that all your points make, however you batch them
   or collect. After `finish`, they go on to the first whose rear patch has left the track, and stop.
   That a patch's place, which is worked out in floats, doesn't drift is only tested.
+- **True to scale.** Before its fade, each height in the track, which both wheels share, is its
+  point's height times your scale, to a picometer. At a scale of 1 it's the height that you gave.
+  No point is `beyond_travel` if that product is a picometer or more inside the travel. That road
+  scaled to exactly the travel is played is only tested.
 - A batch is refused if and only if it's misnumbered, has a valid point without a finite height, or
   comes after the end, and it then changes nothing. The reason that it gives is only tested.
 - The settings are the ones that you chose, with lengths to the nearest nanometer.
@@ -235,8 +243,8 @@ other settings into numbers of points, getting the same profile from any batchin
 wrapper, with a thread for each instrument.
 
 A rig signal's samples and parts, and how soon each sample is ready, are compared with a plain model
-(rig/model.tests) on random roads. Also only tested are its settings' ranges, how soon a part is
-ready, and that it holds little however long the drive.
+(rig/model.tests) on random roads and at random scales. Also only tested are its settings' ranges,
+how soon a part is ready, and that it holds little however long the drive.
 
 That only a valid point has a height is checked as each point is made. Some indexes and ranges are
 checked at run time too. A failed check would be a bug in the library, and would abort the process,

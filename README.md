@@ -185,57 +185,57 @@ With the default settings, a section is ready about 170 m after the car has left
 readings from a 16 kHz laser took 4.5 s and 5 MB.
 
 ## What's proved
+Of a profile:
 - **Even spacing.** Points are numbered from 0, and none is skipped or repeated from one section to
-  the next. After `finish`, every whole spacing that the wheel covered is handed out. Turning a
-  point's number into meters is only tested.
-- **A stopped car adds no road.** The number of points depends only on the number of pulses and on
-  two settings.
-- **Short bridges only.** In the sections that you get, and across their ends, a `bridged` point
-  lies between two of your good readings that are within `max_bridge_m` of each other. A `measured`
-  point has good readings, and no long stretch without one, either within it or back to a `measured`
-  point just before it. So no point wholly inside a long gap is valid, and the gap leaves at least
-  one point invalid. Distances take the speed as steady within a point, and are good to a nanometer.
-  These are only tested: that every good reading is found and counted, that short gaps do come out
-  `bridged`, and the heights that a bridge is given.
-- **Honest roughness.** A section's RMS height is worked out from the heights of its valid points
-  and nothing else. Its IRI is the mean over those valid points that are past their run's first
-  11 m, and each of those depends only on the heights in its own run of valid road. With no such
-  points, there's no figure. The contact patch is the nearest whole number of points to 250 mm. That
-  the simulated car is the standard's is only tested, and so is that readings from an invalid
-  stretch don't reach the heights beside it.
-- **Slow is marked.** A point in a section is `too_slow` if and only if your pulses put it under
-  `min_speed_m_s`, or it touches the road between a stop's two pulses. The speed is taken as steady
-  between two pulses. A stop is a wait that's too slow for both a pulse's length and a spacing. That
-  a section's `invalid` list matches its points is only tested.
-- The pulse length, spacing, minimum speed, bridge length and acceleration gap are the ones that you
-  chose, to the nearest nanometer or microsecond, and stay so for the whole drive.
-- A batch that's refused changes nothing. That a good batch is accepted is only tested.
+  the next. After `finish`, every whole spacing that the wheel covered is handed out.
+- **A stopped car adds no road.** The number of points depends only on the number of pulses, the
+  pulse length and the spacing.
+- **Short bridges only.** A `bridged` point lies between two good readings that are within
+  `max_bridge_m` of each other. A longer gap leaves at least one point invalid, and no point wholly
+  inside it is valid. No `measured` point has a longer stretch without a good reading. The exception
+  under "Use it", for a `max_bridge_m` under 25 mm, applies here too. Distances take the speed as
+  steady within a point. It's only tested that every good reading is used, and that short gaps do
+  get bridged.
+- **Honest roughness.** A section's RMS height comes from its valid points' heights alone. Its IRI
+  is the mean over the valid points past the first 11 m of their run of valid road, and uses no
+  height from outside that run. With no points to count, there's no figure. It's only tested that
+  readings from an invalid stretch don't reach the valid heights beside it.
+- **Slow is marked.** A point is `too_slow` if and only if your pulses put it under `min_speed_m_s`,
+  or it touches the road between the two pulses around a stop. A stop is a wait in which the minimum
+  speed would cover more than a pulse's length, and more than a spacing. The speed is taken as
+  steady between two pulses. It's only tested that a section's `invalid` list matches its points.
+- **A refused batch changes nothing.** It's only tested that a good one is accepted.
+- **Your settings are kept.** The pulse length, spacing, minimum speed, bridge length and
+  acceleration gap stay as you chose them, to the nearest nanometer or microsecond. It's only tested
+  that a longer gap in the accelerations gets marked.
 
 Of a rig signal:
-- **Safe to play.** The first and the last sample are 0 at both wheels, and no sample is beyond the
-  travel by more than a tenth of a picometer. That it isn't beyond by even that is only tested. That
-  a fade's factor is from 0 to 1 is checked on every point.
-- **Nothing is left out silently.** Each part starts where the one before it ended, is a whole run
-  of points with one fate, and gives that fate. After `finish`, every point is listed. The track is
-  made of the faded pieces that are played, and of no other heights. A part's start time, and
-  turning its points' numbers into meters, are only tested.
+- **Safe to play.** The first sample is 0 at both wheels, and so is the last one after `finish`. No
+  sample is beyond the travel, give or take a tenth of a picometer. That a fade never makes a height
+  greater rests on a check that's made on every point.
+- **Nothing is left out silently.** Each part starts where the one before it ended, and gives the
+  fate of all its points. After `finish`, every point is in a part. The track is made of the played
+  parts, faded, and of no other heights.
 - **One signal.** Samples are numbered from 0, and none is skipped or repeated. Each has its time,
-  and the means under its two patches of the track that all your points make, however you batch them
-  or collect. After `finish`, they go on to the first whose rear patch has left the track, and stop.
-  That a patch's place, which is worked out in floats, doesn't drift is only tested.
-- **True to scale.** Before its fade, each height in the track, which both wheels share, is its
-  point's height times your scale, to a picometer. At a scale of 1 it's the height that you gave.
-  No point is `beyond_travel` if that product is a picometer or more inside the travel. That road
-  scaled to exactly the travel is played is only tested.
-- A batch is refused if and only if it's misnumbered, has a valid point without a finite height, or
-  comes after the end, and it then changes nothing. The reason that it gives is only tested.
-- The settings are the ones that you chose, with lengths to the nearest nanometer.
+  and the track's mean height under each tire, however you batch the points or collect. After
+  `finish`, they stop with the first at which the rear tire has left the track. It's only tested
+  that rounding doesn't make the tires' places drift on a long track.
+- **True to scale.** Both wheels play the same track. Before its fade, each height in it is its
+  point's height times your scale, to a picometer, and is unchanged at a scale of 1. Road that's a
+  picometer or more inside the travel, once scaled, is never `beyond_travel`. It's only tested that
+  road scaled to exactly the travel is played.
+- **A refused batch changes nothing.** A batch is refused if and only if it's misnumbered, has a
+  valid point without a finite height, or comes after `finish`. The reason given is only tested.
+- **Your settings are kept,** with lengths to the nearest nanometer.
+
+The proofs count road in points. Turning those into the meters of a point, a section or a part, or
+into a part's start time, is only tested.
 
 ## What's only tested
-That the heights and the figures are accurate is tested and not proved, on simulated drives and not
-on a real car: the heights against known roads, the IRI against the standard's coefficients, the
-theory for sine waves and a plain simulation at several spacings, and the bumps against a plain
-median and against known shapes on slopes.
+That the heights, the figures and the bumps are right is tested and not proved, on simulated drives
+and not on a real car. Heights, measured or bridged, are compared with known roads. The IRI is
+compared with the standard's coefficients, the theory for sine waves and a plain simulation at
+several spacings. Bumps are compared with a plain median, and with known shapes on slopes.
 
 Every point's mark, including `no_acceleration` and `too_short`, is compared with a plain model
 (model.tests) on random drives with crawls, stops and dropouts. Also only tested are turning the

@@ -62,3 +62,64 @@ These follow README.md or NOTES.md, but could hurt a user. Each was seen.
 7. **Should one fault cost so much of a drive?** One laser error code of 99.999 refuses its whole
    batch, which lost 20 m of road. One `through_us` that's far too late refuses all later pulses. An
    accelerometer that was silent for 10 minutes held back every section, and took 340 MB.
+
+## 2027-01-09, a second review, of commit f81591b
+Three more bugs, all in the list of bumps. Again none was found in the heights, the marks or the
+roughness figures. The rig signal was read, and run only on live drives. The code is the same as in
+the review above, so its two bugs and its questions are still open.
+
+### What was tried
+All of it went through the C++ wrapper, from callers that aren't committed.
+- The same feature at many places along the road: crests, sags, rows of humps, 600 lone pointed and
+  lopsided bumps on the demo's waves, and humps and steps beside a puddle, a step or a crest.
+- The IRI, against a quarter car written for this review, at 15 spacings and 7 cutoffs. It was 0.1%
+  out with the defaults, and README.md's figures for wide spacings hold.
+- Other instruments: lasers from 71 Hz, noisy and late accelerometers, gravity of either sign, wheels
+  that jitter or are out of round, and pulses up to 10 m apart.
+- A new thread for every call, threads with a 32 KB stack, drives that are dropped unfinished, and an
+  hour each of standing, crawling and a blind laser. Memory stayed under 9 MB. Pushing one reading at
+  a time took at most twice as long as pushing a whole drive.
+- The release build gives the logger's files byte for byte, and passes the C++ tests with the caller
+  under the address sanitizer. The logger reports a file that it can't open or write.
+
+### Bugs
+As above, the drives use `Car` at 20 m/s for 30 s, with the default settings unless one is named.
+
+1. **Whether a sharp change of grade is listed depends on where the drive began.**
+   - Input: a crest from 4% up to 4% down, `-0.04 * min(90.0, abs(x - m))`, with `m` at 300.5.
+   - Right answer: one bump of about 80 mm, wherever `m` is. The crest is that far above the median
+     of the road within 4 m, and NOTES.md says that a sharp change of grade counts.
+   - It gave no bump. With `m` at 300.0, it gave one of 75.8 mm.
+   - Of 40 places from 300 to 301 m, the crest was listed at 8, and so was the same sag. With the
+     demo's waves added, and moved along with it, it was always listed, but at 20 to 77 mm. At 10%
+     each way, the one crest was listed twice at 31 places, and its entries ran from 16 to 189 mm.
+2. **One hump in a row of them can be listed twice.**
+   - Input: four pointed humps, 75 mm high and 3 m long, that start at 300, 303.3, 306.6 and 309.9 m.
+   - Right answer: four bumps. NOTES.md says that a bump is listed once, and each of these has one
+     peak and is within `bump_length_m`.
+   - It gave five. The second hump came as 19.8 mm at 304.79 m, and again as 28.3 mm at 305.01 m,
+     which is on its way down. With the row 0.4 m farther on, it came once, as 38.5 mm. At 0.6 m, the
+     third hump came twice.
+3. **A lone step is listed as a dip and a bump, if `bump_length_m` is about 60% of the cutoff or more.**
+   - Input: `cutoff_wavelength_m` 30 and `bump_length_m` 20. The road is `x > 300.3 ? 0.1 : 0`.
+   - Right answer: no bumps. NOTES.md says that a lone step doesn't count.
+   - It gave a dip of 20.8 mm from 296.2 to 300.3 m, and a bump of 20.8 mm from there to 304.4 m.
+     With both settings at 10, they were 47 mm. This is at the default spacing, unlike the first bug
+     of the review above. The default length was right at every cutoff tried, and so was every
+     length at the default cutoff.
+
+### For the owner to decide
+These follow README.md or NOTES.md, but could hurt a user. Each was seen.
+1. **Should a pothole be judged against the road just beside it?** A pothole of 25 mm by 0.8 m is
+   listed on flat road. At 301.5 m, past a crest of 2% each way at 300.5 m, it isn't. And a pothole of
+   40 mm, 1 to 3 m past a 50 mm step up, adds a bump of 40 mm at the step. Four arched humps of 75 mm
+   by 3.7 m, 0.3 m apart, are listed as 44, 22, 22 and 44 mm.
+2. **Should a section say how much of its roughness was bridged?** With `max_bridge_m` 100, a section
+   whose IRI is 4.8 got 2.7 when the laser missed 50 m of it, and 0.26 when it missed 99 m. Both
+   count all 4,000 points as valid, and only the points' own marks show the gap.
+3. **Should a low `min_speed_m_s` be refused with a coarse wheel?** With a pulse every 1.96 m and a
+   minimum of 0.1, the demo's 4 s stop marks nothing, and every point is `measured`. With the demo's
+   wheel and a minimum of 1, the stop is marked, but the road beside it is 12 mm out, against 5 mm
+   with the default.
+4. **Should two pulses be allowed in one microsecond?** They're refused as out of order, so the
+   finest wheel that the settings allow, of 0.01 mm, can't be driven at over 10 m/s.

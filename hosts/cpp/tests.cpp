@@ -200,6 +200,37 @@ static void bad_saved_points_are_refused_and_change_nothing() {
   EXPECT(played.parts.size() == 2 && played.parts[1].fate == roadprofile_Fate_invalid);
 }
 
+static void a_saved_point_of_unknown_quality_is_refused() {
+  RigSettings settings = default_rig_settings(0.5, 25, 50);
+  settings.wheelbase_m = settings.fade_length_m = 1;
+  RigSignal signal(settings);
+  std::vector<Point> sound;
+  for (int64_t index = 0; index < 6; index++) sound.push_back(saved(index, 0.01));
+
+  for (roadprofile_Quality quality : {6, 255}) {
+    for (bool has_height : {true, false}) {
+      std::vector<Point> damaged = sound;
+      damaged[3].quality = quality;
+      damaged[3].height_m.is_some = has_height;
+      EXPECT(message_of<RigRefused>([&] { signal.push(damaged); }) ==
+             "point 3 of the batch has an unknown quality");
+    }
+  }
+
+  signal.push(sound);
+  signal.finish();
+  Played played;
+  played.collect(signal);
+  double front_mm[] = {0, 1.464, 8.536, 10, 10, 8.536, 1.464, 0, 0, 0};
+  EXPECT(std::ranges::equal(played.samples, front_mm, [](const RigSample &sample, double height_mm) {
+    return std::abs(sample.front_m * 1000 - height_mm) < 0.0005;
+  }));
+
+  const Part &part = played.parts.at(0);
+  EXPECT(played.parts.size() == 1 && part.start_m == 0 && part.end_m == 3);
+  EXPECT(part.fate == roadprofile_Fate_played && part.start_time_s.is_some && part.start_time_s.value == 0);
+}
+
 static void each_bad_rig_setting_gets_its_own_name() {
   std::pair<double RigSettings::*, std::string> fields[] = {
       {&RigSettings::spacing_m, "spacing_m"},
@@ -304,6 +335,7 @@ int main() {
   a_thread_for_each_instrument_gives_the_same_profile();
   a_long_drive_stays_accurate_and_keeps_up();
   bad_saved_points_are_refused_and_change_nothing();
+  a_saved_point_of_unknown_quality_is_refused();
   each_bad_rig_setting_gets_its_own_name();
   one_saved_drive_is_played_at_several_scales();
   a_live_drive_played_on_another_thread_is_the_same_as_a_saved_one();

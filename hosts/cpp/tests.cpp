@@ -231,6 +231,48 @@ static void a_saved_point_of_unknown_quality_is_refused() {
   EXPECT(part.fate == roadprofile_Fate_played && part.start_time_s.is_some && part.start_time_s.value == 0);
 }
 
+// Whatever byte of a saved point is damaged, and however, its batch is either played or refused whole.
+static void any_saved_point_is_taken_or_refused() {
+  RigSettings settings = default_rig_settings(0.5, 25, 50);
+  settings.fade_length_m = 1;
+  settings.height_scale = 2;
+  auto play = [](RigSignal &signal) {
+    signal.finish();
+    Played played;
+    played.collect(signal);
+    return played;
+  };
+
+  std::vector<Point> sound;
+  for (int64_t index = 0; index < 6; index++) sound.push_back(saved(index, 0.01));
+  sound[5].quality = roadprofile_Quality_no_laser;
+  RigSignal undamaged(settings);
+  undamaged.push(sound);
+  Played expected = play(undamaged);
+
+  std::minstd_rand random;
+  for (size_t at = 0; at < sound.size() * sizeof(Point); at++) {
+    for (int value = 0; value < 256; value++) {
+      for (int others : {0, 3}) {
+        std::vector<Point> damaged = sound;
+        auto *bytes = reinterpret_cast<unsigned char *>(damaged.data());
+        bytes[at] = value;
+        for (int n = 0; n < others; n++) bytes[random() % (sound.size() * sizeof(Point))] = random();
+
+        RigSignal signal(settings);
+        if (message_of<RigRefused>([&] { signal.push(damaged); }) == "no error") {
+          Played played = play(signal);
+          EXPECT(played.parts.front().start_m == 0 && played.parts.back().end_m == 3);
+          for (auto &sample : played.samples) EXPECT(std::abs(sample.front_m) <= settings.travel_m);
+        } else {
+          signal.push(sound);
+          EXPECT(play(signal) == expected);
+        }
+      }
+    }
+  }
+}
+
 static void each_bad_rig_setting_gets_its_own_name() {
   std::pair<double RigSettings::*, std::string> fields[] = {
       {&RigSettings::spacing_m, "spacing_m"},
@@ -335,6 +377,7 @@ int main() {
   a_thread_for_each_instrument_gives_the_same_profile();
   a_long_drive_stays_accurate_and_keeps_up();
   bad_saved_points_are_refused_and_change_nothing();
+  any_saved_point_is_taken_or_refused();
   a_saved_point_of_unknown_quality_is_refused();
   each_bad_rig_setting_gets_its_own_name();
   one_saved_drive_is_played_at_several_scales();

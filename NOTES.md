@@ -24,6 +24,8 @@
     parts, however they're batched.
 11. **True to scale.** Whatever is played is the road times the chosen height scale, the same at
     both wheels and from start to end. At a scale of 1, the setting changes no sample and no part.
+12. **Any saved point is safe.** Whatever a saved point holds, it's taken or refused, and never
+    stops the program.
 
 ## Other rules that a user would notice
 ### The profile
@@ -91,7 +93,8 @@
 - A part is ready once the point after it has come, or the signal has ended. Its meters come from
   its points' numbers and the spacing setting. A point's `position_m` is ignored.
 - The first point may have any number from 0 up, and each later one must be the next. A batch is
-  refused whole if it breaks that, has a valid point without a finite height, or comes after the
-  end, even if it's empty. An invalid point's height is ignored. Ending twice is harmless.
+  refused whole if it breaks that, has a point of unknown quality or a valid one without a finite
+  height, or comes after the end, even if it's empty. An invalid point's height is ignored. A height
+  whose `is_some` byte is neither 0 nor 1 counts as missing. Ending twice is harmless.
 - Memory doesn't grow with the drive, even within one piece, if the caller keeps collecting both
   samples and parts.

@@ -148,7 +148,8 @@ void play(std::span<const std::vector<roadprofile::Point>> batches, double speed
   never clipped. So a higher scale can leave out the tallest bumps, and a lower one can play road
   that full height leaves out. Check each run's parts.
 - **Points come in order,** from any number. A bad setting or batch throws, and says what was wrong.
-  None of a refused batch is taken. A saved `quality` that's none of the six aborts the process.
+  None of a refused batch is taken. A damaged saved point, such as one whose `quality` is none of
+  the six, is refused like any other bad one.
 - **Collect both samples and parts,** since they wait in memory until you do. Samples come about a
   fade behind the points, once a piece is two fades long. 100 km at 20 m/s and 1,000 Hz took 0.4 s
   and 4 MB, and 10,000 km took no more memory. A track has to be under 9 million km.
@@ -225,7 +226,8 @@ Of a rig signal:
   picometer or more inside the travel, once scaled, is never `beyond_travel`. It's only tested that
   road scaled to exactly the travel is played.
 - **A refused batch changes nothing.** A batch is refused if and only if it's misnumbered, has a
-  valid point without a finite height, or comes after `finish`. The reason given is only tested.
+  point of unknown quality or a valid one without a finite height, or comes after `finish`. The
+  reason given is only tested, and so is that no damaged point aborts the process.
 - **Your settings are kept,** with lengths to the nearest nanometer.
 
 The proofs count road in points. Turning those into the meters of a point, a section or a part, or

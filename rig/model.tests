@@ -2,6 +2,7 @@
 // rounds no position, and mustn't call any of the library's code.
 
 import math { pi }
+import ../stages/cell { Quality }
 import ./parts { Fate, Part }
 import ./point { RigPoint }
 
@@ -33,7 +34,7 @@ fn Rig.stretches(self, points: [RigPoint]) -> List<(Fate, List<RigPoint>)> {
 }
 
 fn Rig.own_fate(self, point: RigPoint) -> Fate {
-  if point.quality is not :measured | :bridged { return :invalid }
+  if Quality.all[point.quality] is not :measured | :bridged { return :invalid }
 
   // A scaled height counts to the nearest picometer.
   reach_m = F64(@travel_mm) / 1000.0 + if @scale_percent == 100 { 0.0 } else { 0.5e-12 }
@@ -105,7 +106,7 @@ pub fn Rig.samples(self, points: [RigPoint]) -> List<(F64, F64)> {
 // Returns how many samples are ready when more points may follow. That's those over track that is
 // the same whether the last piece ends here or goes on, so no height may be 0.
 pub fn Rig.ready_count(self, points: [RigPoint]) -> Int {
-  more = RigPoint { index: 0, quality: :measured, height_m: 0.0 }
+  more = RigPoint { index: 0, quality: u8(Int(Quality.measured)), height_m: 0.0 }
   ending = @track(points)
   going_on = @track(points + List.filled(2 * @fade_mm / @spacing_mm + 1, more))
   var settled = 0

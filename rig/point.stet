@@ -7,15 +7,20 @@ import ./settings { HeightScale, RigPlan, Travel }
 // have been edited, and a bad one has to be refused without stopping the program.
 pub data RigPoint {
   index: Int,
-  quality: Quality,
+  // The number of a Quality. If it had that type, an unknown one would abort the caller's process.
+  quality: u8,
   // It has to be finite if the point is valid, and is ignored otherwise.
   height_m: F64?,
 }
 
 pub type Kind = playable | invalid | beyond_travel
 
+pub fn RigPoint.known_quality(self) -> Quality? { Quality.all.get(@quality) }
+
+fn RigPoint.is_valid(self) -> Bool { @known_quality() is some(quality) and quality.is_valid() }
+
 pub fn RigPoint.lacks_height(self) -> Bool {
-  @quality.is_valid() and not (@height_m is some(height_m) and height_m.is_finite())
+  @is_valid() and not (@height_m is some(height_m) and height_m.is_finite())
 }
 
 // The travel is the rig's, so it limits the height that would be played, and not the road's own.
@@ -25,7 +30,7 @@ pub fn RigPoint.kind(self, plan: RigPlan) -> Kind {
     not (road_m * plan.height_scale).abs() <= F64(plan.travel_nm) / 1e9 - 1e-12
   }
 
-  if not @quality.is_valid() { return :invalid }
+  if not @is_valid() { return :invalid }
   height_m = @scaled_height(plan.height_scale)
   if height_m.abs() <= F64(plan.travel_nm) / 1e9 { :playable } else { :beyond_travel }
 }

@@ -1,19 +1,24 @@
 // What becomes of the points that a signal is fed, in terms that only claims use.
 
 import math { pi }
+import ../stages/cell { Quality }
 import ./area { Shape }
 import ./point { Kind, RigPoint, is_within }
 import ./settings { RigPlan }
 
-// Says that the points are numbered one after another from 0 or more, and that each valid one has a
-// finite height.
+// Says that the points are numbered one after another from 0 or more, that each has one of the six
+// qualities, and that each valid one has a finite height.
 pub spec fn are_well_formed(points: [RigPoint]) -> Bool {
   every i, point in points { is_well_formed(point, points[0].index + i) }
 }
 
 pub spec fn is_well_formed(point: RigPoint, index: Int) -> Bool {
   has_height = point.height_m is some(height_m) and height_m.is_finite()
-  point.index == index and index >= 0 and (has_height or point.quality is not :measured | :bridged)
+  point.index == index and index >= 0 and point.quality < 6 and (has_height or is_invalid(point))
+}
+
+pub spec fn is_invalid(point: RigPoint) -> Bool {
+  point.quality != Int(Quality.measured) and point.quality != Int(Quality.bridged)
 }
 
 // How tall a height of the road is on the rig, before any fade.
@@ -23,7 +28,7 @@ pub spec fn scaled(plan: RigPlan, height_m: F64) -> F64 {
 }
 
 pub spec fn kind_of(plan: RigPlan, point: RigPoint) -> Kind {
-  if point.quality is not :measured | :bridged { return :invalid }
+  if is_invalid(point) { return :invalid }
   if point.height_m is some(height_m) and is_within(scaled(plan, height_m), plan.travel_nm) {
     :playable
   } else {

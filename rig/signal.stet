@@ -24,6 +24,8 @@ pub type RigRefusal =
   | bad_height(Size)
   // The signal has been finished.
   | finished
+  // The point's quality isn't the number of any Quality.
+  | unknown_quality(Size)
 
 // Returns the usual settings for playing a profile at a speed and a sample rate.
 export fn default_rig_settings(spacing_m: F64, speed_m_s: F64, rate_hz: F64) -> RigSettings {
@@ -101,6 +103,7 @@ export fn RigSignal.push(edit self, points: [RigPoint]) fails RigRefusal {
     prove identical((@fed + points)[@fed.size + at], point)
     if point.index < 0 { fail :negative_index(at) }
     if point.index != i128(first_index) + @parts.count + at { fail :not_next(at) }
+    if point.known_quality() is none { fail :unknown_quality(at) }
     if point.lacks_height() { fail :bad_height(at) }
   }
 

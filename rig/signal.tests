@@ -18,7 +18,11 @@ fn road(stretches: [Stretch], first_index: Int = 0) -> List<RigPoint> {
   for (count, quality, height_mm) in stretches {
     for _ in 0..count {
       height_m = height_mm.map(height => height / 1000.0)
-      points.push(RigPoint { index: first_index + points.size, quality, height_m })
+      points.push(RigPoint {
+        index: first_index + points.size,
+        quality: u8(Int(quality)),
+        height_m,
+      })
     }
   }
 
@@ -115,7 +119,7 @@ test "a point beyond the travel is left out, and one at just the travel is playe
 test "road at the very travel is played at it, and not one bit beyond" (travel_nm: Travel) {
   travel_m = F64(travel_nm) / 1e9
   height_m = each(travel_m, -travel_m)
-  points = List.filled_by(9, index => RigPoint { index, quality: :measured, height_m })
+  points = road([level(9)]).map(point => RigPoint { ..point, height_m })
   output = play(points, RigSettings { ..coarse, rate_hz: 75.0, travel_m })
   expect output.samples.all(sample => max(sample.front_m.abs(), sample.rear_m.abs()) <= travel_m)
   expect output.samples[7].front_m == height_m
@@ -199,7 +203,7 @@ test "road that's scaled to exactly the travel is played at it, however the floa
 
 test "at a scale of 1, a height that's one bit beyond the travel is left out" {
   height_m = F64.from_bits(coarse.travel_m.bits() + 1)
-  points = List.filled_by(6, index => RigPoint { index, quality: :measured, height_m })
+  points = road([level(6)]).map(point => RigPoint { ..point, height_m })
   expect play(points, at_scale(1.0)) == Output { parts: [left_out(0.0, 3.0, :beyond_travel)] }
 }
 
@@ -268,6 +272,18 @@ test "a bad batch is refused whole, and the signal carries on" {
   output.collect(edit signal)
   expect output == play(points[..6])
   expect RigSignal.new(RigSettings { ..coarse, rate_hz: 49.0 }) fails :rate_hz
+}
+
+test "a point of unknown quality is named, with or without a height, and the signal carries on" {
+  points = road([level(6)])
+  var damaged = copy points, signal = RigSignal.new(coarse), output = Output {}
+  damaged[3] = RigPoint { index: 3, quality: each(6, 255), height_m: each(some(0.01), none) }
+  expect signal.push(damaged) fails :unknown_quality(3)
+
+  signal.push(points)
+  signal.finish()
+  output.collect(edit signal)
+  expect output == play(points)
 }
 
 test "an empty or refused batch doesn't decide the first point's number" {

@@ -2,6 +2,7 @@
 // roadprofile.h describes each field and function.
 #pragma once
 
+#include <cstring>
 #include <memory>
 #include <mutex>
 #include <optional>
@@ -188,6 +189,7 @@ struct RigRefused : std::invalid_argument {
       case roadprofile_RigRefusal_not_next: return point(why.not_next) + " doesn't have the next number";
       case roadprofile_RigRefusal_bad_height: return point(why.bad_height) + " is valid but has no finite height";
       case roadprofile_RigRefusal_finished: return "the signal has been finished";
+      case roadprofile_RigRefusal_unknown_quality: return point(why.unknown_quality) + " has an unknown quality";
     }
     return "the batch was refused";
   }
@@ -211,7 +213,7 @@ class RigSignal {
     std::vector<roadprofile_RigPoint> batch;
     batch.reserve(points.size());
     for (const Point &point : points) {
-      batch.push_back({.index = point.index, .quality = point.quality, .height_m = point.height_m});
+      batch.push_back({.index = point.index, .quality = point.quality, .height_m = height_of(point)});
     }
 
     std::lock_guard lock(mutex_);
@@ -239,6 +241,14 @@ class RigSignal {
   }
 
  private:
+  // A saved point's `is_some` may hold any byte. The library aborts on one that isn't 0 or 1, and
+  // C++ mustn't read it as a bool. Such a point is taken to have no height.
+  static roadprofile_F64OrNone height_of(const Point &point) {
+    unsigned char flag;
+    std::memcpy(&flag, &point.height_m.is_some, 1);
+    return {.is_some = flag == 1, .value = point.height_m.value};
+  }
+
   std::mutex mutex_;
   roadprofile_RigSignal handle_;
 };

@@ -1,11 +1,7 @@
 # Notes
 
 ## Open questions about the spec
-- **Should the height scale change which road is beyond the travel?** Its ticket doesn't say. The
-  travel is the rig's, so a height is judged once it's scaled. Above 1, that leaves out and lists
-  road that the rig can't reach, as rules 8 and 11 need. Below 1, it plays road that's left out at
-  full height. So runs at two scales may differ in their parts and their length. The other choice is
-  to leave that road out below 1 too, so that a part is brought up in steps on the very same road.
+None.
 
 ## Rules that must always hold
 1. **Even spacing.** Points are evenly spaced, and no position is skipped or repeated.

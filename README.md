@@ -147,6 +147,9 @@ void play(std::span<const std::vector<roadprofile::Point>> batches, double speed
 - **The travel isn't scaled.** Road is `beyond_travel` if its height times `height_scale` is, and is
   never clipped. So a higher scale can leave out the tallest bumps, and a lower one can play road
   that full height leaves out. Check each run's parts.
+- **A bump that's too tall is flattened.** Only its top is left out, but the fades on each side then
+  take away most of the rest. With the default travel, a 75 mm hump played at 93 mm at a scale of
+  1.3, and at 19 mm at 1.5. So a higher scale can make a milder test.
 - **Points come in order,** from any number. A bad setting or batch throws, and says what was wrong.
   None of a refused batch is taken. A damaged saved point, such as one whose `quality` is none of
   the six, is refused like any other bad one.

@@ -2,6 +2,7 @@
 #include <algorithm>
 #include <atomic>
 #include <cstdio>
+#include <future>
 #include <thread>
 #include <tuple>
 
@@ -149,6 +150,74 @@ static void a_long_drive_stays_accurate_and_keeps_up() {
   }
 
   EXPECT(next_index == 1'192'000 && invalid_points >= 1 && invalid_points <= 2);
+}
+
+using Road = std::function<double(double)>;
+using Bumps = std::vector<roadprofile_Bump>;
+
+static Settings bump_settings(double spacing_m = 0.025, double bump_length_m = 4) {
+  Settings settings = default_settings(Car::pulse_length_m);
+  settings.spacing_m = spacing_m;
+  settings.bump_length_m = bump_length_m;
+  return settings;
+}
+
+// Returns the entries within 30 m of a feature. Its road and their peaks are both measured from it.
+static Bumps bumps_at(double place_m, Road road, Settings settings = bump_settings()) {
+  double speed_m_s = 20;
+  Car car([&](double) { return speed_m_s; }, [&](double x) { return road(x - place_m); });
+  Profiler profiler(settings);
+  for (int second = 0; second < 30; second++) push(profiler, car.drive(1'000'000));
+  profiler.finish();
+
+  Bumps bumps;
+  while (Section section = profiler.next_section()) {
+    for (roadprofile_Bump bump : items(section->bumps)) {
+      bump.peak_m -= place_m;
+      if (std::abs(bump.peak_m) <= 30) bumps.push_back(bump);
+    }
+  }
+  return bumps;
+}
+
+static std::vector<Bumps> at_every_place(Road road, Settings settings = bump_settings()) {
+  std::vector<std::future<Bumps>> drives;
+  for (int n = 0; n < 40; n++) {
+    drives.push_back(std::async(std::launch::async, bumps_at, 300 + 0.0253 * n, road, settings));
+  }
+
+  std::vector<Bumps> lists;
+  for (auto &drive : drives) lists.push_back(drive.get());
+  return lists;
+}
+
+static bool is_one(const Bumps &bumps, double low_mm, double high_mm) {
+  return bumps.size() == 1 && low_mm <= bumps[0].height_m * 1000 && bumps[0].height_m * 1000 <= high_mm;
+}
+
+static double step(double x) { return x > 0 ? 0.1 : 0; }
+
+static Road patch(double height_m, double length_m) {
+  return [=](double x) { return x > 0 && x < length_m ? height_m : 0; };
+}
+
+static void a_step_is_no_bump_at_a_wide_spacing() {
+  for (auto [spacing_m, length_m] : {std::pair(0.25, 0.5), {0.5, 1}, {0.5, 0.5}}) {
+    for (Bumps bumps : at_every_place(step, bump_settings(spacing_m, length_m))) EXPECT(bumps.empty());
+  }
+
+  // A pothole that's shared by two points is half as deep in each.
+  for (Bumps bumps : at_every_place(patch(-0.05, 0.5), bump_settings(0.5, 0.5))) EXPECT(is_one(bumps, -51, -24));
+}
+
+static void a_patch_of_the_full_length_is_listed_at_its_height() {
+  for (Bumps bumps : at_every_place(patch(0.025, 4))) EXPECT(is_one(bumps, 24, 26));
+  for (Bumps bumps : at_every_place(patch(-0.025, 4))) EXPECT(is_one(bumps, -26, -24));
+  for (Bumps bumps : at_every_place(patch(0.025, 3.9), bump_settings(0.3))) EXPECT(is_one(bumps, 24, 26));
+  for (double place_m : {300.0125, 300.00625}) {
+    EXPECT(is_one(bumps_at(place_m, patch(0.025, 4)), 24, 26));
+    EXPECT(is_one(bumps_at(place_m, patch(-0.025, 4)), -26, -24));
+  }
 }
 
 struct Played {
@@ -376,6 +445,8 @@ int main() {
   each_bad_setting_gets_its_own_name();
   a_thread_for_each_instrument_gives_the_same_profile();
   a_long_drive_stays_accurate_and_keeps_up();
+  a_step_is_no_bump_at_a_wide_spacing();
+  a_patch_of_the_full_length_is_listed_at_its_height();
   bad_saved_points_are_refused_and_change_nothing();
   any_saved_point_is_taken_or_refused();
   a_saved_point_of_unknown_quality_is_refused();

@@ -1,6 +1,6 @@
 import math { pi }
-import random
-import ../settings { Settings }
+import random { Rng }
+import ../settings { Settings, whole }
 
 // The points are a quarter of a meter apart, and the window reaches four to each side. A height of
 // 15 mm is notable.
@@ -55,16 +55,20 @@ test "a slope isn't a bump, even at the ends of a run" {
   expect peaks_of([0, 20, 40, 60, 80, 100, 120, 140, 160, 180, 200, none, 500, 400]).is_empty()
 }
 
-// Finds the bumps in 30 m of road, with the default settings.
-fn bumps_along(road: fn(F64) -> F64) -> List<Bump> {
-  var finder = BumpFinder.new(Settings { pulse_length_m: 0.01 }.plan())
-  for index in 0..1200 {
-    position_m = (F64(index) + 0.5) * 0.025
+const usual = Settings { pulse_length_m: 0.01 }
+
+// Finds the bumps in one run of road, which is seven and a half bump lengths long. That's 30 m with
+// the default settings.
+fn bumps_along(road: fn(F64) -> F64, chosen: Settings = usual) -> List<Bump> {
+  var finder = BumpFinder.new(chosen.plan())
+  count = whole(7.5 * chosen.bump_length_m / chosen.spacing_m)
+  for index in 0..count {
+    position_m = (F64(index) + 0.5) * chosen.spacing_m
     finder.push(Point { index, position_m, quality: :measured, height_m: road(position_m) })
   }
 
   finder.finish()
-  finder.take_before(1200)
+  finder.take_before(count)
 }
 
 type Shape = rounded | pointed | flat_topped
@@ -109,6 +113,49 @@ test "a lone step is no bump, on any slope" {
   (slope, step_m) = (each(0.0, 0.03, -0.03), each(0.1, -0.1))
   at_m = each(1.0, 15.0, 29.0)
   expect bumps_along(x => slope * x + if x > at_m { step_m } else { 0.0 }).is_empty()
+}
+
+// The bump length is from 1 to 500 spacings, and is often just a few.
+fn random_settings(edit rng: Rng) -> Settings {
+  spacing_m = rng.choice([0.001, 0.007, 0.02, 0.025, 0.03, 0.1, 0.25, 0.3, 0.4, 0.5]) else never
+  longest_m = min(20.0, 500.0 * spacing_m)
+  Settings { ..usual, spacing_m, bump_length_m: 0.5 + (longest_m - 0.5) * rng.float().powi(4) }
+}
+
+// Returns how much of the point whose middle is at `x` lies past an edge, from 0 to 1.
+fn share_past(edge_m: F64, x: F64, chosen: Settings) -> F64 {
+  ((x - edge_m) / chosen.spacing_m + 0.5).clamp(0.0, 1.0)
+}
+
+test "a lone step is no bump, with any settings and wherever it falls in a point" (seed: u64) {
+  set_time_limit(120s)
+  var rng = random.new(seed)
+  chosen = random_settings(edit rng)
+  (slope, step_m) = (0.2 * (rng.float() - 0.5), rng.float() - 0.5)
+  edge_m = (3.0 + rng.float()) * chosen.bump_length_m
+  expect bumps_along(x => slope * x + step_m * share_past(edge_m, x, chosen), chosen).is_empty()
+}
+
+test "a patch of up to the bump length is listed at its height, wherever its edges fall" (
+  seed: u64,
+) {
+  set_time_limit(120s)
+  var rng = random.new(seed)
+  chosen = random_settings(edit rng)
+  (slope, height_m) = (0.2 * (rng.float() - 0.5), if rng.chance(0.5) { 0.04 } else { -0.04 })
+  start_m = (3.0 + rng.float()) * chosen.bump_length_m
+  share = if rng.chance(0.5) { 1.0 } else { rng.float() }
+  length_m = max(chosen.spacing_m, share * chosen.bump_length_m)
+  bumps = bumps_along(x => {
+    covered = share_past(start_m, x, chosen) - share_past(start_m + length_m, x, chosen)
+    slope * x + height_m * covered
+  }, chosen)
+
+  // A patch that's under two spacings long may fill no point, and then its fuller one counts.
+  (points, first) = (length_m / chosen.spacing_m, start_m / chosen.spacing_m)
+  fullest = min(1.0, max(first.ceil() - first, first + points - first.ceil()))
+  expect bumps.size == 1
+  expect bumps[0].height_m.is_near(height_m * fullest, 1e-9)
 }
 
 test "a spike is found even in a run of three points" {

@@ -50,6 +50,9 @@ None.
 - A rise or a dip is notable if it's at least `bump_height_m` from the median of the road around it,
   once that road's slope is taken out. So a sharp change of grade counts. A lone step from one level
   to another doesn't, and shows only in the heights and the roughness.
+- The road around a point reaches `bump_length_m` to each side, and then 0.1 m or two spacings more,
+  whichever is greater. So a lone bump or dip of up to that length is listed at its height, wherever
+  its edges fall. That's the height of its tallest point, which is a mean over a spacing.
 - A bump is listed once, in the section where it peaks. One within `bump_length_m` of the end of a
   run may be missed or come out low, since there's little road beyond it to compare with. So may one
   that's longer than `bump_length_m`.

@@ -19,7 +19,7 @@ Part of what it prints:
     rig: 0.0 to 515.0 m played from 0.00 s
     rig: 515.0 to 525.0 m invalid
     600 to 700 m: IRI 3.67 m/km, RMS 10.2 mm, 100% valid
-      bump of 71 mm at 620.0 m
+      bump of 70 mm at 620.0 m
     700 to 800 m: IRI 1.44 m/km, RMS 5.6 mm, 98% valid
       no_laser from 730.0 to 732.0 m
     rig: 525.0 to 730.0 m played from 25.75 s

@@ -25,6 +25,11 @@ const steps_per_reach = 16
 // The slope changes slowly, and a new one means sorting the window again.
 const refreshes_per_reach = 4
 
+// Returns how many points the window reaches past the bump length. A median only ignores what takes
+// up less than half of it. But that length is rounded, and an edge changes the point that it falls
+// in, or several if the laser's readings are farther apart than the points.
+fn margin(spacing_nm: Spacing) -> Int { max(2, 100_000_000 / spacing_nm) }
+
 pub type BumpFinder {
   spacing_nm: Spacing,
   notable_m: F64,
@@ -42,7 +47,8 @@ pub type BumpFinder {
 }
 
 pub fn BumpFinder.new(plan: Plan) -> BumpFinder {
-  BumpFinder { spacing_nm: plan.spacing_nm, notable_m: plan.bump_height_m, reach: plan.bump_points }
+  reach = plan.bump_points + margin(plan.spacing_nm)
+  BumpFinder { spacing_nm: plan.spacing_nm, notable_m: plan.bump_height_m, reach }
 }
 
 // Takes the drive's next point.

@@ -5,7 +5,7 @@ import ../settings { Settings, whole }
 // The points are a quarter of a meter apart, and the window reaches four to each side. A height of
 // 15 mm is notable.
 fn bumps_of(heights_mm: [Int?]) -> List<Bump> {
-  settings = Settings { pulse_length_m: 0.01, spacing_m: 0.25, bump_length_m: 1.0 }
+  settings = Settings { pulse_length_m: 0.01, spacing_m: 0.25, bump_length_m: 0.5 }
   var finder = BumpFinder.new(settings.plan())
   for index, height_mm in heights_mm {
     finder.push(Point {

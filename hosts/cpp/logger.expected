@@ -7,7 +7,7 @@
 500 to 600 m: IRI 1.44 m/km, RMS 5.4 mm, 90% valid
   too_slow from 515.0 to 525.0 m
 600 to 700 m: IRI 3.67 m/km, RMS 10.2 mm, 100% valid
-  bump of 71 mm at 620.0 m
+  bump of 70 mm at 620.0 m
 700 to 800 m: IRI 1.44 m/km, RMS 5.6 mm, 98% valid
   no_laser from 730.0 to 732.0 m
 800 to 900 m: IRI 1.44 m/km, RMS 5.8 mm, 100% valid

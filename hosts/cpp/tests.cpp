@@ -155,10 +155,11 @@ static void a_long_drive_stays_accurate_and_keeps_up() {
 using Road = std::function<double(double)>;
 using Bumps = std::vector<roadprofile_Bump>;
 
-static Settings bump_settings(double spacing_m = 0.025, double bump_length_m = 4) {
+static Settings bump_settings(double spacing_m = 0.025, double bump_length_m = 4, double cutoff_m = 90) {
   Settings settings = default_settings(Car::pulse_length_m);
   settings.spacing_m = spacing_m;
   settings.bump_length_m = bump_length_m;
+  settings.cutoff_wavelength_m = cutoff_m;
   return settings;
 }
 
@@ -208,6 +209,20 @@ static void a_step_is_no_bump_at_a_wide_spacing() {
 
   // A pothole that's shared by two points is half as deep in each.
   for (Bumps bumps : at_every_place(patch(-0.05, 0.5), bump_settings(0.5, 0.5))) EXPECT(is_one(bumps, -51, -24));
+}
+
+static void the_bump_length_is_at_most_half_the_cutoff() {
+  auto refusal = [](double cutoff_m, double length_m) {
+    return message_of<BadSetting>([&] { Profiler{bump_settings(0.025, length_m, cutoff_m)}; });
+  };
+  for (auto [cutoff_m, length_m] : {std::pair(30.0, 20.0), {30, 15.001}, {10, 10}}) {
+    EXPECT(refusal(cutoff_m, length_m) == "bump_length_m is out of range");
+  }
+  EXPECT(refusal(5, 4) == "cutoff_wavelength_m is out of range");
+
+  for (auto [cutoff_m, length_m] : {std::pair(30, 15), {10, 5}, {90, 20}}) {
+    for (Bumps bumps : at_every_place(step, bump_settings(0.025, length_m, cutoff_m))) EXPECT(bumps.empty());
+  }
 }
 
 static void a_patch_of_the_full_length_is_listed_at_its_height() {
@@ -446,6 +461,7 @@ int main() {
   a_thread_for_each_instrument_gives_the_same_profile();
   a_long_drive_stays_accurate_and_keeps_up();
   a_step_is_no_bump_at_a_wide_spacing();
+  the_bump_length_is_at_most_half_the_cutoff();
   a_patch_of_the_full_length_is_listed_at_its_height();
   bad_saved_points_are_refused_and_change_nothing();
   any_saved_point_is_taken_or_refused();

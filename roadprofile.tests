@@ -125,6 +125,25 @@ test "on the side of a long wave, a hump is found at its full height, with no di
   expect bumps[0].peak_m.is_near(200.0, 0.1) and bumps[0].height_m.is_near(height_m, 0.002)
 }
 
+// The drift filter bends the road beside a step, so this is hardest with the longest bump length
+// that a short cutoff allows.
+test "no settings that are accepted list a step of 100 mm" (seed: u64) {
+  set_time_limit(120s)
+  var rng = random.new(seed)
+  var chosen = Settings {
+    ..usual,
+    spacing_m: 0.025 + 0.475 * rng.float(),
+    cutoff_wavelength_m: 10.0 + 30.0 * rng.float().powi(4),
+    bump_length_m: 20.0,
+  }
+
+  while (some(chosen.plan()) catch _ { none }) is none { chosen.bump_length_m -= 0.125 }
+  edge_m = 60.0 + 10.0 * rng.float()
+  step_m = if rng.chance(0.5) { 0.1 } else { -0.1 }
+  sections = rebuild(record(7, t => 20.0 * t, x => if x > edge_m { step_m } else { 0.0 }), chosen)
+  expect sections.flat_map(section => section.bumps).is_empty()
+}
+
 test "a bridge follows the road and not the body" {
   // At this speed the gap lasts for 50 ms, in which the body strays 0.6 mm from a straight line.
   var recording = record(10, t => 5.5 * t, _ => 0.0)

@@ -53,6 +53,9 @@ None.
 - The road around a point reaches `bump_length_m` to each side, and then 0.1 m or two spacings more,
   whichever is greater. So a lone bump or dip of up to that length is listed at its height, wherever
   its edges fall. That's the height of its tallest point, which is a mean over a spacing.
+- A `bump_length_m` of more than half the cutoff is refused by name, unless the cutoff is out of its
+  own range. Near that limit the drift filter leaves a bump of about a tenth of a step's height, so a
+  step of over 130 mm or so may still be listed.
 - A bump is listed once, in the section where it peaks. One within `bump_length_m` of the end of a
   run may be missed or come out low, since there's little road beyond it to compare with. So may one
   that's longer than `bump_length_m`.

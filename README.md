@@ -87,7 +87,7 @@ int main() {
 | `min_run_m` | 20 | A shorter run of good road is `too_short` |
 | `cutoff_wavelength_m` | 90 | Longer waves are removed, along with the drift |
 | `bump_height_m` | 0.015 | The smallest bump or dip that's reported |
-| `bump_length_m` | 4 | The longest bump that's looked for |
+| `bump_length_m` | 4 | The longest bump that's looked for. It may be at most half of `cutoff_wavelength_m` |
 
 A laser gap runs from one good reading to the next, whether those between were NaN or never came. A
 point is `no_laser` if a long gap takes all of it, or more of it than `max_bridge_m`. If a long gap

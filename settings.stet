@@ -20,7 +20,7 @@ pub data Settings {
   min_run_m: F64 = 20.0,
   // How high a bump, or how deep a dip, has to be to be reported, from 0.0001 to 1.
   bump_height_m: F64 = 0.015,
-  // The longest bump that's looked for, from 0.5 to 20.
+  // The longest bump that's looked for, from 0.5 to 20, and at most half of `cutoff_wavelength_m`.
   bump_length_m: F64 = 4.0,
 }
 
@@ -103,6 +103,9 @@ fn Settings.check(self) fails BadSetting {
   if not 0.0 <= @min_run_m <= 1000.0 { fail :min_run_m }
   if not 0.0001 <= @bump_height_m <= 1.0 { fail :bump_height_m }
   if not 0.5 <= @bump_length_m <= 20.0 { fail :bump_length_m }
+
+  // The drift filter bends the road beside a step. Over a longer length, that looks like a bump.
+  if @bump_length_m > @cutoff_wavelength_m / 2.0 { fail :bump_length_m }
 }
 
 pub fn whole(x: F64) -> Int {

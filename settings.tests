@@ -68,6 +68,7 @@ test "a length that isn't a whole number of points gets the nearest" {
 }
 
 test "every setting may be at either end of its range" {
+  cutoff_wavelength_m = each(10.0, 1000.0)
   settings = Settings {
     pulse_length_m: each(0.00001, 10.0),
     spacing_m: each(0.001, 0.5),
@@ -75,9 +76,9 @@ test "every setting may be at either end of its range" {
     min_speed_m_s: each(0.1, 100.0),
     max_bridge_m: each(0.0, 100.0),
     max_acceleration_gap_s: each(0.0001, 1.0),
-    cutoff_wavelength_m: each(10.0, 1000.0),
+    cutoff_wavelength_m,
     min_run_m: each(0.0, 1000.0),
-    bump_length_m: each(0.5, 20.0),
+    bump_length_m: each(0.5, min(20.0, cutoff_wavelength_m / 2.0)),
   }
 
   expect settings.plan() succeeds
@@ -95,6 +96,14 @@ test "a setting that's out of range is named" {
   expect Settings { ..usual, min_run_m: bad }.plan() fails :min_run_m
   expect Settings { ..usual, bump_height_m: bad }.plan() fails :bump_height_m
   expect Settings { ..usual, bump_length_m: bad }.plan() fails :bump_length_m
+}
+
+test "the bump length may be half the cutoff and no more, and a bad cutoff is named first" {
+  cutoff_wavelength_m = each(10.0, 10.1, 30.0, 39.9)
+  half = Settings { ..usual, cutoff_wavelength_m, bump_length_m: cutoff_wavelength_m / 2.0 }
+  expect half.plan() succeeds
+  expect Settings { ..half, bump_length_m: half.bump_length_m + 1e-9 }.plan() fails :bump_length_m
+  expect Settings { ..half, cutoff_wavelength_m: 5.0 }.plan() fails :cutoff_wavelength_m
 }
 
 // Returns a value just under a range, or just over it.

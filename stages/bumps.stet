@@ -30,12 +30,18 @@ const refreshes_per_reach = 4
 // in, or several if the laser's readings are farther apart than the points.
 fn margin(spacing_nm: Spacing) -> Int { max(2, 100_000_000 / spacing_nm) }
 
+// The slope is measured no farther from the window's middle than this much of the cutoff. The drift
+// filter bends the road beside a step, and a slope from farther out would make a bump of that.
+const slope_percent_of_cutoff = 45
+
 pub type BumpFinder {
   spacing_nm: Spacing,
   notable_m: F64,
   // How many points the window has on each side of its middle. Near the ends of a run it shrinks on
   // both sides, since a lopsided window would take a step or a curve for a bump.
   reach: PointCount,
+  // How many points at each end of the window are left out of the slope.
+  inset: Size,
   // A run's first heights, which wait until there are enough of them to tell its slope.
   opening: Deque<F64> = Deque(),
   window: Window = Window.new(),
@@ -48,7 +54,8 @@ pub type BumpFinder {
 
 pub fn BumpFinder.new(plan: Plan) -> BumpFinder {
   reach = plan.bump_points + margin(plan.spacing_nm)
-  BumpFinder { spacing_nm: plan.spacing_nm, notable_m: plan.bump_height_m, reach }
+  inset = max(0, reach - plan.cutoff_points * slope_percent_of_cutoff / 100)
+  BumpFinder { spacing_nm: plan.spacing_nm, notable_m: plan.bump_height_m, reach, inset }
 }
 
 // Takes the drive's next point.
@@ -107,7 +114,7 @@ fn BumpFinder.begin_run(edit self) {
 }
 
 fn BumpFinder.slope_of(self, heights: Deque<F64>) -> F64 {
-  median_slope(heights, max(1, @reach / steps_per_reach))
+  median_slope(heights, max(1, @reach / steps_per_reach), @inset)
 }
 
 // Each time that the window changes to an odd size, its middle has moved on by one point.

@@ -42,9 +42,10 @@ fn Window.leveled_at(self, i: Int) -> F64 { @heights[i] - @slope * F64(@moved + 
 
 // Returns the median rise from one point to the next, measured over `step` points at a time. A bump
 // goes up as well as down, so it doesn't sway this as it would a fitted line.
-pub fn median_slope(heights: Deque<F64>, step: Size) -> F64 {
-  if heights.size <= step { return 0.0 }
-  var rises = List.filled_by(heights.size - step, i => heights[i + step] - heights[i])
+pub fn median_slope(heights: Deque<F64>, step: Size, inset: Size) -> F64 {
+  count = heights.size - step - 2 * inset
+  if count <= 0 { return 0.0 }
+  var rises = List.filled_by(count, i => heights[inset + i + step] - heights[inset + i])
   middle = rises.size / 2
   select_nth(edit rises, middle, (a, b) => a < b)
   below = if rises.size % 2 == 1 {

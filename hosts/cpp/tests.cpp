@@ -202,6 +202,36 @@ static Road patch(double height_m, double length_m) {
   return [=](double x) { return x > 0 && x < length_m ? height_m : 0; };
 }
 
+static void a_sharp_change_of_grade_is_listed_once() {
+  for (auto [grade, low_mm, high_mm] : {std::tuple(0.04, 70, 82), {-0.04, -82, -70}, {0.1, 180, 205}}) {
+    for (Bumps bumps : at_every_place([grade](double x) { return -grade * std::min(90.0, std::abs(x)); })) {
+      EXPECT(is_one(bumps, low_mm, high_mm) && std::abs(bumps[0].peak_m) <= 0.2);
+    }
+  }
+}
+
+static void each_hump_in_a_row_is_listed_once() {
+  auto hump = [](double x) { return 0.075 * std::max(0.0, 1 - std::abs(x - 1.5) / 1.5); };
+  auto row = [&](double x) { return hump(x) + hump(x - 3.3) + hump(x - 6.6) + hump(x - 9.9); };
+  std::vector<double> heights_m[4];
+  for (Bumps bumps : at_every_place(row)) {
+    int humps = 0, dips = 0;
+    for (roadprofile_Bump bump : bumps) {
+      if (bump.height_m < 0) {
+        EXPECT(++dips == 1);
+      } else {
+        EXPECT(humps < 4 && std::abs(bump.peak_m - (1.5 + 3.3 * humps)) <= 0.2);
+        heights_m[humps++].push_back(bump.height_m);
+        dips = 0;
+      }
+    }
+    EXPECT(humps == 4);
+  }
+
+  for (auto &heights : heights_m) EXPECT(std::ranges::max(heights) - std::ranges::min(heights) <= 0.005);
+  for (Bumps bumps : at_every_place(hump)) EXPECT(is_one(bumps, 73, 76));
+}
+
 static void a_step_is_no_bump_at_a_wide_spacing() {
   for (auto [spacing_m, length_m] : {std::pair(0.25, 0.5), {0.5, 1}, {0.5, 0.5}}) {
     for (Bumps bumps : at_every_place(step, bump_settings(spacing_m, length_m))) EXPECT(bumps.empty());
@@ -460,6 +490,8 @@ int main() {
   each_bad_setting_gets_its_own_name();
   a_thread_for_each_instrument_gives_the_same_profile();
   a_long_drive_stays_accurate_and_keeps_up();
+  a_sharp_change_of_grade_is_listed_once();
+  each_hump_in_a_row_is_listed_once();
   a_step_is_no_bump_at_a_wide_spacing();
   the_bump_length_is_at_most_half_the_cutoff();
   a_patch_of_the_full_length_is_listed_at_its_height();

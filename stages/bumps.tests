@@ -158,6 +158,66 @@ test "a patch of up to the bump length is listed at its height, wherever its edg
   expect bumps[0].height_m.is_near(height_m * fullest, 1e-9)
 }
 
+test "away from a run's ends, a rough road has the same bumps wherever the run began" (seed: u64) {
+  set_time_limit(120s)
+  var rng = random.new(seed)
+  chosen = random_settings(edit rng)
+  length_m = chosen.bump_length_m
+  waves = List.filled_by(6, _ => (0.03 * rng.float(), (1.0 + 30.0 * rng.float()) / length_m))
+
+  // The first run begins this many points before the second.
+  lead = rng.between(1, whole(length_m / chosen.spacing_m))
+  var lists = List<List<(Int, F64)>>()
+  for skipped in [0, lead] {
+    skipped_m = F64(skipped) * chosen.spacing_m
+    bumps =
+      bumps_along(x => waves.sum(((size, rate)) => size * (rate * (x + skipped_m)).sin()), chosen)
+    margin_m = length_m + 3.0 * chosen.spacing_m + 0.1
+    (from_m, to_m) = (F64(lead) * chosen.spacing_m + margin_m, 7.5 * length_m - margin_m)
+    inner = bumps.filter(bump => {
+      from_m < bump.start_m + skipped_m + 1e-6 and bump.end_m + skipped_m + 1e-6 < to_m
+    })
+
+    lists.push(inner.map(bump => (bump.peak_index + skipped, bump.height_m)))
+  }
+
+  expect lists[0].map(entry => entry.0) == lists[1].map(entry => entry.0)
+  for i, entry in lists[0] { expect entry.1.is_near(lists[1][i].1, 1e-9) }
+}
+
+// Half of the road within a reach of a crest is more than half a reach from it, so that's the
+// median.
+test "a sharp change of grade is listed once, at much the same height wherever it lies" (
+  seed: u64,
+) {
+  set_time_limit(120s)
+  var rng = random.new(seed)
+  chosen = Settings { ..random_settings(edit rng), bump_height_m: 0.001 }
+  (slope, at_m) = (0.2 * (rng.float() - 0.5), (3.0 + rng.float()) * chosen.bump_length_m)
+  grade = (0.02 + 0.1 * rng.float()) * if rng.chance(0.5) { 1.0 } else { -1.0 }
+  bumps = bumps_along(x => slope * x - grade * (x - at_m).abs(), chosen)
+  reach_m = chosen.bump_length_m + max(0.1, 2.0 * chosen.spacing_m)
+  expect bumps.size == 1
+  expect bumps[0].peak_m.is_near(at_m, max(0.05, chosen.spacing_m))
+  expect (bumps[0].height_m / grade).is_near(reach_m / 2.0, max(0.05, chosen.spacing_m))
+}
+
+test "each hump in an even row is listed once, with at most one dip before the next" (seed: u64) {
+  set_time_limit(120s)
+  var rng = random.new(seed)
+  shape: Shape = if rng.chance(0.5) { :pointed } else { :rounded }
+  (count, height_m) = (rng.between(2, 4), 0.06 + 0.06 * rng.float())
+  (first_m, length_m, gap_m) = (7.0 + rng.float(), 0.5 + 3.5 * rng.float(), rng.float())
+  tops = List.filled_by(count, n => first_m + F64(n) * (length_m + gap_m))
+  bumps = bumps_along(x => height_m * tops.sum(top => shape.height_at(2.0 * (x - top) / length_m)))
+  humps = bumps.filter(bump => bump.height_m > 0.0)
+  expect humps.size == count
+  for n, hump in humps { expect hump.peak_m.is_near(tops[n], 0.2) }
+  for n in 1..bumps.size {
+    expect bumps[n - 1].height_m > 0.0 or bumps[n].height_m > 0.0
+  }
+}
+
 test "a spike is found even in a run of three points" {
   expect peaks_of([0, each(20, -20), 0]) == [1]
 }

@@ -22,6 +22,8 @@ None.
     both wheels and from start to end. At a scale of 1, the setting changes no sample and no part.
 12. **Any saved point is safe.** Whatever a saved point holds, it's taken or refused, and never
     stops the program.
+13. **Drives agree.** Away from a run's ends, a clearly notable bump is listed once, at much the same
+    height, wherever the drive began.
 
 ## Other rules that a user would notice
 ### The profile
@@ -50,7 +52,7 @@ None.
 - A rise or a dip is notable if it's at least `bump_height_m` from the median of the road around it,
   once that road's slope is taken out. So a sharp change of grade counts. A lone step from one level
   to another doesn't, and shows only in the heights and the roughness.
-- The road around a point reaches `bump_length_m` to each side, and then 0.1 m or two spacings more,
+- The road around a point reaches `bump_length_m` to each side, and then 0.15 m or two spacings more,
   whichever is greater. So a lone bump or dip of up to that length is listed at its height, wherever
   its edges fall. That's the height of its tallest point, which is a mean over a spacing.
 - A `bump_length_m` of more than half the cutoff is refused by name, unless the cutoff is out of its

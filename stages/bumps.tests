@@ -172,7 +172,7 @@ test "away from a run's ends, a rough road has the same bumps wherever the run b
     skipped_m = F64(skipped) * chosen.spacing_m
     bumps =
       bumps_along(x => waves.sum(((size, rate)) => size * (rate * (x + skipped_m)).sin()), chosen)
-    margin_m = length_m + 3.0 * chosen.spacing_m + 0.1
+    margin_m = length_m + 3.0 * chosen.spacing_m + 0.15
     (from_m, to_m) = (F64(lead) * chosen.spacing_m + margin_m, 7.5 * length_m - margin_m)
     inner = bumps.filter(bump => {
       from_m < bump.start_m + skipped_m + 1e-6 and bump.end_m + skipped_m + 1e-6 < to_m
@@ -196,13 +196,15 @@ test "a sharp change of grade is listed once, at much the same height wherever i
   (slope, at_m) = (0.2 * (rng.float() - 0.5), (3.0 + rng.float()) * chosen.bump_length_m)
   grade = (0.02 + 0.1 * rng.float()) * if rng.chance(0.5) { 1.0 } else { -1.0 }
   bumps = bumps_along(x => slope * x - grade * (x - at_m).abs(), chosen)
-  reach_m = chosen.bump_length_m + max(0.1, 2.0 * chosen.spacing_m)
+  reach_m = chosen.bump_length_m + max(0.15, 2.0 * chosen.spacing_m)
   expect bumps.size == 1
   expect bumps[0].peak_m.is_near(at_m, max(0.05, chosen.spacing_m))
   expect (bumps[0].height_m / grade).is_near(reach_m / 2.0, max(0.05, chosen.spacing_m))
 }
 
-test "each hump in an even row is listed once, with at most one dip before the next" (seed: u64) {
+test "each hump in an even row is listed once, with at most one clear dip before the next" (
+  seed: u64,
+) {
   set_time_limit(120s)
   var rng = random.new(seed)
   shape: Shape = if rng.chance(0.5) { :pointed } else { :rounded }
@@ -212,21 +214,43 @@ test "each hump in an even row is listed once, with at most one dip before the n
   bumps = bumps_along(x => height_m * tops.sum(top => shape.height_at(2.0 * (x - top) / length_m)))
   humps = bumps.filter(bump => bump.height_m > 0.0)
   expect humps.size == count
-  for n, hump in humps { expect hump.peak_m.is_near(tops[n], 0.2) }
-  for n in 1..bumps.size {
-    expect bumps[n - 1].height_m > 0.0 or bumps[n].height_m > 0.0
+
+  // A rounded top is nearly level, so the humps beside it can move its peak along it.
+  tolerance_m = if shape == :pointed { 0.2 } else { max(0.2, length_m / 6.0) }
+  for n, hump in humps { expect hump.peak_m.is_near(tops[n], tolerance_m) }
+
+  // Level road between two humps can just reach the notable depth at each end, and not between.
+  clear = bumps.filter(bump => bump.height_m.abs() >= 0.02)
+  for n in 1..clear.size {
+    expect clear[n - 1].height_m > 0.0 or clear[n].height_m > 0.0
   }
+}
+
+test "narrow cleats are all listed at their height, however their pitch fits the points" {
+  pitch = each(3..13)
+  bumps = bumps_along(x => if whole(x / 0.025 - 0.5) % pitch == 0 { 0.02 } else { 0.0 })
+  inner = bumps.filter(bump => 200 <= bump.peak_index < 200 + 50 * pitch)
+  expect inner.map(bump => bump.height_m) == List.filled(50, 0.02)
 }
 
 test "a spike is found even in a run of three points" {
   expect peaks_of([0, each(20, -20), 0]) == [1]
 }
 
-// Returns the median rise over the nine points of a run that are nearest to `index`.
+// Returns the median rise over the nine points of a run that are nearest to `index`. Where there's
+// a choice, it's the one that's nearest to halfway between the quartiles.
 fn plain_slope(run: [Int], index: Int) -> Int {
   nearest = run[(index - 4).clamp(0, max(0, run.size - 9))..].first_items(9)
   rises = List.filled_by(nearest.size - 1, i => nearest[i + 1] - nearest[i]).sorted()
-  if rises.is_empty() { 0 } else { (rises[(rises.size - 1) / 2] + rises[rises.size / 2]) / 2 }
+  if rises.is_empty() { return 0 }
+  quarter = (rises.size - 1) / 4
+  halfway = (rises[quarter] + rises.reversed()[quarter]) / 2
+  choices: List<Int> = [halfway]
+  medians = (choices + rises).filter(slope => {
+    2 * max(rises.count(rise => rise < slope), rises.count(rise => rise > slope)) <= rises.size
+  })
+
+  medians.min_by(slope => (slope - halfway).abs()) else never
 }
 
 // With these heights, a point is either at the median or a notable height from it.

@@ -1,58 +1,103 @@
-// A window that slides along the road, and says how far its middle is from the road around it.
+// A window that slides along a run of road, and says how far a point is from the road around it.
+// That depends only on the heights in it, and so not on where the run began.
 
 import sorted { select_nth }
+import ../settings { Plan, PointCount }
+
+// The window reaches past the bump length by this much, or by two points if that's more. A median
+// only ignores what takes up less than half of it. But that length is rounded, and an edge changes
+// the point that it falls in, or several if the laser's readings are farther apart than the points.
+const margin_nm = 150_000_000
+
+// The slope is measured no farther from the window's middle than this much of the cutoff. The drift
+// filter bends the road beside a step, and a slope from farther out would make a bump of that.
+const slope_percent_of_cutoff = 45
+
+// The slope is measured in steps that are much shorter than the longest bump. They're long enough
+// that the road's texture doesn't swamp it, and that it turns gradually along a row of humps.
+const steps_per_reach = 8
+
+// Each point has a slope of its own, and so needs a new median. To keep that quick, it skips points
+// at an even stride, so long as that leaves this many on each side.
+const min_per_side = 32
 
 pub type Window {
+  // How many points it has on each side of its middle, once it's full.
+  pub readonly reach: PointCount,
+  // It's half the margin, so that the points which a median skips can't use all of that up.
+  max_stride: PointCount,
+  // How many points a rise is measured over. It's odd, so a full window has two middle rises.
+  step: PointCount,
+  // How many points at each end are left out of the rises.
+  inset: Size,
   pub readonly heights: Deque<F64> = Deque(),
-  // The rise from one point to the next that's taken out before heights are compared.
-  slope: F64 = 0.0,
-  // How many points the window's start has moved since that was set.
-  pub readonly moved: Size = 0,
-  // The heights without the slope, from lowest to highest.
-  leveled: List<F64> = [],
+  // Their rises, from lowest to highest.
+  rises: List<F64> = [],
 }
 
-pub fn Window.new() -> Window { Window {} }
+pub fn Window.new(plan: Plan) -> Window {
+  margin = max(2, margin_nm / plan.spacing_nm)
+  reach = plan.bump_points + margin
+  Window {
+    reach,
+    max_stride: margin / 2,
+    step: (reach / steps_per_reach) | 1,
+    inset: max(0, reach - plan.cutoff_points * slope_percent_of_cutoff / 100),
+  }
+}
 
+pub fn Window.is_full(self) -> Bool { @heights.size == 2 * @reach + 1 }
+
+// Takes the run's next height, and drops the oldest if there's no room for both.
 pub fn Window.push(edit self, height_m: F64) {
-  @heights.push_back(height_m)
-  newest = @leveled_at(@heights.size - 1)
-  @leveled.insert(@leveled.partition_point(other => other < newest), newest)
-}
-
-pub fn Window.drop_oldest(edit self) {
-  oldest = @leveled_at(0)
-  _ = @leveled.remove(@leveled.partition_point(other => other < oldest))
-  @heights.pop_front()
-  @moved += 1
-}
-
-pub fn Window.set_slope(edit self, slope: F64) {
-  (@slope, @moved) = (slope, 0)
-  @leveled = List.filled_by(@heights.size, i => @leveled_at(i))
-  @leveled.sort_by(height_m => height_m)
-}
-
-// Returns how far the middle point is above the median, once the slope is taken out.
-pub fn Window.middle_height(self) -> F64 {
-  @leveled_at(@heights.size / 2) - @leveled[@leveled.size / 2]
-}
-
-fn Window.leveled_at(self, i: Int) -> F64 { @heights[i] - @slope * F64(@moved + i) }
-
-// Returns the median rise from one point to the next, measured over `step` points at a time. A bump
-// goes up as well as down, so it doesn't sway this as it would a fitted line.
-pub fn median_slope(heights: Deque<F64>, step: Size, inset: Size) -> F64 {
-  count = heights.size - step - 2 * inset
-  if count <= 0 { return 0.0 }
-  var rises = List.filled_by(count, i => heights[inset + i + step] - heights[inset + i])
-  middle = rises.size / 2
-  select_nth(edit rises, middle, (a, b) => a < b)
-  below = if rises.size % 2 == 1 {
-    rises[middle]
-  } else {
-    rises[..middle].max_by(rise => rise) else panic("an even number of rises is at least two")
+  if @is_full() {
+    oldest = @rise_from(@inset)
+    _ = @rises.remove(@rises.partition_point(other => other < oldest))
+    @heights.pop_front()
   }
 
-  (below + rises[middle]) / 2.0 / F64(step)
+  @heights.push_back(height_m)
+  start = @heights.size - 1 - @inset - @step
+  if start >= @inset {
+    newest = @rise_from(start)
+    @rises.insert(@rises.partition_point(other => other < newest), newest)
+  }
 }
+
+pub fn Window.clear(edit self) {
+  @heights.clear()
+  @rises.clear()
+}
+
+// Returns how far the point `at` is above the median of the road around it, once the slope is taken
+// out. Off the window's middle that road shrinks on both sides, since a lopsided stretch would take
+// a step or a curve for a bump.
+pub fn Window.height_at(self, at: Int) -> F64 {
+  (reach, slope) = (min(at, @heights.size - 1 - at), @slope())
+  stride = (reach / min_per_side).clamp(1, @max_stride)
+  per_side = (reach + stride / 2) / stride
+  var leveled = List.filled(2 * per_side + 1, @heights[at])
+  for i in 1..=per_side {
+    // This is the middle of the points that it stands for.
+    away = i * stride - stride / 2
+    leveled[per_side - i] = @heights[at - away] + slope * F64(away)
+    leveled[per_side + i] = @heights[at + away] - slope * F64(away)
+  }
+
+  select_nth(edit leveled, per_side, (a, b) => a < b)
+  @heights[at] - leveled[per_side]
+}
+
+// Returns the median rise from one point to the next. A bump goes up as well as down, so it doesn't
+// sway this as it would a fitted line.
+fn Window.slope(self) -> F64 {
+  if @rises.is_empty() { return 0.0 }
+  last = @rises.size - 1
+
+  // Anything between the middle two is a median. At a crest they're far apart, and their mean turns
+  // on how the points fall, so this takes the one that's nearest to halfway between the two grades.
+  halfway = (@rises[last / 4] + @rises[last - last / 4]) / 2.0
+  halfway.clamp(@rises[last / 2], @rises[last - last / 2]) / F64(@step)
+}
+
+fn Window.rise_from(self, start: Int) -> F64 { @heights[start + @step] - @heights[start] }

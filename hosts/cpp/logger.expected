@@ -1,6 +1,6 @@
 0 to 100 m: IRI 1.42 m/km, RMS 5.6 mm, 100% valid
 100 to 200 m: IRI 2.04 m/km, RMS 6.2 mm, 100% valid
-  dip of 40 mm at 140.0 m
+  dip of 39 mm at 140.0 m
 200 to 300 m: IRI 1.43 m/km, RMS 5.8 mm, 100% valid
 300 to 400 m: IRI 1.44 m/km, RMS 5.9 mm, 100% valid
 400 to 500 m: IRI 1.42 m/km, RMS 5.7 mm, 100% valid

@@ -2,6 +2,7 @@
 #include <algorithm>
 #include <atomic>
 #include <cstdio>
+#include <ctime>
 #include <future>
 #include <thread>
 #include <tuple>
@@ -265,6 +266,17 @@ static void a_patch_of_the_full_length_is_listed_at_its_height() {
   }
 }
 
+static void the_largest_window_keeps_up_with_the_car() {
+  Car car([](double) { return 20.0; }, wavy_road);
+  Profiler profiler(bump_settings(0.001, 20));
+  std::vector<Point> points;
+  std::clock_t start = std::clock();
+  for (int second = 0; second < 15; second++) push(profiler, car.drive(1'000'000));
+  profiler.finish();
+  collect(profiler, points);
+  EXPECT(points.size() > 299'900 && std::clock() - start < 15 * CLOCKS_PER_SEC);
+}
+
 struct Played {
   std::vector<RigSample> samples;
   std::vector<Part> parts;
@@ -495,6 +507,7 @@ int main() {
   a_step_is_no_bump_at_a_wide_spacing();
   the_bump_length_is_at_most_half_the_cutoff();
   a_patch_of_the_full_length_is_listed_at_its_height();
+  the_largest_window_keeps_up_with_the_car();
   bad_saved_points_are_refused_and_change_nothing();
   any_saved_point_is_taken_or_refused();
   a_saved_point_of_unknown_quality_is_refused();

@@ -1,7 +1,14 @@
 # Notes
 
 ## Open questions about the spec
-None.
+- **Should the bump length be limited to less than half the cutoff?** The drift filter lowers a bump
+  that's long beside the cutoff, and bumps are found in the heights that it leaves. A 25 mm patch is
+  listed as 23 mm if it's 20 m long at a cutoff of 90 m, as 16 mm if it's 4 m at 10 m, and not at all
+  if it's 15 m at 30 m. A limit of a quarter would keep a patch within about a tenth of its height.
+- **Should a tight row of lopsided humps be listed?** Where their long sides take up most of the
+  road, they can't be told from a slope with steps in it. Of five 75 mm humps that rise for 0.9 m and
+  fall for 2.6 m, 0.2 m apart, only the first and the last are listed, wherever the row lies.
+  Listing the rest would also list two gentle steps that are close together.
 
 ## Rules that must always hold
 1. **Even spacing.** Points are evenly spaced, and no position is skipped or repeated.
@@ -54,7 +61,10 @@ None.
   to another doesn't, and shows only in the heights and the roughness.
 - The road around a point reaches `bump_length_m` to each side, and then 0.15 m or two spacings more,
   whichever is greater. So a lone bump or dip of up to that length is listed at its height, wherever
-  its edges fall. That's the height of its tallest point, which is a mean over a spacing.
+  its edges fall. That's the height of its tallest point, which is a mean over a spacing. At a
+  spacing of under 38 mm, the median takes points that are up to 75 mm apart.
+- The foot of a tall ramp that's nearly `bump_length_m` long is a change of grade, and may be listed.
+  So may level road between two humps, as a dip, or as two that are barely notable.
 - A `bump_length_m` of more than half the cutoff is refused by name, unless the cutoff is out of its
   own range. Near that limit the drift filter leaves a bump of about a tenth of a step's height, so a
   step of over 130 mm or so may still be listed.

@@ -185,8 +185,14 @@ accelerometer's own step. The default suits one of 100 Hz.
 Each height is an average over its point, so a wide spacing lowers the IRI. On a rough road it was
 1% low at 0.125 m, 4% at 0.25 m and 16% at 0.5 m.
 
+Away from a run's ends, a clearly notable bump is listed once, at much the same height, wherever the
+drive began. A sharp change of grade counts, so a crest of 4% each way is a bump of 79 mm. A lone
+step doesn't. The drift filter lowers a bump that's over a quarter of the cutoff long, and the inner
+humps of a tight, lopsided row can be missed. NOTES.md has examples.
+
 With the default settings, a section is ready about 170 m after the car has left it. 100 km of
-readings from a 16 kHz laser took 4.5 s and 5 MB.
+readings from a 16 kHz laser took 5 s and 5 MB. The heaviest settings, a spacing of 1 mm with a bump
+length of 20 m, took 5 s a kilometer, which is ten times as fast as a car at 20 m/s.
 
 ## What's proved
 Of a profile:
@@ -240,7 +246,9 @@ into a part's start time, is only tested.
 That the heights, the figures and the bumps are right is tested and not proved, on simulated drives
 and not on a real car. Heights, measured or bridged, are compared with known roads. The IRI is
 compared with the standard's coefficients, the theory for sine waves and a plain simulation at
-several spacings. Bumps are compared with a plain median, and with known shapes on slopes.
+several spacings. Bumps are compared with a plain median, and with known shapes on slopes. Steps,
+patches and crests are tried at random places with random settings, and rows of humps at random
+places. A rough road is tested to have the same bumps wherever its run began.
 
 Every point's mark, including `no_acceleration` and `too_short`, is compared with a plain model
 (model.tests) on random drives with crawls, stops and dropouts. Also only tested are turning the

@@ -191,7 +191,7 @@ step doesn't. The drift filter lowers a bump that's over a quarter of the cutoff
 humps of a tight, lopsided row can be missed. NOTES.md has examples.
 
 With the default settings, a section is ready about 170 m after the car has left it. 100 km of
-readings from a 16 kHz laser took 5 s and 5 MB. The heaviest settings, a spacing of 1 mm with a bump
+readings from a 16 kHz laser took 4 s and 5 MB. The heaviest settings, a spacing of 1 mm with a bump
 length of 20 m, took 5 s a kilometer, which is ten times as fast as a car at 20 m/s.
 
 ## What's proved

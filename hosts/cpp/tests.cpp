@@ -266,6 +266,80 @@ static void a_patch_of_the_full_length_is_listed_at_its_height() {
   }
 }
 
+// It's a pothole if its height is negative.
+struct Patch {
+  double start_m, end_m, height_mm;
+};
+using Patches = std::vector<Patch>;
+
+static Road patched(Patches patches) {
+  return [=](double x) {
+    auto found = std::ranges::find_if(patches, [&](Patch p) { return p.start_m < x && x < p.end_m; });
+    return found == patches.end() ? 0 : found->height_mm / 1000;
+  };
+}
+
+// Says that each patch has one entry, whose height is off by `low_mm` to `high_mm`. The only others
+// allowed are one of the opposite kind between each two.
+static bool lists_each_once(const Bumps &bumps, const Patches &patches, double low_mm, double high_mm) {
+  auto peaks_in = [&](size_t at, double start_m, double end_m) {
+    return at < bumps.size() && start_m < bumps[at].peak_m && bumps[at].peak_m < end_m;
+  };
+
+  size_t at = 0;
+  for (size_t n = 0; n < patches.size(); n++) {
+    auto [start_m, end_m, height_mm] = patches[n];
+    if (n > 0 && peaks_in(at, patches[n - 1].end_m, start_m) && bumps[at].height_m * height_mm < 0) at++;
+    if (!peaks_in(at, start_m, end_m)) return false;
+    double off_mm = bumps[at++].height_m * 1000 - height_mm;
+    if (off_mm < low_mm || off_mm > high_mm) return false;
+  }
+  return at == bumps.size();
+}
+
+static Patches two_patches(double height_mm) { return {{0, 3.4, height_mm}, {6.6, 10.4, height_mm}}; }
+
+static void two_patches_are_each_listed_once() {
+  for (double spacing_m : {0.025, 0.005, 0.01, 0.05}) {
+    for (Patches patches : {two_patches(50), two_patches(-50)}) {
+      for (Bumps bumps : at_every_place(patched(patches), bump_settings(spacing_m))) {
+        EXPECT(lists_each_once(bumps, patches, -2, 2));
+      }
+    }
+  }
+}
+
+static void two_patches_on_a_wavy_road_are_each_listed_once() {
+  auto road = [flat = patched(two_patches(50))](double x) {
+    return flat(x) + 0.008 * wave(x / 31) + 0.002 * wave(x / 7) + 0.0004 * wave(x / 1.3);
+  };
+  for (Bumps bumps : at_every_place(road)) EXPECT(lists_each_once(bumps, two_patches(50), 0, 6));
+}
+
+static void three_patches_are_each_listed_once() {
+  Patches patches = {{0, 2.1, 60}, {5.25, 8.55, 50}, {9.75, 10.45, 30}};
+  for (Bumps bumps : at_every_place(patched(patches))) EXPECT(lists_each_once(bumps, patches, -2, 2));
+}
+
+static void the_road_between_a_step_and_a_pothole_is_listed_at_most_once() {
+  for (Bumps bumps : at_every_place([](double x) { return x <= 0 ? 0 : x > 2 && x < 2.8 ? 0.01 : 0.05; })) {
+    if (bumps.size() == 2) {
+      EXPECT(bumps[0].height_m > 0 && 0 < bumps[0].peak_m && bumps[0].peak_m < 2);
+      bumps.erase(bumps.begin());
+    }
+    EXPECT(is_one(bumps, -42, -38));
+  }
+}
+
+static void bumps_that_are_close_stay_separate() {
+  for (double length_m : {0.1, 1.0}) {
+    Patches patches = {{0, length_m, 30}, {length_m + 0.1, 2 * length_m + 0.1, 30}};
+    for (Bumps bumps : at_every_place(patched(patches))) {
+      EXPECT(bumps.size() == 2 && lists_each_once(bumps, patches, -1, 1));
+    }
+  }
+}
+
 static void the_largest_window_keeps_up_with_the_car() {
   Car car([](double) { return 20.0; }, wavy_road);
   Profiler profiler(bump_settings(0.001, 20));
@@ -507,6 +581,11 @@ int main() {
   a_step_is_no_bump_at_a_wide_spacing();
   the_bump_length_is_at_most_half_the_cutoff();
   a_patch_of_the_full_length_is_listed_at_its_height();
+  two_patches_are_each_listed_once();
+  two_patches_on_a_wavy_road_are_each_listed_once();
+  three_patches_are_each_listed_once();
+  the_road_between_a_step_and_a_pothole_is_listed_at_most_once();
+  bumps_that_are_close_stay_separate();
   the_largest_window_keeps_up_with_the_car();
   bad_saved_points_are_refused_and_change_nothing();
   any_saved_point_is_taken_or_refused();

@@ -226,6 +226,86 @@ test "each hump in an even row is listed once, with at most one clear dip before
   }
 }
 
+// A square edge, where the road goes up or down from one level to the next.
+data Edge { at_m: F64, rise_m: F64 }
+
+fn patch(start_m: F64, length_m: F64, height_m: F64) -> List<Edge> {
+  [Edge { at_m: start_m, rise_m: height_m }, Edge { at_m: start_m + length_m, rise_m: -height_m }]
+}
+
+fn bumps_over(edges: [Edge], slope: F64, chosen: Settings = usual) -> List<Bump> {
+  bumps_along(
+    x => slope * x + edges.sum(edge => edge.rise_m * share_past(edge.at_m, x, chosen)),
+    chosen,
+  )
+}
+
+test "among any patches, potholes and steps, no level stretch is listed twice" (seed: u64) {
+  set_time_limit(120s)
+  var rng = random.new(seed)
+  chosen = random_settings(edit rng)
+  var edges = List<Edge>(), at_m = (1.0 + rng.float()) * chosen.bump_length_m, level_m = 0.0
+  while at_m < 6.0 * chosen.bump_length_m {
+    next_m = rng.choice([-0.04, 0.0, 0.0, 0.03, 0.06, 0.06]) else never
+    edges.push(Edge { at_m, rise_m: next_m - level_m })
+    level_m = next_m
+    at_m += 2.0 * chosen.spacing_m + rng.float() * chosen.bump_length_m
+  }
+
+  // A point that an edge falls in is part of neither level.
+  (bumps, rim_m) = (bumps_over(edges, 0.2 * (rng.float() - 0.5), chosen), chosen.spacing_m)
+  for n in 1..edges.size {
+    (start_m, end_m) = (edges[n - 1].at_m + rim_m, edges[n].at_m - rim_m)
+    expect bumps.count(bump => bump.start_m < end_m and start_m < bump.end_m) <= 1
+  }
+}
+
+test "each of two patches or potholes is listed once at its height, however close they are" (
+  seed: u64,
+) {
+  set_time_limit(120s)
+  var rng = random.new(seed)
+  chosen = random_settings(edit rng)
+  gap_m = max(0.1, 2.0 * chosen.spacing_m) + rng.float().powi(2) * chosen.bump_length_m
+  var patches = List<List<Edge>>(), at_m = (2.0 + rng.float()) * chosen.bump_length_m
+  for _ in 0..2 {
+    length_m = max(2.0 * chosen.spacing_m, rng.float() * chosen.bump_length_m)
+    height_m = (0.02 + 0.06 * rng.float()) * if rng.chance(0.5) { 1.0 } else { -1.0 }
+    patches.push(patch(at_m, length_m, height_m))
+    at_m += length_m + gap_m
+  }
+
+  // With fewer points, those that the edges fall in can sway the median or the slope. Then a patch
+  // may come out low or be missed, as NOTES.md says.
+  has_enough_points =
+    gap_m >= max(0.15, 4.0 * chosen.spacing_m) and chosen.bump_length_m >= 10.0 * chosen.spacing_m
+
+  bumps = bumps_over(patches[0] + patches[1], 0.2 * (rng.float() - 0.5), chosen)
+  for edges in patches {
+    own = bumps.filter(bump => {
+      edges[0].at_m < bump.peak_m < edges[1].at_m and bump.height_m * edges[0].rise_m > 0.0
+    })
+
+    expect own.size <= 1
+    if has_enough_points {
+      expect own.size == 1 and bumps.size <= 3
+      expect own[0].height_m.is_near(edges[0].rise_m, 1e-9)
+    }
+  }
+}
+
+// The pothole makes a bump of the road just past the step, and the cleat stands on that same level.
+test "a cleat is a bump of its own, even on level road that's listed close by" {
+  (way, sign) = (each(1.0, -1.0), each(1.0, -1.0))
+  var edges = patch(1.3, 0.1, 0.03) + patch(2.0, 0.8, -0.04)
+  edges.push(Edge { at_m: 0.0, rise_m: 0.05 })
+  turned =
+    edges.map(edge => Edge { at_m: 15.0 + way * edge.at_m, rise_m: way * sign * edge.rise_m })
+
+  heights_mm = bumps_over(turned, 0.0).map(bump => whole(sign * bump.height_m * 1000.0))
+  expect heights_mm.sorted() == [-40, 30, 40]
+}
+
 test "narrow cleats are all listed at their height, however their pitch fits the points" {
   pitch = each(3..13)
   bumps = bumps_along(x => if whole(x / 0.025 - 0.5) % pitch == 0 { 0.02 } else { 0.0 })

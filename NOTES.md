@@ -63,6 +63,13 @@
   whichever is greater. So a lone bump or dip of up to that length is listed at its height, wherever
   its edges fall. That's the height of its tallest point, which is a mean over a spacing. At a
   spacing of under 38 mm, the median takes points that are up to 75 mm apart.
+- A bump lasts while the road is at least half of `bump_height_m` from the median. Near another edge,
+  the median can jump to a patch's own level and back, and so cut it in pieces. Two notable pieces
+  are one entry if the road between them stays that far from the road around each one's peak, and
+  from a line between those two levels. The second has to start within the road around the first's
+  peak. The entry spans both and has the taller one's peak, and its section waits until it's whole.
+- Level road between two square edges may be listed, once, as a dip between patches or as a bump
+  beside a pothole. An entry may span only part of its level stretch.
 - The foot of a tall ramp that's nearly `bump_length_m` long is a change of grade, and may be listed.
   So may level road between two humps, as a dip, or as two that are barely notable.
 - A `bump_length_m` of more than half the cutoff is refused by name, unless the cutoff is out of its

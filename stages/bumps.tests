@@ -167,19 +167,34 @@ test "away from a run's ends, a rough road has the same bumps wherever the run b
 
   // The first run begins this many points before the second.
   lead = rng.between(1, whole(length_m / chosen.spacing_m))
-  var lists = List<List<(Int, F64)>>()
-  for skipped in [0, lead] {
+  runs = [0, lead].map(skipped => {
     skipped_m = F64(skipped) * chosen.spacing_m
     bumps =
       bumps_along(x => waves.sum(((size, rate)) => size * (rate * (x + skipped_m)).sin()), chosen)
-    margin_m = length_m + 3.0 * chosen.spacing_m + 0.15
-    (from_m, to_m) = (F64(lead) * chosen.spacing_m + margin_m, 7.5 * length_m - margin_m)
-    inner = bumps.filter(bump => {
-      from_m < bump.start_m + skipped_m + 1e-6 and bump.end_m + skipped_m + 1e-6 < to_m
+    bumps.map(bump => Bump {
+      ..bump,
+      start_m: bump.start_m + skipped_m + 1e-6,
+      end_m: bump.end_m + skipped_m - 1e-6,
+      peak_index: bump.peak_index + skipped,
     })
+  })
 
-    lists.push(inner.map(bump => (bump.peak_index + skipped, bump.height_m)))
+  // A bump that reaches near an end in either run may be in pieces in the other.
+  margin_m = length_m + 3.0 * chosen.spacing_m + 0.15
+  var from_m = F64(lead) * chosen.spacing_m + margin_m, to_m = 7.5 * length_m - margin_m
+  both = runs[0] + runs[1]
+  for bump in both.sorted_by(bump => bump.start_m) {
+    if bump.start_m <= from_m { from_m = max(from_m, bump.end_m) }
   }
+
+  for bump in both.sorted_by(bump => -bump.end_m) {
+    if bump.end_m >= to_m { to_m = min(to_m, bump.start_m) }
+  }
+
+  lists = runs.map(bumps => {
+    inner = bumps.filter(bump => from_m < bump.start_m and bump.end_m < to_m)
+    inner.map(bump => (bump.peak_index, bump.height_m))
+  })
 
   expect lists[0].map(entry => entry.0) == lists[1].map(entry => entry.0)
   for i, entry in lists[0] { expect entry.1.is_near(lists[1][i].1, 1e-9) }
@@ -306,6 +321,31 @@ test "a cleat is a bump of its own, even on level road that's listed close by" {
   expect heights_mm.sorted() == [-40, 30, 40]
 }
 
+// Only the middle of the second patch has both of the others around it. There the three take up
+// over half of the road, so the median is at their top.
+test "a patch that's found in pieces is one bump, which isn't passed until it's whole" {
+  edges = patch(10.0, 1.0, 0.05) + patch(12.5, 3.0, 0.05) + patch(17.0, 1.0, 0.05)
+  var finder = BumpFinder.new(usual.plan()), passed = 0, bumps = List<Bump>()
+  for index in 0..1200 {
+    position_m = (F64(index) + 0.5) * 0.025
+    height_m = edges.sum(edge => if edge.at_m < position_m { edge.rise_m } else { 0.0 })
+    finder.push(Point { index, position_m, quality: :measured, height_m })
+    while finder.has_passed(passed + 1) {
+      passed += 1
+      for bump in finder.take_before(passed) {
+        expect bump.peak_index == passed - 1
+        if bump.height_m > 0.0 { bumps.push(bump) }
+      }
+    }
+  }
+
+  expect bumps.map(bump => (bump.start_m, bump.end_m)) == [(10.0, 11.0), (12.5, 15.5), (17.0, 18.0)]
+}
+
+test "a hump isn't listed again on its way down" {
+  expect peaks_of([0, -750, 0, 500, 250, 0, -500, 0, -250, 0]) == [1, 3, 6, 7, 8]
+}
+
 test "narrow cleats are all listed at their height, however their pitch fits the points" {
   pitch = each(3..13)
   bumps = bumps_along(x => if whole(x / 0.025 - 0.5) % pitch == 0 { 0.02 } else { 0.0 })
@@ -333,23 +373,68 @@ fn plain_slope(run: [Int], index: Int) -> Int {
   medians.min_by(slope => (slope - halfway).abs()) else never
 }
 
-// With these heights, a point is either at the median or a notable height from it.
+// Returns the median of the road around the point `index` of a run, once its slope is taken out.
+fn plain_level(run: [Int], index: Int) -> Int {
+  (reach, slope) = (min(4, min(index, run.size - 1 - index)), plain_slope(run, index))
+  List.filled_by(2 * reach + 1, i => run[index - reach + i] - slope * (i - reach)).sorted()[reach]
+}
+
+// Says that the lowest point between two rises is half the notable height above the road around
+// each one's peak, and above a line between those two levels.
+fn stays_raised(run: [Int], earlier: Int, between: [Int], later: Int) -> Bool {
+  lowest = between.min_by(i => run[i] - plain_slope(run, earlier) * i) else never
+  lines = [
+    (earlier, F64(plain_slope(run, earlier))),
+    (later, F64(plain_slope(run, later))),
+    (earlier, F64(plain_level(run, later) - plain_level(run, earlier)) / F64(later - earlier)),
+  ]
+
+  lines.all(((peak, slope)) => {
+    F64(run[lowest] - plain_level(run, peak)) - slope * F64(lowest - peak) >= 7.5
+  })
+}
+
+// Says which points of a run are in a bump. They're those that are off their level, and those
+// between two such pieces if the road never came back there.
+fn plain_cover(run: [Int]) -> List<Bool> {
+  indexes = List.filled_by(run.size, i => Int(i))
+  levels = indexes.map(i => plain_level(run, i))
+  signs = indexes.map(i => (run[i] - levels[i]).sign())
+  var cover = signs.map(sign => sign != 0), start = 0, end = 0
+  for piece in indexes.chunks_by(i => signs[i]) {
+    sign = signs[piece[0]]
+    if sign == 0 { continue }
+    between = indexes[end..piece[0]]
+    later = piece.min_by(i => (sign * (levels[i] - run[i]), i)) else never
+    if indexes[start..end].min_by(i => (sign * (levels[i] - run[i]), i)) is some(earlier)
+        and signs[start] == sign
+        and between.all(i => i - earlier <= 4)
+        and stays_raised(run.map(mm => sign * mm), earlier, between, later) {
+      for i in between { cover[i] = true }
+    } else {
+      start = piece[0]
+    }
+
+    end = piece[0] + piece.size
+  }
+
+  cover
+}
+
+// With these heights, a point is either at the median or a notable height from it. They're exact in
+// meters too, so that rounding doesn't choose between two equal peaks.
 test "bumps agree with a plain median" (heights_mm: List<i8?>) {
-  heights: List<Int?> = heights_mm.map(height => height.map(mm => Int(mm) * 32))
-  var are_notable = List<Bool>()
+  heights: List<Int?> = heights_mm.map(height => height.map(mm => Int(mm) * 250))
+  var cover = List<Bool>()
   for chunk in heights.chunks_by(height => height is none) {
     run = chunk.filter_map(height => height)
-    if run.is_empty() { are_notable.grow_by(chunk.size, false) }
-    for index, mm in run {
-      (reach, slope) = (min(4, min(index, run.size - 1 - index)), plain_slope(run, index))
-      around = List.filled_by(2 * reach + 1, i => run[index - reach + i] - slope * (i - reach))
-      are_notable.push(mm != around.sorted()[reach])
-    }
+    if run.is_empty() { cover.grow_by(chunk.size, false) }
+    cover.append(plain_cover(run))
   }
 
   bumps = bumps_of(heights)
-  for index, is_notable in are_notable {
+  for index, is_covered in cover {
     middle_m = (F64(index) + 0.5) / 4.0
-    expect bumps.count(bump => bump.start_m < middle_m < bump.end_m) == Int(is_notable)
+    expect bumps.count(bump => bump.start_m < middle_m < bump.end_m) == Int(is_covered)
   }
 }

@@ -90,7 +90,7 @@ pub fn Window.height_at(self, at: Int) -> F64 {
 
 // Returns the median rise from one point to the next. A bump goes up as well as down, so it doesn't
 // sway this as it would a fitted line.
-fn Window.slope(self) -> F64 {
+pub fn Window.slope(self) -> F64 {
   if @rises.is_empty() { return 0.0 }
   last = @rises.size - 1
 

@@ -307,6 +307,9 @@ static void two_patches_are_each_listed_once() {
       }
     }
   }
+
+  Bumps finest = bumps_at(300, patched(two_patches(50)), bump_settings(0.001));
+  EXPECT(lists_each_once(finest, two_patches(50), -2, 2));
 }
 
 static void two_patches_on_a_wavy_road_are_each_listed_once() {

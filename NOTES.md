@@ -1,14 +1,7 @@
 # Notes
 
 ## Open questions about the spec
-- **Should the bump length be limited to less than half the cutoff?** The drift filter lowers a bump
-  that's long beside the cutoff, and bumps are found in the heights that it leaves. A 25 mm patch is
-  listed as 23 mm if it's 20 m long at a cutoff of 90 m, as 16 mm if it's 4 m at 10 m, and not at all
-  if it's 15 m at 30 m. A limit of a quarter would keep a patch within an eighth of its height.
-- **Should a tight row of lopsided humps be listed?** Where their long sides take up most of the
-  road, they can't be told from a slope with steps in it. Of five 75 mm humps that rise for 0.9 m and
-  fall for 2.6 m, 0.2 m apart, only the first and the last are listed, wherever the row lies.
-  Listing the rest would also list two gentle steps that are close together.
+None.
 
 ## Rules that must always hold
 1. **Even spacing.** Points are evenly spaced, and no position is skipped or repeated.

@@ -187,8 +187,15 @@ Each height is an average over its point, so a wide spacing lowers the IRI. On a
 
 Away from a run's ends, a clearly notable bump is listed once, at much the same height, wherever the
 drive began. A sharp change of grade counts, so a crest of 4% each way is a bump of 79 mm. A lone
-step doesn't. The drift filter lowers a bump that's over a quarter of the cutoff long, and the inner
-humps of a tight, lopsided row can be missed. NOTES.md has examples.
+step doesn't.
+
+The list of bumps has these limits:
+- **A bump that's over a quarter of the cutoff long comes out low,** since the drift filter lowers
+  it. A 25 mm patch is listed as 23 mm if it's 20 m long at a cutoff of 90 m, as 16 mm if it's 4 m at
+  10 m, and not at all if it's 15 m at 30 m.
+- **The inner humps of a tight, lopsided row may be missed,** since they look like a slope with steps
+  in it. Of five 75 mm humps that rise for 0.9 m and fall for 2.6 m, 0.2 m apart, only the first and
+  the last are listed.
 
 With the default settings, a section is ready about 170 m after the car has left it. 100 km of
 readings from a 16 kHz laser took 4 s and 5 MB. The heaviest settings, a spacing of 1 mm with a bump

@@ -1,7 +1,17 @@
 # Notes
 
 ## Open questions about the spec
-None.
+- **Should a patch be listed where patches cover most of the road around it?** Their tops are then
+  the median. Of three that are 50 mm by 3 m, and 1 m apart, the middle one isn't listed, and the gaps
+  beside it are, as dips. Where they cover almost exactly half, drives can disagree, so rule 13 doesn't
+  hold there. Five drives disagreed about a patch in 6 or 7 of 100 random rows of four, and in no
+  pair. They disagreed about listing the road between in up to 1 of 100 pairs. Judging a patch by its
+  own edges would mend that, but would change what counts as notable.
+- **Should a barely notable second entry on a bent patch be dropped?** Where waves or the drift filter
+  bend a patch by more than half of `bump_height_m`, and there's another close by, its two ends can
+  count as separate. With a bump length of 20 m, a pothole of 73 mm by 18 m came as 55 and 15 mm, and 2
+  of 500 random pairs had such an entry. On rough road with the defaults, about 1 in 1,000 did.
+  Dropping them would also drop small bumps from rough road that has no patches.
 
 ## Rules that must always hold
 1. **Even spacing.** Points are evenly spaced, and no position is skipped or repeated.
@@ -63,6 +73,9 @@ None.
   peak. The entry spans both and has the taller one's peak, and its section waits until it's whole.
 - Level road between two square edges may be listed, once, as a dip between patches or as a bump
   beside a pothole. An entry may span only part of its level stretch.
+- A patch may come out low or be missed if another is within 0.15 m or four spacings of it, or is
+  close by when `bump_length_m` is under ten spacings. The points that their edges fall in then sway
+  the median or the slope.
 - The foot of a tall ramp that's nearly `bump_length_m` long is a change of grade, and may be listed.
   So may level road between two humps, as a dip, or as two that are barely notable.
 - A `bump_length_m` of more than half the cutoff is refused by name, unless the cutoff is out of its

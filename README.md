@@ -187,7 +187,8 @@ Each height is an average over its point, so a wide spacing lowers the IRI. On a
 
 Away from a run's ends, a clearly notable bump is listed once, at much the same height, wherever the
 drive began. A sharp change of grade counts, so a crest of 4% each way is a bump of 79 mm. A lone
-step doesn't.
+step doesn't. A flat patch or pothole is one entry even with another edge close by, at any spacing
+down to 1 mm. The level road between two of them may be listed too, once.
 
 The list of bumps has these limits:
 - **A bump that's over a quarter of the cutoff long comes out low,** since the drift filter lowers
@@ -196,10 +197,15 @@ The list of bumps has these limits:
 - **The inner humps of a tight, lopsided row may be missed,** since they look like a slope with steps
   in it. Of five 75 mm humps that rise for 0.9 m and fall for 2.6 m, 0.2 m apart, only the first and
   the last are listed.
+- **Where patches cover half of the road or more,** an inner one may be taken for the road, and the
+  gaps beside it for dips. At almost exactly half, two drives can disagree.
+- **A patch that's bent,** by waves or the drift filter, can get a second entry that's barely notable
+  if there's another patch close by. NOTES.md has examples of these last two.
 
-With the default settings, a section is ready about 170 m after the car has left it. 100 km of
-readings from a 16 kHz laser took 4 s and 5 MB. The heaviest settings, a spacing of 1 mm with a bump
-length of 20 m, took 5 s a kilometer, which is ten times as fast as a car at 20 m/s.
+With the default settings, a section is ready about 170 m after the car has left it, or a few meters
+later if a bump runs past its end. 100 km of readings from a 16 kHz laser took 4 s and 5 MB. The
+heaviest settings, a spacing of 1 mm with a bump length of 20 m, took 5 s a kilometer, which is ten
+times as fast as a car at 20 m/s.
 
 ## What's proved
 Of a profile:
@@ -254,8 +260,9 @@ That the heights, the figures and the bumps are right is tested and not proved, 
 and not on a real car. Heights, measured or bridged, are compared with known roads. The IRI is
 compared with the standard's coefficients, the theory for sine waves and a plain simulation at
 several spacings. Bumps are compared with a plain median, and with known shapes on slopes. Steps,
-patches and crests are tried at random places with random settings, and rows of humps at random
-places. A rough road is tested to have the same bumps wherever its run began.
+patches and crests are tried at random places with random settings, as are roads with many square
+edges close together, and rows of humps at random places. A rough road is tested to have the same
+bumps wherever its run began.
 
 Every point's mark, including `no_acceleration` and `too_short`, is compared with a plain model
 (model.tests) on random drives with crawls, stops and dropouts. Also only tested are turning the

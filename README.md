@@ -89,13 +89,8 @@ int main() {
 | `bump_height_m` | 0.015 | The smallest bump or dip that's reported |
 | `bump_length_m` | 4 | The longest bump that's looked for. It may be at most half of `cutoff_wavelength_m` |
 
-A laser gap runs from one good reading to the next, whether those between were NaN or never came. A
-point is `no_laser` if a long gap takes all of it, or more of it than `max_bridge_m`. If a long gap
-would still leave no invalid point, the one in which it ends is `no_laser`. There's one exception,
-which matters only if `max_bridge_m` is under 25 mm. A stretch that's within both 25 mm and a
-spacing is always allowed at a point's edge, or as a step with no NaN in it.
-
-dist/c/roadprofile.h has each setting's range, and describes every field of a section.
+dist/c/roadprofile.h has each setting's range, and describes every field of a section. A point is
+valid if it's `measured` or `bridged`. Any other keeps its position, and has no height.
 
 ## Play it on a rig
 A rig plays heights against time, without a break, and a profile has holes whose two sides don't
@@ -133,7 +128,7 @@ void play(std::span<const std::vector<roadprofile::Point>> batches, double speed
 
 | Setting | Range | Default | What it sets |
 |-|-|-|-|
-| `spacing_m` | 0.001 to 0.5 | | The profile's spacing. It isn't checked against the points' positions |
+| `spacing_m` | 0.001 to 0.5 | | The profile's spacing |
 | `speed_m_s` | 1 to 70 | | How fast the road is played |
 | `rate_hz` | 50 to 10,000 | | Samples a second, whole or not |
 | `wheelbase_m` | 0 to 10 | 2.7 | How far the rear wheel is behind the front |
@@ -147,17 +142,11 @@ void play(std::span<const std::vector<roadprofile::Point>> batches, double speed
 - **The travel isn't scaled.** Road is `beyond_travel` if its height times `height_scale` is, and is
   never clipped. So a higher scale can leave out the tallest bumps, and a lower one can play road
   that full height leaves out. Check each run's parts.
-- **A bump that's too tall is flattened.** Only its top is left out, but the fades on each side then
-  take away most of the rest. With the default travel, a 75 mm hump played at 93 mm at a scale of
-  1.3, and at 19 mm at 1.5. So a higher scale can make a milder test.
 - **Points come in order,** from any number. A bad setting or batch throws, and says what was wrong.
   None of a refused batch is taken. A damaged saved point, such as one whose `quality` is none of
   the six, is refused like any other bad one.
 - **Collect both samples and parts,** since they wait in memory until you do. Samples come about a
-  fade behind the points, once a piece is two fades long. 100 km at 20 m/s and 1,000 Hz took 0.4 s
-  and 4 MB, and 10,000 km took no more memory. A track has to be under 9 million km.
-- **Only the travel is limited,** and not how fast the rig moves. A fade from a height h adds up to
-  π h × speed / (2 × fade), so lengthen it for a slow rig.
+  fade behind the points, once a piece is two fades long.
 
 NOTES.md has the exact rules.
 
@@ -165,47 +154,84 @@ NOTES.md has the exact rules.
 The drift filter shifts nothing along the road. At a steady speed, waves up to two thirds of the
 cutoff keep their height to about 1%, one at the cutoff keeps 71%, and one of twice that keeps about
 5%. The demo's plain road is then within 0.2 mm in the middle of a long run of valid road, and
-within 5 mm at an end. Heights on the two sides of an invalid stretch don't share a level.
+within 5 mm at an end.
 
-Long waves are less exact in these cases, and nothing marks them:
-- **A short run** loses waves that are about as long as it is, so its RMS height is low. The demo's
+**Drives agree.** Away from a run's ends, a clearly notable bump is listed once, at much the same
+height, wherever the drive began. The exceptions are road that's mostly patches and a bent patch,
+which are among [the limits of the list of bumps](#the-list-of-bumps). A sharp change of grade counts
+as a bump, so a crest of 4% each way is one of 79 mm. A lone step doesn't count, and shows only in
+the heights and the roughness. A flat patch or pothole is one entry even with another edge close by,
+at any spacing down to 1 mm.
+
+With the default settings, a section is ready about 170 m after the car has left it, or a few meters
+later if a bump runs past its end. 100 km of readings from a 16 kHz laser took 4 s and 5 MB. The
+heaviest settings, a spacing of 1 mm with a bump length of 20 m, took 5 s a kilometer, which is ten
+times as fast as a car at 20 m/s. A rig signal of 100 km at 20 m/s and 1,000 Hz took 0.4 s and 4 MB,
+and one of 10,000 km took no more memory.
+
+## Limits
+### The instruments
+- **Pulses have no direction,** so each one is a step forward. Leave out those from reversing, or
+  from a sensor that chatters while the car stands. Their times are taken as exact, so jitter can
+  mark road that's driven just above the minimum speed.
+- **A `through_us` can't be taken back.** Any is accepted, and after one that's far too late, every
+  pulse is refused as out of order.
+- **The library isn't told the laser's rate.** So a stretch that's within both 25 mm and a spacing is
+  always allowed at a point's edge, or as a step with no NaN in it, even if `max_bridge_m` is less.
+  A laser that steps farther needs a `max_bridge_m` that's at least as long as its step.
+- **A dropout of the accelerometer that's too short to be marked leaves false road,** since the
+  body's motion is guessed. In a car that shakes by 0.5 g at 11 Hz, that's up to 4 mm with the
+  default `max_acceleration_gap_s`, eight times as much with twice that, and under 0.3 mm with 5 ms.
+  So set it just above your accelerometer's own step. The default suits one of 100 Hz.
+
+### Heights and roughness
+Nothing marks the road in these cases, so its points are still valid.
+- **A short run loses waves** that are about as long as it is, so its RMS height is low. The demo's
   road is up to 15 mm out in a run of 30 m. To avoid that, raise `min_run_m` toward the cutoff.
-- **A wavering speed** takes away road waves that keep step with it, and on a hill it adds some.
+- **A wavering speed takes away road waves** that keep step with it, and on a hill it adds some.
   Wavering by 0.5 m/s every few seconds put the demo's road 3 mm out, and a smooth 5% hill 5 mm.
-- **Hills** leave more behind near the ends of a run. Ones that are 2 m high and 300 m apart leave
+- **Hills leave more behind near the ends of a run.** Ones that are 2 m high and 300 m apart leave
   4 mm in the middle, and over 30 mm at an end. On very smooth road they add about 0.1 m/km to the
   IRI.
-- **Hard braking or cornering** adds long waves, since the car's pitch and roll aren't measured.
+- **Hard braking or cornering adds long waves,** since the car's pitch and roll aren't measured.
+- **Two runs don't share a level,** so heights can't be compared across an invalid stretch.
+- **A wide spacing lowers the IRI,** since each height is an average over its point. On a rough road
+  it was 1% low at 0.125 m, 4% at 0.25 m and 16% at 0.5 m.
 
-The body's motion is guessed during a dropout of the accelerometer that's too short to be marked.
-In a car that shakes by 0.5 g at 11 Hz, that leaves up to 4 mm of false road with the default
-`max_acceleration_gap_s`, and eight times as much with twice that. So set it just above your
-accelerometer's own step. The default suits one of 100 Hz.
-
-Each height is an average over its point, so a wide spacing lowers the IRI. On a rough road it was
-1% low at 0.125 m, 4% at 0.25 m and 16% at 0.5 m.
-
-Away from a run's ends, a clearly notable bump is listed once, at much the same height, wherever the
-drive began. A sharp change of grade counts, so a crest of 4% each way is a bump of 79 mm. A lone
-step doesn't. A flat patch or pothole is one entry even with another edge close by, at any spacing
-down to 1 mm. The level road between two of them may be listed too, once.
-
-The list of bumps has these limits:
+### The list of bumps
+- **Where patches cover half of the road or more, one may be taken for the road.** Of three that are
+  50 mm high, 3 m long and 1 m apart, the middle one isn't listed, and the gaps beside it are listed
+  as dips. At almost exactly half, drives can disagree. Five drives disagreed about a patch in 6 or 7
+  of 100 random rows of four, and about the road between two patches in up to 1 of 100 pairs.
+- **A bent patch may get a second entry that's barely notable.** That takes another patch close by,
+  and waves or the drift filter that bend it by more than half of `bump_height_m`. With a bump length
+  of 20 m, a pothole of 73 mm by 18 m came as 55 and 15 mm, and 2 of 500 random pairs had such an
+  entry. On rough road with the default settings, about 1 in 1,000 did.
+- **A patch may come out low or be missed** if another is within 0.15 m or four spacings of it, or is
+  close by when `bump_length_m` is under ten spacings.
+- **A bump near the end of a run may come out low or be missed,** if it's within `bump_length_m` of
+  that end. So may one that's longer than `bump_length_m`.
 - **A bump that's over a quarter of the cutoff long comes out low,** since the drift filter lowers
   it. A 25 mm patch is listed as 23 mm if it's 20 m long at a cutoff of 90 m, as 16 mm if it's 4 m at
   10 m, and not at all if it's 15 m at 30 m.
 - **The inner humps of a tight, lopsided row may be missed,** since they look like a slope with steps
   in it. Of five 75 mm humps that rise for 0.9 m and fall for 2.6 m, 0.2 m apart, only the first and
   the last are listed.
-- **Where patches cover half of the road or more,** an inner one may be taken for the road, and the
-  gaps beside it for dips. At almost exactly half, two drives can disagree.
-- **A patch that's bent,** by waves or the drift filter, can get a second entry that's barely notable
-  if there's another patch close by. NOTES.md has examples of these last two.
+- **Level road may be listed.** Between two square edges it's listed at most once, as a dip between
+  patches or as a bump beside a pothole, and an entry may span only part of its level stretch.
+  Between two humps it may be a dip, or two that are barely notable. The foot of a tall ramp that's
+  nearly `bump_length_m` long may be listed too, as a change of grade.
+- **A step of over 130 mm or so may be listed** if `bump_length_m` is near half the cutoff. The drift
+  filter then leaves a bump of about a tenth of the step's height.
 
-With the default settings, a section is ready about 170 m after the car has left it, or a few meters
-later if a bump runs past its end. 100 km of readings from a 16 kHz laser took 4 s and 5 MB. The
-heaviest settings, a spacing of 1 mm with a bump length of 20 m, took 5 s a kilometer, which is ten
-times as fast as a car at 20 m/s.
+### The rig
+- **A bump that's too tall is flattened.** Only its top is left out, but the fades on each side then
+  take away most of the rest. With the default travel, a 75 mm hump played at 93 mm at a scale of
+  1.3, and at 19 mm at 1.5. So a higher scale can make a milder test.
+- **Only the travel is limited,** and not how fast the rig moves. A fade from a height h adds up to
+  π h × speed / (2 × fade), so lengthen it for a slow rig.
+- **`spacing_m` isn't checked** against the points' positions, which are ignored.
+- **A track has to be under 9 million km long.**
 
 ## What's proved
 Of a profile:
@@ -216,7 +242,7 @@ Of a profile:
 - **Short bridges only.** A `bridged` point lies between two good readings that are within
   `max_bridge_m` of each other. A longer gap leaves at least one point invalid, and no point wholly
   inside it is valid. No `measured` point has a longer stretch without a good reading. The exception
-  under "Use it", for a `max_bridge_m` under 25 mm, applies here too. Distances take the speed as
+  under "Limits", for a `max_bridge_m` under 25 mm, applies here too. Distances take the speed as
   steady within a point. It's only tested that every good reading is used, and that short gaps do
   get bridged.
 - **Honest roughness.** A section's RMS height comes from its valid points' heights alone. Its IRI

@@ -8,8 +8,11 @@ compile() {
     -pthread -o "dist/$1"
 }
 
-compile tests
-dist/tests
+mkdir -p dist/tests
+for name in profile bumps rig; do
+  compile "tests/$name"
+  "dist/tests/$name"
+done
 
 compile logger
 dist/logger dist/profile.csv | diff hosts/cpp/logger.expected -

@@ -1,0 +1,129 @@
+// Tests a Profiler's points, figures and refusals.
+#include <algorithm>
+#include <atomic>
+#include <thread>
+
+#include "testing.hpp"
+
+static void the_road_comes_back_without_the_bounce() {
+  Car car([](double t) { return 20 + 6 * wave(t / 17); }, wavy_road);
+  Profiler profiler(default_settings(Car::pulse_length_m));
+  std::vector<Point> points;
+  for (int tick = 0; tick < 300; tick++) {
+    push(profiler, car.drive(100'000));
+    collect(profiler, points);
+  }
+
+  EXPECT(points.size() == 16'000);
+  for (size_t i = 3200; i < points.size(); i++) {
+    EXPECT(points[i].quality == roadprofile_Quality_measured && points[i].height_m.is_some);
+    EXPECT(std::abs(points[i].height_m.value - wavy_road(points[i].position_m)) < 0.0005);
+  }
+}
+
+static void mistakes_are_named_and_change_nothing() {
+  Settings settings = default_settings(0.025);
+  settings.spacing_m = 25;
+  EXPECT(message_of<BadSetting>([&] { Profiler{settings}; }) == "spacing_m is out of range");
+
+  Profiler profiler(default_settings(0.025));
+  std::vector<Reading> millimeters = {{0, 0.35}, {62, 350}};
+  std::vector<int64_t> repeated = {5, 6, 6}, negative = {-1};
+  EXPECT(message_of<Refused>([&] { profiler.push_laser(millimeters); }) ==
+         "reading 1 has an impossible value");
+  EXPECT(message_of<Refused>([&] { profiler.push_pulses(repeated, 9); }) ==
+         "reading 2 is out of order");
+  EXPECT(message_of<Refused>([&] { profiler.push_pulses(negative, 9); }) ==
+         "reading 0 has an impossible time");
+
+  profiler.push_laser({});
+  profiler.push_pulses(std::span(repeated).first(2), INT64_MAX);
+  profiler.finish();
+  EXPECT(message_of<Refused>([&] { profiler.push_laser({}); }) == "the drive has been finished");
+  EXPECT(profiler.next_section()->points.size == 1 && !profiler.next_section());
+  EXPECT(profiler.points_driven() == 1 && profiler.points_delivered() == 1);
+}
+
+static void each_bad_setting_gets_its_own_name() {
+  std::pair<double Settings::*, std::string> fields[] = {
+      {&Settings::pulse_length_m, "pulse_length_m"},
+      {&Settings::spacing_m, "spacing_m"},
+      {&Settings::section_length_m, "section_length_m"},
+      {&Settings::min_speed_m_s, "min_speed_m_s"},
+      {&Settings::max_bridge_m, "max_bridge_m"},
+      {&Settings::max_acceleration_gap_s, "max_acceleration_gap_s"},
+      {&Settings::cutoff_wavelength_m, "cutoff_wavelength_m"},
+      {&Settings::min_run_m, "min_run_m"},
+      {&Settings::bump_height_m, "bump_height_m"},
+      {&Settings::bump_length_m, "bump_length_m"},
+  };
+  for (auto [field, name] : fields) {
+    Settings settings = default_settings(0.025);
+    settings.*field = -1;
+    EXPECT(message_of<BadSetting>([&] { Profiler{settings}; }) == name + " is out of range");
+  }
+}
+
+static void a_thread_for_each_instrument_gives_the_same_profile() {
+  Car car([](double t) { return std::max(0.0, 12 + 14 * wave(t / 20)); }, wavy_road);
+  std::vector<Batch> batches;
+  for (int tick = 0; tick < 6000; tick++) batches.push_back(car.drive(5000));
+
+  Profiler alone(default_settings(Car::pulse_length_m)), shared(default_settings(Car::pulse_length_m));
+  std::vector<Point> expected, points;
+  for (auto &batch : batches) push(alone, batch);
+  alone.finish();
+  collect(alone, expected);
+
+  std::atomic<int> done = 0;
+  auto instrument = [&](auto push_one) {
+    return std::jthread([&, push_one] {
+      for (auto &batch : batches) push_one(batch);
+      done++;
+    });
+  };
+  auto laser = instrument([&](Batch &batch) { shared.push_laser(batch.laser); });
+  auto accelerometer = instrument([&](Batch &batch) { shared.push_acceleration(batch.acceleration); });
+  auto wheel = instrument([&](Batch &batch) { shared.push_pulses(batch.pulses, batch.through_us); });
+  while (done < 3) collect(shared, points);
+  shared.finish();
+  collect(shared, points);
+
+  EXPECT(expected.size() > 16'000);
+  EXPECT(std::ranges::equal(points, expected, [](const Point &a, const Point &b) {
+    return a.index == b.index && a.quality == b.quality &&
+           (!a.height_m.is_some || a.height_m.value == b.height_m.value);
+  }));
+}
+
+static void a_long_drive_stays_accurate_and_keeps_up() {
+  // It's half an hour, with a stop of ten minutes in the middle.
+  Car car([](double t) { return t > 600 && t < 1200 ? 0.0 : 25.0; }, wavy_road);
+  Profiler profiler(default_settings(Car::pulse_length_m));
+  int64_t next_index = 0, invalid_points = 0;
+  for (int second = 0; second < 1800; second++) {
+    push(profiler, car.drive(1'000'000));
+    while (Section section = profiler.next_section()) {
+      for (Point point : items(section->points)) {
+        EXPECT(point.index == next_index++);
+        invalid_points += !point.height_m.is_some;
+        if (point.position_m < 80 || std::abs(point.position_m - 15'000) < 80) continue;
+        double error_m = std::abs(point.height_m.value - wavy_road(point.position_m));
+        EXPECT(point.height_m.is_some && error_m < 0.0005);
+      }
+    }
+
+    // The profile is never more than a section, a window and a bump's length behind the car.
+    EXPECT((profiler.points_driven() - next_index) * 0.025 < 100 + 162 + 4 + 2);
+  }
+
+  EXPECT(next_index == 1'192'000 && invalid_points >= 1 && invalid_points <= 2);
+}
+
+int main() {
+  the_road_comes_back_without_the_bounce();
+  mistakes_are_named_and_change_nothing();
+  each_bad_setting_gets_its_own_name();
+  a_thread_for_each_instrument_gives_the_same_profile();
+  a_long_drive_stays_accurate_and_keeps_up();
+}

@@ -6,7 +6,6 @@
 
 #include "testing.hpp"
 
-using Road = std::function<double(double)>;
 using Bumps = std::vector<roadprofile_Bump>;
 
 static Settings bump_settings(double spacing_m = 0.025, double bump_length_m = 4, double cutoff_m = 90) {
@@ -19,14 +18,9 @@ static Settings bump_settings(double spacing_m = 0.025, double bump_length_m = 4
 
 // Returns the entries within 30 m of a feature. Its road and their peaks are both measured from it.
 static Bumps bumps_at(double place_m, Road road, Settings settings = bump_settings()) {
-  double speed_m_s = 20;
-  Car car([&](double) { return speed_m_s; }, [&](double x) { return road(x - place_m); });
-  Profiler profiler(settings);
-  for (int second = 0; second < 30; second++) push(profiler, car.drive(1'000'000));
-  profiler.finish();
-
+  Car car(cruising, [&](double x) { return road(x - place_m); });
   Bumps bumps;
-  while (Section section = profiler.next_section()) {
+  for (const Section &section : rebuild(car, 30, settings)) {
     for (roadprofile_Bump bump : items(section->bumps)) {
       bump.peak_m -= place_m;
       if (std::abs(bump.peak_m) <= 30) bumps.push_back(bump);
@@ -52,8 +46,17 @@ static bool is_one(const Bumps &bumps, double low_mm, double high_mm) {
 
 static double step(double x) { return x > 0 ? 0.1 : 0; }
 
-static Road patch(double height_m, double length_m) {
-  return [=](double x) { return x > 0 && x < length_m ? height_m : 0; };
+// It's a pothole if its height is negative.
+struct Patch {
+  double start_m, end_m, height_mm;
+};
+using Patches = std::vector<Patch>;
+
+static Road patched(Patches patches) {
+  return [=](double x) {
+    auto found = std::ranges::find_if(patches, [&](Patch p) { return p.start_m < x && x < p.end_m; });
+    return found == patches.end() ? 0 : found->height_mm / 1000;
+  };
 }
 
 static void a_sharp_change_of_grade_is_listed_once() {
@@ -92,7 +95,8 @@ static void a_step_is_no_bump_at_a_wide_spacing() {
   }
 
   // A pothole that's shared by two points is half as deep in each.
-  for (Bumps bumps : at_every_place(patch(-0.05, 0.5), bump_settings(0.5, 0.5))) EXPECT(is_one(bumps, -51, -24));
+  Road pothole = patched({{0, 0.5, -50}});
+  for (Bumps bumps : at_every_place(pothole, bump_settings(0.5, 0.5))) EXPECT(is_one(bumps, -51, -24));
 }
 
 static void the_bump_length_is_at_most_half_the_cutoff() {
@@ -110,26 +114,15 @@ static void the_bump_length_is_at_most_half_the_cutoff() {
 }
 
 static void a_patch_of_the_full_length_is_listed_at_its_height() {
-  for (Bumps bumps : at_every_place(patch(0.025, 4))) EXPECT(is_one(bumps, 24, 26));
-  for (Bumps bumps : at_every_place(patch(-0.025, 4))) EXPECT(is_one(bumps, -26, -24));
-  for (Bumps bumps : at_every_place(patch(0.025, 3.9), bump_settings(0.3))) EXPECT(is_one(bumps, 24, 26));
-  for (double place_m : {300.0125, 300.00625}) {
-    EXPECT(is_one(bumps_at(place_m, patch(0.025, 4)), 24, 26));
-    EXPECT(is_one(bumps_at(place_m, patch(-0.025, 4)), -26, -24));
+  for (double height_mm : {25, -25}) {
+    Road road = patched({{0, 4, height_mm}});
+    for (Bumps bumps : at_every_place(road)) EXPECT(is_one(bumps, height_mm - 1, height_mm + 1));
+    for (double place_m : {300.0125, 300.00625}) {
+      EXPECT(is_one(bumps_at(place_m, road), height_mm - 1, height_mm + 1));
+    }
   }
-}
 
-// It's a pothole if its height is negative.
-struct Patch {
-  double start_m, end_m, height_mm;
-};
-using Patches = std::vector<Patch>;
-
-static Road patched(Patches patches) {
-  return [=](double x) {
-    auto found = std::ranges::find_if(patches, [&](Patch p) { return p.start_m < x && x < p.end_m; });
-    return found == patches.end() ? 0 : found->height_mm / 1000;
-  };
+  for (Bumps bumps : at_every_place(patched({{0, 3.9, 25}}), bump_settings(0.3))) EXPECT(is_one(bumps, 24, 26));
 }
 
 // Says that each patch has one entry, whose height is off by `low_mm` to `high_mm`. The only others
@@ -197,13 +190,8 @@ static void bumps_that_are_close_stay_separate() {
 }
 
 static void the_largest_window_keeps_up_with_the_car() {
-  Car car([](double) { return 20.0; }, wavy_road);
-  Profiler profiler(bump_settings(0.001, 20));
-  std::vector<Point> points;
   std::clock_t start = std::clock();
-  for (int second = 0; second < 15; second++) push(profiler, car.drive(1'000'000));
-  profiler.finish();
-  collect(profiler, points);
+  std::vector<Point> points = points_of(rebuild(Car(cruising, wavy_road), 15, bump_settings(0.001, 20)));
   EXPECT(points.size() > 299'900 && std::clock() - start < 15 * CLOCKS_PER_SEC);
 }
 

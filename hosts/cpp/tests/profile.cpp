@@ -5,6 +5,12 @@
 
 #include "testing.hpp"
 
+static void collect(Profiler &profiler, std::vector<Point> &points) {
+  while (Section section = profiler.next_section()) {
+    for (Point point : items(section->points)) points.push_back(point);
+  }
+}
+
 static void the_road_comes_back_without_the_bounce() {
   Car car([](double t) { return 20 + 6 * wave(t / 17); }, wavy_road);
   Profiler profiler(default_settings(Car::pulse_length_m));
@@ -65,7 +71,7 @@ static void each_bad_setting_gets_its_own_name() {
 }
 
 static void a_thread_for_each_instrument_gives_the_same_profile() {
-  Car car([](double t) { return std::max(0.0, 12 + 14 * wave(t / 20)); }, wavy_road);
+  Car car(stop_and_go, wavy_road);
   std::vector<Batch> batches;
   for (int tick = 0; tick < 6000; tick++) batches.push_back(car.drive(5000));
 
@@ -113,7 +119,8 @@ static void a_long_drive_stays_accurate_and_keeps_up() {
       }
     }
 
-    // The profile is never more than a section, a window and a bump's length behind the car.
+    // The profile waits for a section, the drift filter's window and the road around a point. A
+    // bump that ran past a section's end would hold it up for longer, but this road has none.
     EXPECT((profiler.points_driven() - next_index) * 0.025 < 100 + 162 + 4 + 2);
   }
 

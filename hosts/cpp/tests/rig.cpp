@@ -29,11 +29,48 @@ static Point saved(int64_t index, double height_m, roadprofile_Quality quality =
   return {.index = index, .position_m = 0, .quality = quality, .height_m = {.is_some = true, .value = height_m}};
 }
 
-static void bad_saved_points_are_refused_and_change_nothing() {
+// These make 3 m of level road on the small rig.
+static std::vector<Point> six_points(double height_m = 0.01) {
+  std::vector<Point> points;
+  for (int64_t index = 0; index < 6; index++) points.push_back(saved(index, height_m));
+  return points;
+}
+
+// Each sample is one point farther on, and the wheelbase and a fade are two points each.
+static RigSettings small_rig() {
   RigSettings settings = default_rig_settings(0.5, 25, 50);
   settings.wheelbase_m = settings.fade_length_m = 1;
+  return settings;
+}
+
+static std::string push_error(RigSignal &signal, const std::vector<Point> &batch) {
+  return message_of<RigRefused>([&] { signal.push(batch); });
+}
+
+static Played finish_and_collect(RigSignal &signal) {
+  signal.finish();
+  Played played;
+  played.collect(signal);
+  return played;
+}
+
+static Played play(const std::vector<Point> &points, const RigSettings &settings) {
   RigSignal signal(settings);
-  auto refusal = [&](std::vector<Point> batch) { return message_of<RigRefused>([&] { signal.push(batch); }); };
+  signal.push(points);
+  return finish_and_collect(signal);
+}
+
+// Says that there's one part, which is played from the start.
+static bool is_played_whole(const Played &played, double length_m) {
+  if (played.parts.size() != 1) return false;
+  const Part &part = played.parts[0];
+  return part.start_m == 0 && part.end_m == length_m && part.fate == roadprofile_Fate_played &&
+         part.start_time_s.is_some && part.start_time_s.value == 0;
+}
+
+static void bad_saved_points_are_refused_and_change_nothing() {
+  RigSignal signal(small_rig());
+  auto refusal = [&](std::vector<Point> batch) { return push_error(signal, batch); };
 
   Point heightless = saved(3, 0.01);
   heightless.height_m.is_some = false;
@@ -46,64 +83,42 @@ static void bad_saved_points_are_refused_and_change_nothing() {
   EXPECT(refusal({}) == "no error");
   EXPECT(refusal({saved(3, 0.01), saved(4, 0.05, roadprofile_Quality_no_laser)}) == "no error");
   signal.finish();
-  signal.finish();
+  Played played = finish_and_collect(signal);
   EXPECT(refusal({saved(5, 0.01)}) == "the signal has been finished");
-
-  Played played;
   played.collect(signal);
+
   EXPECT(played.samples.size() == 8 && std::abs(played.samples[4].front_m - 0.001464) < 0.0000005);
   EXPECT(played.parts.size() == 2 && played.parts[1].fate == roadprofile_Fate_invalid);
 }
 
 static void a_saved_point_of_unknown_quality_is_refused() {
-  RigSettings settings = default_rig_settings(0.5, 25, 50);
-  settings.wheelbase_m = settings.fade_length_m = 1;
-  RigSignal signal(settings);
-  std::vector<Point> sound;
-  for (int64_t index = 0; index < 6; index++) sound.push_back(saved(index, 0.01));
-
+  RigSignal signal(small_rig());
   for (roadprofile_Quality quality : {6, 255}) {
     for (bool has_height : {true, false}) {
-      std::vector<Point> damaged = sound;
+      std::vector<Point> damaged = six_points();
       damaged[3].quality = quality;
       damaged[3].height_m.is_some = has_height;
-      EXPECT(message_of<RigRefused>([&] { signal.push(damaged); }) ==
-             "point 3 of the batch has an unknown quality");
+      EXPECT(push_error(signal, damaged) == "point 3 of the batch has an unknown quality");
     }
   }
 
-  signal.push(sound);
-  signal.finish();
-  Played played;
-  played.collect(signal);
+  signal.push(six_points());
+  Played played = finish_and_collect(signal);
   double front_mm[] = {0, 1.464, 8.536, 10, 10, 8.536, 1.464, 0, 0, 0};
   EXPECT(std::ranges::equal(played.samples, front_mm, [](const RigSample &sample, double height_mm) {
     return std::abs(sample.front_m * 1000 - height_mm) < 0.0005;
   }));
-
-  const Part &part = played.parts.at(0);
-  EXPECT(played.parts.size() == 1 && part.start_m == 0 && part.end_m == 3);
-  EXPECT(part.fate == roadprofile_Fate_played && part.start_time_s.is_some && part.start_time_s.value == 0);
+  EXPECT(is_played_whole(played, 3));
 }
 
 // Whatever byte of a saved point is damaged, and however, its batch is either played or refused whole.
 static void any_saved_point_is_taken_or_refused() {
-  RigSettings settings = default_rig_settings(0.5, 25, 50);
-  settings.fade_length_m = 1;
+  RigSettings settings = small_rig();
+  settings.wheelbase_m = 2.7;
   settings.height_scale = 2;
-  auto play = [](RigSignal &signal) {
-    signal.finish();
-    Played played;
-    played.collect(signal);
-    return played;
-  };
-
-  std::vector<Point> sound;
-  for (int64_t index = 0; index < 6; index++) sound.push_back(saved(index, 0.01));
+  std::vector<Point> sound = six_points();
   sound[5].quality = roadprofile_Quality_no_laser;
-  RigSignal undamaged(settings);
-  undamaged.push(sound);
-  Played expected = play(undamaged);
+  Played expected = play(sound, settings);
 
   std::minstd_rand random;
   for (size_t at = 0; at < sound.size() * sizeof(Point); at++) {
@@ -115,13 +130,13 @@ static void any_saved_point_is_taken_or_refused() {
         for (int n = 0; n < others; n++) bytes[random() % (sound.size() * sizeof(Point))] = random();
 
         RigSignal signal(settings);
-        if (message_of<RigRefused>([&] { signal.push(damaged); }) == "no error") {
-          Played played = play(signal);
+        if (push_error(signal, damaged) == "no error") {
+          Played played = finish_and_collect(signal);
           EXPECT(played.parts.front().start_m == 0 && played.parts.back().end_m == 3);
           for (auto &sample : played.samples) EXPECT(std::abs(sample.front_m) <= settings.travel_m);
         } else {
           signal.push(sound);
-          EXPECT(play(signal) == expected);
+          EXPECT(finish_and_collect(signal) == expected);
         }
       }
     }
@@ -147,29 +162,22 @@ static void each_bad_rig_setting_gets_its_own_name() {
 }
 
 static void one_saved_drive_is_played_at_several_scales() {
-  std::vector<Point> points;
-  for (int64_t index = 0; index < 6; index++) points.push_back(saved(index, 0.02));
-  RigSettings settings = default_rig_settings(0.5, 25, 50);
-  settings.wheelbase_m = settings.fade_length_m = 1;
+  RigSettings settings = small_rig();
   EXPECT(settings.height_scale == 1);
 
   for (auto [scale, height_m] : {std::pair(0.25, 0.005), {1, 0.02}, {1.5, 0.03}}) {
     settings.height_scale = scale;
-    RigSignal signal(settings);
-    signal.push(points);
-    signal.finish();
-    Played played;
-    played.collect(signal);
+    Played played = play(six_points(0.02), settings);
     EXPECT(played.samples.size() == 10);
     EXPECT(played.samples[3].front_m == height_m && played.samples[5].rear_m == height_m);
   }
 }
 
 static void a_live_drive_played_on_another_thread_is_the_same_as_a_saved_one() {
-  Car car([](double t) { return std::max(0.0, 12 + 14 * wave(t / 20)); }, wavy_road);
+  Car car(stop_and_go, wavy_road);
   Profiler profiler(default_settings(Car::pulse_length_m));
   RigSettings settings = default_rig_settings(0.025, 20, 1000);
-  RigSignal live(settings), later(settings);
+  RigSignal live(settings);
   std::vector<Point> points;
   std::atomic<bool> is_done = false;
   std::jthread logger([&] {
@@ -185,13 +193,10 @@ static void a_live_drive_played_on_another_thread_is_the_same_as_a_saved_one() {
     is_done = true;
   });
 
-  Played played, expected;
+  Played played;
   while (!is_done) played.collect(live);
   played.collect(live);
-  later.push(points);
-  later.finish();
-  expected.collect(later);
-  EXPECT(played == expected && played.parts.size() == 5 && played.samples.size() > 30'000);
+  EXPECT(played == play(points, settings) && played.parts.size() == 5 && played.samples.size() > 30'000);
 
   // The road's steepest slope is under 0.0085, and a fade adds under 0.004.
   for (size_t n = 1; n < played.samples.size(); n++) {
@@ -219,10 +224,7 @@ static void a_hundred_kilometers_are_played_without_drift() {
     EXPECT((sample.front_m == 0.01) == (n >= 23 && n <= 1'023'979));
   }
   EXPECT(played.samples.back().front_m == 0 && played.samples.back().rear_m == 0);
-
-  const Part &part = played.parts.at(0);
-  EXPECT(played.parts.size() == 1 && part.start_m == 0 && part.end_m == 100'000);
-  EXPECT(part.fate == roadprofile_Fate_played && part.start_time_s.is_some && part.start_time_s.value == 0);
+  EXPECT(is_played_whole(played, 100'000));
 }
 
 int main() {

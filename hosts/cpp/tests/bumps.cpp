@@ -16,14 +16,14 @@ static Settings bump_settings(double spacing_m = 0.025, double bump_length_m = 4
   return settings;
 }
 
-// Returns the entries within 30 m of a feature. Its road and their peaks are both measured from it.
+// Returns a whole drive's entries. Its road and their peaks are both measured from `place_m`.
 static Bumps bumps_at(double place_m, Road road, Settings settings = bump_settings()) {
   Car car(cruising, [&](double x) { return road(x - place_m); });
   Bumps bumps;
   for (const Section &section : rebuild(car, 30, settings)) {
     for (roadprofile_Bump bump : items(section->bumps)) {
       bump.peak_m -= place_m;
-      if (std::abs(bump.peak_m) <= 30) bumps.push_back(bump);
+      bumps.push_back(bump);
     }
   }
   return bumps;
@@ -62,6 +62,8 @@ static Road patched(Patches patches) {
 static void a_sharp_change_of_grade_is_listed_once() {
   for (auto [grade, low_mm, high_mm] : {std::tuple(0.04, 70, 82), {-0.04, -82, -70}, {0.1, 180, 205}}) {
     for (Bumps bumps : at_every_place([grade](double x) { return -grade * std::min(90.0, std::abs(x)); })) {
+      // The road levels out 90 m to each side, and those are changes of grade too.
+      std::erase_if(bumps, [](roadprofile_Bump bump) { return std::abs(bump.peak_m) > 30; });
       EXPECT(is_one(bumps, low_mm, high_mm) && std::abs(bumps[0].peak_m) <= 0.2);
     }
   }
@@ -195,6 +197,26 @@ static void the_largest_window_keeps_up_with_the_car() {
   EXPECT(points.size() > 299'900 && std::clock() - start < 15 * CLOCKS_PER_SEC);
 }
 
+static void a_patch_is_taken_for_the_road_where_the_road_is_mostly_patches() {
+  Patches listed = {{0, 3, 50}, {3, 4, -50}, {7, 8, -50}, {8, 11, 50}};
+  for (Bumps bumps : at_every_place(patched({{0, 3, 50}, {4, 7, 50}, {8, 11, 50}}))) {
+    EXPECT(bumps.size() == 4 && lists_each_once(bumps, listed, -1, 1));
+  }
+}
+
+static void a_speed_table_comes_out_low_unless_the_bump_length_covers_it() {
+  auto table = [](double x) { return 0.075 * std::clamp(std::min(x, 6.7 - x) / 1.85, 0.0, 1.0); };
+  for (Bumps bumps : at_every_place(table)) EXPECT(is_one(bumps, 22, 24));
+  for (Bumps bumps : at_every_place(table, bump_settings(0.025, 7))) EXPECT(is_one(bumps, 74, 76));
+}
+
+static void a_pothole_is_missed_if_the_laser_is_blind_in_its_middle() {
+  Road pothole = patched({{0, 1.2, -80}});
+  auto flooded = [&](double x) { return std::abs(x - 0.6) < 0.35 / 2 ? NAN : pothole(x); };
+  for (Bumps bumps : at_every_place(pothole)) EXPECT(is_one(bumps, -81, -79));
+  for (Bumps bumps : at_every_place(flooded)) EXPECT(bumps.empty());
+}
+
 int main() {
   a_sharp_change_of_grade_is_listed_once();
   each_hump_in_a_row_is_listed_once();
@@ -207,4 +229,7 @@ int main() {
   the_road_between_a_step_and_a_pothole_is_listed_at_most_once();
   bumps_that_are_close_stay_separate();
   the_largest_window_keeps_up_with_the_car();
+  a_patch_is_taken_for_the_road_where_the_road_is_mostly_patches();
+  a_speed_table_comes_out_low_unless_the_bump_length_covers_it();
+  a_pothole_is_missed_if_the_laser_is_blind_in_its_middle();
 }

@@ -2,6 +2,7 @@
 #include <algorithm>
 #include <atomic>
 #include <thread>
+#include <tuple>
 
 #include "testing.hpp"
 
@@ -9,6 +10,11 @@ static void collect(Profiler &profiler, std::vector<Point> &points) {
   while (Section section = profiler.next_section()) {
     for (Point point : items(section->points)) points.push_back(point);
   }
+}
+
+static bool is_same(const Point &a, const Point &b) {
+  return a.index == b.index && a.quality == b.quality &&
+         (!a.height_m.is_some || a.height_m.value == b.height_m.value);
 }
 
 static void the_road_comes_back_without_the_bounce() {
@@ -96,10 +102,7 @@ static void a_thread_for_each_instrument_gives_the_same_profile() {
   collect(shared, points);
 
   EXPECT(expected.size() > 16'000);
-  EXPECT(std::ranges::equal(points, expected, [](const Point &a, const Point &b) {
-    return a.index == b.index && a.quality == b.quality &&
-           (!a.height_m.is_some || a.height_m.value == b.height_m.value);
-  }));
+  EXPECT(std::ranges::equal(points, expected, is_same));
 }
 
 static void a_long_drive_stays_accurate_and_keeps_up() {
@@ -127,10 +130,66 @@ static void a_long_drive_stays_accurate_and_keeps_up() {
   EXPECT(next_index == 1'192'000 && invalid_points >= 1 && invalid_points <= 2);
 }
 
+static double rougher_road(double x) { return 0.004 * wave(x / 7) + 0.002 * wave(x / 2.3); }
+
+static std::vector<Point> points_of_rougher_road() {
+  return points_of(rebuild(Car(cruising, rougher_road), 30, default_settings(Car::pulse_length_m)));
+}
+
+static void gravity_may_be_left_out() {
+  Car car(cruising, rougher_road);
+  Batch batch = car.drive(30'000'000);
+  for (Reading &reading : batch.acceleration) reading.value -= 9.83;
+
+  Profiler profiler(default_settings(Car::pulse_length_m));
+  std::vector<Point> points;
+  push(profiler, batch);
+  profiler.finish();
+  collect(profiler, points);
+
+  EXPECT(points.size() == 23'999);
+  EXPECT(std::ranges::equal(points, points_of_rougher_road(), [](const Point &a, const Point &b) {
+    return a.quality == b.quality &&
+           (!a.height_m.is_some || std::abs(a.height_m.value - b.height_m.value) < 0.000001);
+  }));
+}
+
+static void finishing_again_changes_nothing() {
+  Profiler profiler(default_settings(Car::pulse_length_m));
+  push(profiler, Car(cruising, rougher_road).drive(30'000'000));
+  profiler.finish();
+
+  std::vector<Section> sections;
+  while (Section section = profiler.next_section()) {
+    sections.push_back(std::move(section));
+    profiler.finish();
+  }
+
+  std::vector<Point> points = points_of(sections);
+  EXPECT(sections.size() == 6 && points.size() == 23'999);
+  EXPECT(std::ranges::equal(points, points_of_rougher_road(), is_same));
+}
+
+static void a_long_bridge_counts_as_valid_and_lowers_the_iri() {
+  Settings settings = default_settings(Car::pulse_length_m);
+  settings.max_bridge_m = 100;
+  Road flooded = [](double x) { return 325 < x && x < 375 ? NAN : rougher_road(x); };
+  for (auto [road, bridged, iri] : {std::tuple(Road(rougher_road), 0, 5.99), {flooded, 2000, 3.01}}) {
+    Section section = std::move(rebuild(Car(cruising, road), 30, settings).at(3));
+    roadprofile_Roughness roughness = section->roughness;
+    EXPECT(section->start_m == 300 && section->end_m == 400 && roughness.valid_points == 4000);
+    EXPECT(std::ranges::count(items(section->points), roadprofile_Quality_bridged, &Point::quality) == bridged);
+    EXPECT(roughness.iri_m_km.is_some && std::abs(roughness.iri_m_km.value - iri) <= 0.01);
+  }
+}
+
 int main() {
   the_road_comes_back_without_the_bounce();
   mistakes_are_named_and_change_nothing();
   each_bad_setting_gets_its_own_name();
   a_thread_for_each_instrument_gives_the_same_profile();
   a_long_drive_stays_accurate_and_keeps_up();
+  gravity_may_be_left_out();
+  finishing_again_changes_nothing();
+  a_long_bridge_counts_as_valid_and_lowers_the_iri();
 }

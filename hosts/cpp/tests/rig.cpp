@@ -1,6 +1,7 @@
 // Tests a RigSignal, on saved points and live ones.
 #include <algorithm>
 #include <atomic>
+#include <cstring>
 #include <thread>
 #include <tuple>
 
@@ -227,6 +228,45 @@ static void a_hundred_kilometers_are_played_without_drift() {
   EXPECT(is_played_whole(played, 100'000));
 }
 
+static void a_hump_that_gets_too_tall_is_flattened() {
+  std::vector<Point> hump;
+  for (int index = 0; index <= 800; index++) {
+    hump.push_back(saved(index, std::max(0, 80 - std::abs(index - 400)) / 1000.0));
+  }
+  auto tallest_mm = [](const Played &played) {
+    return std::ranges::max(played.samples, {}, &RigSample::front_m).front_m * 1000;
+  };
+
+  // At this scale, its top is exactly the travel.
+  RigSettings settings = default_rig_settings(0.025, 20, 1000);
+  settings.height_scale = 1.25;
+  Played whole = play(hump, settings);
+  EXPECT(is_played_whole(whole, 20.025));
+  EXPECT(whole.samples.size() == 1148 && std::abs(tallest_mm(whole) - 97.5) <= 0.01);
+
+  settings.height_scale = 1.5;
+  Played cut = play(hump, settings);
+  EXPECT(cut.samples.size() == 1114 && std::abs(tallest_mm(cut) - 19.72) <= 0.01);
+  EXPECT(cut.parts.size() == 3);
+  const Part &top = cut.parts[1], &after = cut.parts[2];
+  EXPECT(top.fate == roadprofile_Fate_beyond_travel && top.start_m == 9.675 && top.end_m == 10.35);
+  EXPECT(after.fate == roadprofile_Fate_played && std::abs(after.start_time_s.value - 0.48375) < 1e-12);
+}
+
+static void a_damaged_flag_counts_as_no_height() {
+  for (int flag : {2, 255}) {
+    std::vector<Point> damaged = six_points();
+    std::memset(&damaged[3].height_m.is_some, flag, 1);
+    RigSignal signal(small_rig());
+    EXPECT(push_error(signal, damaged) == "point 3 of the batch is valid but has no finite height");
+
+    damaged[3].quality = roadprofile_Quality_no_laser;
+    signal.push(damaged);
+    Part part = finish_and_collect(signal).parts.at(1);
+    EXPECT(part.fate == roadprofile_Fate_invalid && part.start_m == 1.5 && part.end_m == 2);
+  }
+}
+
 int main() {
   bad_saved_points_are_refused_and_change_nothing();
   a_saved_point_of_unknown_quality_is_refused();
@@ -235,4 +275,6 @@ int main() {
   one_saved_drive_is_played_at_several_scales();
   a_live_drive_played_on_another_thread_is_the_same_as_a_saved_one();
   a_hundred_kilometers_are_played_without_drift();
+  a_hump_that_gets_too_tall_is_flattened();
+  a_damaged_flag_counts_as_no_height();
 }

@@ -306,7 +306,7 @@ as running out of memory does.
 ## Where things are
 roadprofile.stet has the exports, and settings.stet the settings. Readings pass through stages/ in
 this order: channel and odometer, sampler, bridges, runs, drift, points, and sections, which uses
-roughness, bumps and window. The terms that the claims use are in wheel, gaps and figures, which
+roughness, bumps, window and slope. The terms that the claims use are in wheel, gaps and figures, which
 never run.
 
 The rig signal is in rig/, with its exports in signal. Each point goes to parts, and through fader

@@ -3,19 +3,12 @@
 
 import sorted { select_nth }
 import ../settings { Plan, PointCount }
+import ./slope { SlopeGauge }
 
 // The window reaches past the bump length by this much, or by two points if that's more. A median
 // only ignores what takes up less than half of it. But that length is rounded, and an edge changes
 // the point that it falls in, or several if the laser's readings are farther apart than the points.
 const margin_nm = 150_000_000
-
-// The slope is measured no farther from the window's middle than this much of the cutoff. The drift
-// filter bends the road beside a step, and a slope from farther out would make a bump of that.
-const slope_percent_of_cutoff = 45
-
-// The slope is measured in steps that are much shorter than the longest bump. They're long enough
-// that the road's texture doesn't swamp it, and that it turns gradually along a row of humps.
-const steps_per_reach = 8
 
 // Each point has a slope of its own, and so needs a new median. To keep that quick, it skips points
 // at an even stride, so long as that leaves this many on each side.
@@ -26,24 +19,14 @@ pub type Window {
   pub readonly reach: PointCount,
   // It's half the margin, so that the points which a median skips can't use all of that up.
   max_stride: PointCount,
-  // How many points a rise is measured over. It's odd, so a full window has two middle rises.
-  step: PointCount,
-  // How many points at each end are left out of the rises.
-  inset: Size,
   pub readonly heights: Deque<F64> = Deque(),
-  // Their rises, from lowest to highest.
-  rises: List<F64> = [],
+  gauge: SlopeGauge,
 }
 
 pub fn Window.new(plan: Plan) -> Window {
   margin = max(2, margin_nm / plan.spacing_nm)
   reach = plan.bump_points + margin
-  Window {
-    reach,
-    max_stride: margin / 2,
-    step: (reach / steps_per_reach) | 1,
-    inset: max(0, reach - plan.cutoff_points * slope_percent_of_cutoff / 100),
-  }
+  Window { reach, max_stride: margin / 2, gauge: SlopeGauge.new(reach, plan.cutoff_points) }
 }
 
 pub fn Window.is_full(self) -> Bool { @heights.size == 2 * @reach + 1 }
@@ -51,22 +34,17 @@ pub fn Window.is_full(self) -> Bool { @heights.size == 2 * @reach + 1 }
 // Takes the run's next height, and drops the oldest if there's no room for both.
 pub fn Window.push(edit self, height_m: F64) {
   if @is_full() {
-    oldest = @rise_from(@inset)
-    _ = @rises.remove(@rises.partition_point(other => other < oldest))
+    @gauge.drop_oldest(@heights)
     @heights.pop_front()
   }
 
   @heights.push_back(height_m)
-  start = @heights.size - 1 - @inset - @step
-  if start >= @inset {
-    newest = @rise_from(start)
-    @rises.insert(@rises.partition_point(other => other < newest), newest)
-  }
+  @gauge.add_newest(@heights)
 }
 
 pub fn Window.clear(edit self) {
   @heights.clear()
-  @rises.clear()
+  @gauge.clear()
 }
 
 // Returns how far the point `at` is above the median of the road around it, once the slope is taken
@@ -88,16 +66,4 @@ pub fn Window.height_at(self, at: Int) -> F64 {
   @heights[at] - leveled[per_side]
 }
 
-// Returns the median rise from one point to the next. A bump goes up as well as down, so it doesn't
-// sway this as it would a fitted line.
-pub fn Window.slope(self) -> F64 {
-  if @rises.is_empty() { return 0.0 }
-  last = @rises.size - 1
-
-  // Anything between the middle two is a median. At a crest they're far apart, and their mean turns
-  // on how the points fall, so this takes the one that's nearest to halfway between the two grades.
-  halfway = (@rises[last / 4] + @rises[last - last / 4]) / 2.0
-  halfway.clamp(@rises[last / 2], @rises[last - last / 2]) / F64(@step)
-}
-
-fn Window.rise_from(self, start: Int) -> F64 { @heights[start + @step] - @heights[start] }
+pub fn Window.slope(self) -> F64 { @gauge.slope() }

@@ -2,13 +2,17 @@
 // be pulled up by a large bump, and would show a false dip on each side of it. On a slope the
 // median would too, so the slope is taken out first.
 //
-// Where about half of that road is at each of two levels, the median jumps between them, and one
-// level stretch is found in pieces. So two pieces are joined unless the road itself came back
-// between them.
+// A point is raised if it deviates by half the notable height, either up or down. Neighbors that
+// are raised the same way make a fragment. Where about half of the road around is at each of two
+// levels, the median jumps between them, and cuts one bump into several fragments. So a bump goes
+// through three stages:
+// 1. It's growing while its points are raised. If it then isn't notable, it's dropped.
+// 2. It's joinable while a later fragment could be part of it.
+// 3. It's whole once the road itself has come back, or has gone on for too long.
 
 import ../settings { Plan, Spacing }
 import ./points { Point, meters }
-import ./window { Window }
+import ./window { Comparison, Spot, Window }
 
 pub data Bump {
   // From where the road is first at least half the notable height from its surroundings, to where
@@ -22,28 +26,22 @@ pub data Bump {
   height_m: F64,
 }
 
-// A point's own height, as the profile gives it.
-data Spot { index: Size, road_m: F64 }
+// The points from `start` to just before `end`, and the one among them that deviates most.
+data Fragment { start: Size, end: Size, peak: Comparison }
 
-// A bump that may still grow, with the level and the slope of the road around its peak.
-data Piece { bump: Bump, level_m: F64, slope: F64 }
+// A notable fragment, and the point since its end that has come nearest to its baseline.
+data Joinable { fragment: Fragment, nearest: Spot? = none }
 
-// A notable piece that has ended, with the point since then that's nearest to its surroundings.
-data Ended { piece: Piece, lowest: Spot? = none }
+// A straight line that stands for the road without its bumps. It has its level at `index`.
+data Baseline { index: Size, level_m: F64, slope: F64 }
 
 pub type BumpFinder {
   spacing_nm: Spacing,
   notable_m: F64,
   window: Window,
-  // How many of the window's newest points haven't been compared with their surroundings.
-  waiting: Size = 0,
-  // The index of the next point to be compared with its surroundings.
-  next_index: Size = 0,
-  // A rise or a dip that hasn't ended yet, and may not turn out to be notable.
-  open: Piece? = none,
-  // The one before it, for as long as another might be joined to it.
-  ended: Ended? = none,
-  found: Deque<Bump> = Deque(),
+  growing: Fragment? = none,
+  joinable: Joinable? = none,
+  whole: Deque<Bump> = Deque(),
 }
 
 pub fn BumpFinder.new(plan: Plan) -> BumpFinder {
@@ -58,122 +56,132 @@ pub fn BumpFinder.new(plan: Plan) -> BumpFinder {
 pub fn BumpFinder.push(edit self, point: Point) {
   height_m = point.height_m else {
     @finish()
-    @next_index += 1
+    @window.skip()
     return
   }
 
   @window.push(height_m)
-  @waiting += 1
-
-  // A run's first points wait until there are enough of them to tell its slope.
-  while @window.is_full() and @waiting > @window.reach { @judge_next() }
+  while @window.is_ready() { @judge(@window.compare_next()) }
 }
 
 // Ends the current run.
 pub fn BumpFinder.finish(edit self) {
-  while @waiting > 0 { @judge_next() }
+  while @window.waiting > 0 { @judge(@window.compare_next()) }
   @window.clear()
-  @close()
-  @settle()
+  @stop_growing()
+  @stop_joining()
 }
 
-// Says whether every bump that peaks before the point `index` has been found.
+// Says whether every bump that peaks before the point `index` is whole.
 pub fn BumpFinder.has_passed(self, index: Int) -> Bool {
-  earliest = @ended?.piece else @open
-  (earliest?.bump.peak_index else @next_index) >= index
+  earliest = @joinable?.fragment else @growing
+  (earliest?.peak.spot.index else @window.next_index) >= index
 }
 
 // Hands over the bumps that peak before the point `index`.
 pub fn BumpFinder.take_before(edit self, index: Int) -> List<Bump> {
   var bumps = List<Bump>()
-  while @found.first() is some(bump) and bump.peak_index < index {
+  while @whole.first() is some(bump) and bump.peak_index < index {
     bumps.push(bump)
-    @found.pop_front()
+    @whole.pop_front()
   }
 
   bumps
 }
 
-fn BumpFinder.judge_next(edit self) {
-  at = @window.heights.size - @waiting
-  (road_m, height_m) = (@window.heights[at], @window.height_at(at))
-  @waiting -= 1
-  index = @next_index
-  @next_index += 1
-
-  if @open is some(open) and not @is_raised(open.sign() * height_m) { @close() }
-  if @ended is some(ended) and not @is_raised(ended.piece.sign() * height_m) {
-    @follow(Spot { index, road_m })
+fn BumpFinder.judge(edit self, point: Comparison) {
+  if @growing is some(fragment) and not @is_raised(fragment.sign() * point.deviation_m) {
+    @stop_growing()
   }
 
-  if not @is_raised(height_m.abs()) { return }
-  bump = Bump {
-    start_m: meters(F64(index), @spacing_nm),
-    end_m: meters(F64(index + 1), @spacing_nm),
-    peak_index: index,
-    peak_m: meters(F64(index) + 0.5, @spacing_nm),
-    height_m,
+  if @joinable?.fragment is some(fragment) and not @is_raised(fragment.sign() * point.deviation_m) {
+    @keep_or_stop_joining(point.spot)
   }
 
-  here = Piece { bump, level_m: road_m - height_m, slope: @window.slope() }
-  @open = (@open else here).join(here)
+  if @is_raised(point.deviation_m.abs()) { @grow(point) }
 }
 
-fn BumpFinder.is_raised(self, height_m: F64) -> Bool { height_m >= @notable_m / 2.0 }
+fn BumpFinder.is_raised(self, deviation_m: F64) -> Bool { deviation_m >= @notable_m / 2.0 }
 
-// Ends the open piece.
-fn BumpFinder.close(edit self) {
-  var piece = @open.take() else return
-  if piece.bump.height_m.abs() < @notable_m { return }
+fn BumpFinder.grow(edit self, point: Comparison) {
+  alone = Fragment { start: point.spot.index, end: point.spot.index + 1, peak: point }
+  @growing = if @growing is some(fragment) { fragment.join(alone) } else { alone }
+}
 
-  if @ended is some(ended) and @is_same_bump(ended, piece) {
-    piece = ended.piece.join(piece)
+// Makes the growing fragment joinable, either as part of the one before it or in its place.
+fn BumpFinder.stop_growing(edit self) {
+  var fragment = @growing.take() else return
+  if fragment.peak.deviation_m.abs() < @notable_m { return }
+
+  if @joinable is some(joinable) and @can_join(joinable, fragment) {
+    fragment = joinable.fragment.join(fragment)
   } else {
-    @settle()
+    @stop_joining()
   }
 
-  @ended = Ended { piece }
+  @joinable = Joinable { fragment }
 }
 
-// Seen from the piece that ended, the road between the two is raised. It has to be so from the
-// later one too, or that's a bump of its own which stands on it. And since a row of humps can tilt
-// both slopes, it has to be so from a straight line between their levels.
-fn BumpFinder.is_same_bump(self, ended: Ended, later: Piece) -> Bool {
-  earlier = ended.piece
-  lowest = ended.lowest else panic("no point came after a piece that ended")
-  slope = (later.level_m - earlier.level_m) / F64(later.bump.peak_index - earlier.bump.peak_index)
-  earlier.sign() == later.sign()
-    and @is_raised(later.height_of(lowest))
-    and @is_raised(Piece { ..later, slope }.height_of(lowest))
+// The road between the two is raised from the earlier one's baseline, or that wouldn't be joinable.
+// It has to be so from the later one's too, or that's a bump of its own which stands on it. And
+// since a row of humps can tilt both slopes, it has to be so from a line between their levels.
+fn BumpFinder.can_join(self, joinable: Joinable, later: Fragment) -> Bool {
+  (earlier, sign) = (joinable.fragment, later.sign())
+  nearest = joinable.nearest else panic("no point came after a fragment that ended")
+  across = Baseline.between(earlier.baseline(), later.baseline())
+  earlier.sign() == sign
+    and @is_raised(sign * later.baseline().deviation_of(nearest))
+    and @is_raised(sign * across.deviation_of(nearest))
 }
 
-// Takes a point past the piece that ended. That piece is a whole bump once the road has come back,
-// or has gone on for too long to be part of one.
-fn BumpFinder.follow(edit self, spot: Spot) {
-  edit ended = @ended else return
-  height_m = ended.piece.height_of(spot)
-  lowest = ended.lowest else spot
-  ended.lowest = if height_m < ended.piece.height_of(lowest) { spot } else { lowest }
-  if spot.index - ended.piece.bump.peak_index > @window.reach or not @is_raised(height_m) {
-    @settle()
-  }
+// Takes a point that's past the joinable fragment, and isn't raised the same way. Its own level may
+// have jumped, so it's the fragment's baseline that says whether the road has come back.
+fn BumpFinder.keep_or_stop_joining(edit self, spot: Spot) {
+  edit joinable = @joinable else return
+  (baseline, sign) = (joinable.fragment.baseline(), joinable.fragment.sign())
+  left_m = sign * baseline.deviation_of(spot)
+  nearest = joinable.nearest else spot
+  joinable.nearest = if left_m < sign * baseline.deviation_of(nearest) { spot } else { nearest }
+
+  is_out_of_reach = spot.index - baseline.index > @window.reach
+  if is_out_of_reach or not @is_raised(left_m) { @stop_joining() }
 }
 
-fn BumpFinder.settle(edit self) {
-  if @ended.take() is some(ended) { @found.push_back(ended.piece.bump) }
+// Makes the joinable fragment a whole bump.
+fn BumpFinder.stop_joining(edit self) {
+  if @joinable.take() is some(joinable) { @whole.push_back(joinable.fragment.as_bump(@spacing_nm)) }
 }
 
 // It's 1 for a rise, and -1 for a dip.
-fn Piece.sign(self) -> F64 {
-  if @bump.height_m > 0.0 { 1.0 } else { -1.0 }
+fn Fragment.sign(self) -> F64 {
+  if @peak.deviation_m > 0.0 { 1.0 } else { -1.0 }
 }
 
-// Returns how far a point is above the road around a rise's peak, or below that around a dip's.
-fn Piece.height_of(self, spot: Spot) -> F64 {
-  @sign() * (spot.road_m - @level_m - @slope * F64(spot.index - @bump.peak_index))
+// Returns the road around its peak.
+fn Fragment.baseline(self) -> Baseline {
+  Baseline { index: @peak.spot.index, level_m: @peak.level_m, slope: @peak.slope }
 }
 
-fn Piece.join(self, later: Piece) -> Piece {
-  taller = if later.bump.height_m.abs() > @bump.height_m.abs() { later } else { self }
-  Piece { ..taller, bump: Bump { ..taller.bump, start_m: @bump.start_m, end_m: later.bump.end_m } }
+fn Fragment.join(self, later: Fragment) -> Fragment {
+  peak = if later.peak.deviation_m.abs() > @peak.deviation_m.abs() { later.peak } else { @peak }
+  Fragment { start: @start, end: later.end, peak }
+}
+
+fn Fragment.as_bump(self, spacing_nm: Spacing) -> Bump {
+  Bump {
+    start_m: meters(F64(@start), spacing_nm),
+    end_m: meters(F64(@end), spacing_nm),
+    peak_index: @peak.spot.index,
+    peak_m: meters(F64(@peak.spot.index) + 0.5, spacing_nm),
+    height_m: @peak.deviation_m,
+  }
+}
+
+// Returns the line through the levels of two others.
+fn Baseline.between(earlier: Baseline, later: Baseline) -> Baseline {
+  Baseline { ..later, slope: (later.level_m - earlier.level_m) / F64(later.index - earlier.index) }
+}
+
+fn Baseline.deviation_of(self, spot: Spot) -> F64 {
+  spot.height_m - @level_m - @slope * F64(spot.index - @index)
 }

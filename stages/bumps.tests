@@ -179,7 +179,7 @@ test "away from a run's ends, a rough road has the same bumps wherever the run b
     })
   })
 
-  // A bump that reaches near an end in either run may be in pieces in the other.
+  // A bump that reaches near an end in either run may be in fragments in the other.
   margin_m = length_m + 3.0 * chosen.spacing_m + 0.15
   var from_m = F64(lead) * chosen.spacing_m + margin_m, to_m = 7.5 * length_m - margin_m
   both = runs[0] + runs[1]
@@ -323,7 +323,7 @@ test "a cleat is a bump of its own, even on level road that's listed close by" {
 
 // Only the middle of the second patch has both of the others around it. There the three take up
 // over half of the road, so the median is at their top.
-test "a patch that's found in pieces is one bump, which isn't passed until it's whole" {
+test "a patch that's found in fragments is one bump, which isn't passed until it's whole" {
   edges = patch(10.0, 1.0, 0.05) + patch(12.5, 3.0, 0.05) + patch(17.0, 1.0, 0.05)
   var finder = BumpFinder.new(usual.plan()), passed = 0, bumps = List<Bump>()
   for index in 0..1200 {
@@ -395,27 +395,27 @@ fn stays_raised(run: [Int], earlier: Int, between: [Int], later: Int) -> Bool {
 }
 
 // Says which points of a run are in a bump. They're those that are off their level, and those
-// between two such pieces if the road never came back there.
+// between two such fragments if the road never came back there.
 fn plain_cover(run: [Int]) -> List<Bool> {
   indexes = List.filled_by(run.size, i => Int(i))
   levels = indexes.map(i => plain_level(run, i))
   signs = indexes.map(i => (run[i] - levels[i]).sign())
   var cover = signs.map(sign => sign != 0), start = 0, end = 0
-  for piece in indexes.chunks_by(i => signs[i]) {
-    sign = signs[piece[0]]
+  for fragment in indexes.chunks_by(i => signs[i]) {
+    sign = signs[fragment[0]]
     if sign == 0 { continue }
-    between = indexes[end..piece[0]]
-    later = piece.min_by(i => (sign * (levels[i] - run[i]), i)) else never
+    between = indexes[end..fragment[0]]
+    later = fragment.min_by(i => (sign * (levels[i] - run[i]), i)) else never
     if indexes[start..end].min_by(i => (sign * (levels[i] - run[i]), i)) is some(earlier)
         and signs[start] == sign
         and between.all(i => i - earlier <= 4)
         and stays_raised(run.map(mm => sign * mm), earlier, between, later) {
       for i in between { cover[i] = true }
     } else {
-      start = piece[0]
+      start = fragment[0]
     }
 
-    end = piece[0] + piece.size
+    end = fragment[0] + fragment.size
   }
 
   cover

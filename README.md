@@ -305,7 +305,7 @@ as running out of memory does.
 
 ## Where things are
 roadprofile.stet has the exports, and settings.stet the settings. Readings pass through stages/ in
-this order: channel and odometer, sampler, bridges, runs, drift, points, and sections, which uses
+this order: channel and odometer, measurer, bridges, runs, drift, points, and sections, which uses
 roughness, bumps, window and slope. The terms that the claims use are in wheel, gaps and figures, which
 never run.
 

@@ -13,7 +13,7 @@ import ./stages/gaps { long_gaps_show }
 import ./stages/odometer { Odometer, Span }
 import ./stages/pipeline { Pipeline }
 import ./stages/points { Point, counts_from, point_marks }
-import ./stages/sampler { Sampler, is_sampled_from, stays_sampled }
+import ./stages/measurer { Measurer, is_measured_from, stays_measured }
 import ./stages/sections { Section }
 
 pub type Settings = settings.Settings
@@ -30,7 +30,7 @@ pub type Profiler {
   wheel_through: Int = -1,
   // The spans that are waiting for the laser or the accelerometer.
   spans: Deque<Span> = Deque(),
-  sampler: Sampler,
+  measurer: Measurer,
   pipeline: Pipeline,
 }
   claim @odometer.pulse_count == 0 or @odometer.last_pulse <= @wheel_through
@@ -44,13 +44,13 @@ pub type Profiler {
   }
   // **Short bridges only.** The gaps that are judged lie between readings that the caller gave.
   claim every i, cell in @pipeline.bridger.cells {
-    is_sampled_from(cell, @sampler.laser.good, @odometer.spans[i], @sampler.spacing_nm)
+    is_measured_from(cell, @measurer.laser.good, @odometer.spans[i], @measurer.spacing_nm)
   }
   claim every pub method except [push_laser] {
-    identical(@sampler.laser.reported, old @sampler.laser.reported)
+    identical(@measurer.laser.reported, old @measurer.laser.reported)
   }
   // Gaps and roughness are judged at the same spacing as the road was cut into.
-  claim @sampler.spacing_nm == @odometer.spacing_nm == @pipeline.bridger.spacing_nm
+  claim @measurer.spacing_nm == @odometer.spacing_nm == @pipeline.bridger.spacing_nm
   claim @pipeline.sections.meter.spacing_nm == @odometer.spacing_nm
   // A drive keeps its scale and its limits, and stays finished.
   claim every pub method {
@@ -58,7 +58,7 @@ pub type Profiler {
       and @odometer.spacing_nm == old @odometer.spacing_nm
       and @odometer.min_speed == old @odometer.min_speed
       and @pipeline.bridger.max_nm == old @pipeline.bridger.max_nm
-      and @sampler.max_gap_us == old @sampler.max_gap_us
+      and @measurer.max_gap_us == old @measurer.max_gap_us
       and (@pipeline.sections.is_finished or not old @pipeline.sections.is_finished)
   }
   claim every pub method except [next_section] { identical(@profile(), (old self).profile()) }
@@ -72,7 +72,7 @@ export fn Profiler.new(chosen: Settings) -> Profiler fails BadSetting {
     result.points_driven() == 0
       and result.points_delivered() == 0
       and result.odometer.pulses.is_empty()
-      and result.sampler.laser.reported.is_empty()
+      and result.measurer.laser.reported.is_empty()
   }
 
   // The scale and the limits that the other claims speak of are the ones that the caller chose.
@@ -81,13 +81,13 @@ export fn Profiler.new(chosen: Settings) -> Profiler fails BadSetting {
       and rounds_to(chosen.spacing_m * 1e9, result.odometer.spacing_nm)
       and rounds_to(chosen.min_speed_m_s * 1e9, result.odometer.min_speed)
       and rounds_to(chosen.max_bridge_m * 1e9, result.pipeline.bridger.max_nm)
-      and rounds_to(chosen.max_acceleration_gap_s * 1e6, result.sampler.max_gap_us)
+      and rounds_to(chosen.max_acceleration_gap_s * 1e6, result.measurer.max_gap_us)
   }
 
   plan = chosen.plan()
   Profiler {
     odometer: Odometer.new(plan),
-    sampler: Sampler.new(plan),
+    measurer: Measurer.new(plan),
     pipeline: Pipeline.new(plan),
   }
 }
@@ -99,20 +99,20 @@ export fn Profiler.push_laser(edit self, readings: [Reading]) fails Refusal {
   claim if fails { identical(self, old self) }
   claim @points_driven() == (old self).points_driven()
   claim if succeeds {
-    identical(@sampler.laser.reported, old @sampler.laser.reported + readings)
+    identical(@measurer.laser.reported, old @measurer.laser.reported + readings)
   }
 
   @check_unfinished()
-  @sampler.laser.add(readings)
+  @measurer.laser.add(readings)
   prove every i, cell in @pipeline.bridger.cells {
-    is_sampled_from(cell, @sampler.laser.good, @odometer.spans[i], @sampler.spacing_nm)
+    is_measured_from(cell, @measurer.laser.good, @odometer.spans[i], @measurer.spacing_nm)
   } by {
-    stays_sampled(
+    stays_measured(
       cell,
-      old @sampler.laser.good,
-      @sampler.laser.good,
+      old @measurer.laser.good,
+      @measurer.laser.good,
       @odometer.spans[i],
-      @sampler.spacing_nm,
+      @measurer.spacing_nm,
     )
   }
 
@@ -126,7 +126,7 @@ export fn Profiler.push_acceleration(edit self, readings: [Reading]) fails Refus
   claim @points_driven() == (old self).points_driven()
 
   @check_unfinished()
-  @sampler.acceleration.add(readings)
+  @measurer.acceleration.add(readings)
   @advance()
 }
 
@@ -156,7 +156,7 @@ export fn Profiler.push_pulses(edit self, times_us: [Int], through_us: Int) fail
 export fn Profiler.finish(edit self) {
   claim @pipeline.sections.is_finished and @points_driven() == (old self).points_driven()
 
-  while @spans.pop_front() is some(span) { @pipeline.push(@sampler.measure(span)) }
+  while @spans.pop_front() is some(span) { @pipeline.push(@measurer.measure(span)) }
   @pipeline.finish()
 }
 
@@ -182,8 +182,8 @@ export fn Profiler.next_section(edit self) -> Section? {
 
   // **Short bridges only.** That holds of all the sections so far, and so across their ends too.
   claim identical(@profile(), (old self).profile() + (result?.points else []))
-  claim @pipeline.bridger.track().allows(point_marks(@profile()))
-  claim @pipeline.bridger.track().shows_long_gaps(point_marks(@profile()))
+  claim @pipeline.bridger.scan().allows(point_marks(@profile()))
+  claim @pipeline.bridger.scan().shows_long_gaps(point_marks(@profile()))
 
   // **Honest roughness.** The figures themselves, to the last bit, are those of the valid points.
   claim if result is some(section) { section.roughness.counts_only_valid(section.points) }
@@ -199,7 +199,7 @@ export fn Profiler.next_section(edit self) -> Section? {
   }
 
   section = @pipeline.next_section()
-  proof long_gaps_show(@pipeline.bridger.track(), point_marks(@profile()))
+  proof long_gaps_show(@pipeline.bridger.scan(), point_marks(@profile()))
   section
 }
 
@@ -223,14 +223,14 @@ fn Profiler.check_unfinished(self) fails Refusal {
 
 // Measures the spans that all three instruments have passed.
 fn Profiler.advance(edit self) {
-  while @spans.first() is some(span) and @sampler.is_ready_for(span) {
-    @pipeline.push(@sampler.measure(span))
+  while @spans.first() is some(span) and @measurer.is_ready_for(span) {
+    @pipeline.push(@measurer.measure(span))
     @spans.pop_front()
   }
 
   // Readings from before the first pulse, or from a stop, can't be part of any valid point.
   is_standing = @odometer.pulse_count == 0 or @odometer.has_stalled_by(@wheel_through)
-  if is_standing and @spans.is_empty() { @sampler.forget_before(@wheel_through) }
+  if is_standing and @spans.is_empty() { @measurer.forget_before(@wheel_through) }
 }
 
 fn enqueue(edit queue: Deque<Span>, spans: [Span]) {

@@ -511,8 +511,8 @@ test "a standing car's readings aren't kept" {
     profiler.push_pulses([], second * 1_000_000 + 999_999)
     profiler.push_laser(readings)
     profiler.push_acceleration(readings)
-    expect profiler.sampler.laser.readings.size == 1
-    expect profiler.sampler.acceleration.readings.size == 1
+    expect profiler.measurer.laser.readings.size == 1
+    expect profiler.measurer.acceleration.readings.size == 1
   }
 }
 

@@ -24,10 +24,10 @@ fn Rig.height_m(self, point: RigPoint) -> F64 {
 // Groups the points by their fate.
 fn Rig.stretches(self, points: [RigPoint]) -> List<(Fate, List<RigPoint>)> {
   var stretches = List<(Fate, List<RigPoint>)>()
-  for run in points.chunks_by(point => @own_fate(point)) {
-    fate = @own_fate(run[0])
-    is_too_short = fate == :played and run.size * @spacing_mm < 2 * @fade_mm
-    stretches.push((if is_too_short { :too_short_to_fade } else { fate }, copy run))
+  for streak in points.chunks_by(point => @own_fate(point)) {
+    fate = @own_fate(streak[0])
+    is_too_short = fate == :played and streak.size * @spacing_mm < 2 * @fade_mm
+    stretches.push((if is_too_short { :too_short_to_fade } else { fate }, copy streak))
   }
 
   stretches
@@ -43,16 +43,16 @@ fn Rig.own_fate(self, point: RigPoint) -> Fate {
 
 pub fn Rig.parts(self, points: [RigPoint]) -> List<Part> {
   var parts = List<Part>(), track_mm = 0
-  for (fate, run) in @stretches(points) {
+  for (fate, streak) in @stretches(points) {
     start_s = F64(track_mm) / 1000.0 / F64(@speed_m_s)
     parts.push(Part {
-      start_m: F64(run[0].index * @spacing_mm) / 1000.0,
-      end_m: F64((run[0].index + run.size) * @spacing_mm) / 1000.0,
+      start_m: F64(streak[0].index * @spacing_mm) / 1000.0,
+      end_m: F64((streak[0].index + streak.size) * @spacing_mm) / 1000.0,
       fate,
       start_time_s: if fate == :played { some(start_s) } else { none },
     })
 
-    if fate == :played { track_mm += run.size * @spacing_mm }
+    if fate == :played { track_mm += streak.size * @spacing_mm }
   }
 
   parts

@@ -2,7 +2,7 @@
 
 import ../stages/points { meters }
 import ./point { Kind }
-import ./rules { is_run, is_two_fades_long }
+import ./rules { is_streak, is_two_fades_long }
 import ./settings { RigPlan }
 
 pub type Fate =
@@ -25,27 +25,30 @@ pub data Part {
 } where (fate == :played) == (start_time_s is not none)
 
 // Neighboring points of one kind, counted from the signal's first point. `end` is past the last.
-data Run { kind: Kind, start: Size, end: Size }
+data Streak { kind: Kind, start: Size, end: Size }
 
 pub type PartLister {
   pub readonly plan: RigPlan,
   // How many points have come in.
   pub readonly count: Size = 0,
-  // The runs that haven't been handed out. Only the last one can still grow.
-  runs: Deque<Run> = Deque(),
+  // The streaks that haven't been handed out. Only the last one can still grow.
+  streaks: Deque<Streak> = Deque(),
   // How many points of the parts that have been handed out were played.
   played: Size = 0,
   // The kind of every point that has come in.
   pub readonly kinds: ProofOnly<List<Kind>> = proof_only([]),
 }
-  claim @kinds.size == @count and (@runs.last()?.end else @count) == @count
-  claim every run in @runs.items() { is_run(@kinds, run.start, run.end, run.kind) }
-  claim every i in 1..@runs.size { @runs[i].start == @runs[i - 1].end }
+  claim @kinds.size == @count and (@streaks.last()?.end else @count) == @count
+  claim every streak in @streaks.items() {
+    is_streak(@kinds, streak.start, streak.end, streak.kind)
+  }
+  claim every i in 1..@streaks.size { @streaks[i].start == @streaks[i - 1].end }
 
 // How many points are in the parts that have been handed out.
-pub spec fn PartLister.listed(self) -> Size { @runs.first()?.start else @count }
+pub spec fn PartLister.listed(self) -> Size { @streaks.first()?.start else @count }
 
-// Says that `part` is the whole run of points from `start` to just before `end`, with their fate.
+// Says that `part` is the whole streak of points from `start` to just before `end`, with their
+// fate.
 pub spec fn PartLister.describes(
   self,
   part: Part,
@@ -55,10 +58,10 @@ pub spec fn PartLister.describes(
 ) -> Bool {
   is_long_enough = is_two_fades_long(@plan, end - start)
   has_its_fate = match part.fate {
-    :played => is_run(@kinds, start, end, :playable) and is_long_enough
-    :too_short_to_fade => is_run(@kinds, start, end, :playable) and not is_long_enough
-    :invalid => is_run(@kinds, start, end, :invalid)
-    :beyond_travel => is_run(@kinds, start, end, :beyond_travel)
+    :played => is_streak(@kinds, start, end, :playable) and is_long_enough
+    :too_short_to_fade => is_streak(@kinds, start, end, :playable) and not is_long_enough
+    :invalid => is_streak(@kinds, start, end, :invalid)
+    :beyond_travel => is_streak(@kinds, start, end, :beyond_travel)
   }
 
   has_its_fate
@@ -71,10 +74,10 @@ pub fn PartLister.new(plan: RigPlan) -> PartLister { PartLister { plan } }
 pub fn PartLister.push(edit self, kind: Kind) {
   claim @kinds == old @kinds + [kind] and @listed() == (old self).listed()
 
-  if edit @runs.last() is some(run) and run.kind == kind {
-    run.end += 1
+  if edit @streaks.last() is some(streak) and streak.kind == kind {
+    streak.end += 1
   } else {
-    @runs.push_back(Run { kind, start: @count, end: @count + 1 })
+    @streaks.push_back(Streak { kind, start: @count, end: @count + 1 })
   }
 
   @count += 1
@@ -90,10 +93,10 @@ pub fn PartLister.next(edit self, first_index: Int, is_finished: Bool) -> Part? 
     @listed() == (old self).listed() and (@listed() == @count or not is_finished)
   }
 
-  if @runs.size == 1 and not is_finished { return none }
-  run = try @runs.pop_front()
-  fate: Fate = match run.kind {
-    :playable if @plan.can_fade(run.end - run.start) => :played
+  if @streaks.size == 1 and not is_finished { return none }
+  streak = try @streaks.pop_front()
+  fate: Fate = match streak.kind {
+    :playable if @plan.can_fade(streak.end - streak.start) => :played
     :playable => :too_short_to_fade
     :invalid => :invalid
     :beyond_travel => :beyond_travel
@@ -102,12 +105,12 @@ pub fn PartLister.next(edit self, first_index: Int, is_finished: Bool) -> Part? 
   var start_time_s: F64? = none
   if fate == :played {
     start_time_s = meters(F64(@played), @plan.spacing_nm) / @plan.speed_m_s
-    @played += run.end - run.start
+    @played += streak.end - streak.start
   }
 
   Part {
-    start_m: meters(F64(i128(first_index) + run.start), @plan.spacing_nm),
-    end_m: meters(F64(i128(first_index) + run.end), @plan.spacing_nm),
+    start_m: meters(F64(i128(first_index) + streak.start), @plan.spacing_nm),
+    end_m: meters(F64(i128(first_index) + streak.end), @plan.spacing_nm),
     fate,
     start_time_s,
   }

@@ -41,7 +41,7 @@ pub spec fn kinds_of(plan: RigPlan, points: [RigPoint]) -> [Kind] {
 }
 
 // Says that the points from `start` to just before `end` are of one kind, and the next one isn't.
-pub spec fn is_run(kinds: [Kind], start: Int, end: Int, kind: Kind) -> Bool {
+pub spec fn is_streak(kinds: [Kind], start: Int, end: Int, kind: Kind) -> Bool {
   0 <= start < end <= kinds.size
     and (end == kinds.size or kinds[end] != kind)
     and every i in start..end { kinds[i] == kind }

@@ -3,7 +3,7 @@
 
 import ../settings { BridgeLength, Plan, Spacing }
 import ./cell { Cell, Margin, Quality, marks_of }
-import ./gaps { Track, allowed_after }
+import ./gaps { Scan, allowed_after }
 
 // A laser that reports nothing as missing may always step this far between readings, or a spacing
 // if that's less. Otherwise a chosen length of 0 would make every step a gap.
@@ -23,12 +23,12 @@ pub type Bridger {
 }
   claim @cells.size == @marks.size + @held.size
   claim every i in @marks.size..@cells.size {
-    @cells[i].quality == :no_laser and @cells[i].sample is none
+    @cells[i].quality == :no_laser and @cells[i].measurement is none
   }
   claim @margin_nm
-    == if @marks.last() == :measured { @cells[@marks.size - 1].sample?.after_nm } else { none }
+    == if @marks.last() == :measured { @cells[@marks.size - 1].measurement?.after_nm } else { none }
   // **Short bridges only.**
-  claim @track().allows(@marks)
+  claim @scan().allows(@marks)
   claim every i in 0..@marks.size { (@marks[i] == :too_slow) == (@cells[i].quality == :too_slow) }
   claim every cell in @held { cell.quality == :no_laser }
   claim @held.is_empty() or @margin_nm is not none
@@ -39,27 +39,27 @@ pub fn Bridger.new(plan: Plan) -> Bridger {
   Bridger { spacing_nm: plan.spacing_nm, max_nm: plan.max_bridge_nm }
 }
 
-pub spec fn Bridger.track(self) -> Track {
-  Track { cells: @cells, spacing_nm: @spacing_nm, max_nm: @max_nm }
+pub spec fn Bridger.scan(self) -> Scan {
+  Scan { cells: @cells, spacing_nm: @spacing_nm, max_nm: @max_nm }
 }
 
 // Takes the next cell, and returns those whose fate is now known.
 pub fn Bridger.push(edit self, cell: Cell) -> List<Cell> {
   proved require cell.quality != :bridged
-  proved require (cell.quality == :measured) == (cell.sample is not none)
+  proved require (cell.quality == :measured) == (cell.measurement is not none)
   spec gap = old @held
-  spec track = (old self).track()
-  spec hides_a_gap = cell.sample is some(sample)
-    and (sample.inner_gap_nm > track.longest_step(true)
-      or sample.inner_step_nm > track.longest_step(false)
-      or sample.before_nm > track.longest_step(false)
-      or sample.after_nm > track.longest_step(false)
+  spec scan = (old self).scan()
+  spec hides_a_gap = cell.measurement is some(measurement)
+    and (measurement.inner_gap_nm > scan.longest_step(true)
+      or measurement.inner_step_nm > scan.longest_step(false)
+      or measurement.before_nm > scan.longest_step(false)
+      or measurement.after_nm > scan.longest_step(false)
       or (gap.is_empty()
         and old @margin_nm is some(margin)
-        and margin + sample.before_nm > track.longest_step(sample.follows_missing)))
+        and margin + measurement.before_nm > scan.longest_step(measurement.follows_missing)))
   spec closes_a_short_gap = old @margin_nm is some(margin)
-    and cell.sample is some(sample)
-    and margin + gap.size * (old @spacing_nm) + sample.before_nm <= old @max_nm
+    and cell.measurement is some(measurement)
+    and margin + gap.size * (old @spacing_nm) + measurement.before_nm <= old @max_nm
 
   claim identical(@cells, old @cells + [cell]) and @marks == old @marks + marks_of(result)
 
@@ -68,7 +68,7 @@ pub fn Bridger.push(edit self, cell: Cell) -> List<Cell> {
   claim if result.is_empty() { @margin_nm == old @margin_nm } else { @held.is_empty() }
   claim if result.last() is some(last) {
     if hides_a_gap { last.quality == :no_laser } else { identical(last, cell) }
-      and @margin_nm == last.sample?.after_nm
+      and @margin_nm == last.measurement?.after_nm
   }
 
   // **Short bridges only.** A gap is bridged whole or not at all, and only if the good readings on
@@ -80,7 +80,7 @@ pub fn Bridger.push(edit self, cell: Cell) -> List<Cell> {
   // However the gap is measured, no more than the chosen length of road is made up at once.
   claim result.count(each => each.quality == :bridged) * @spacing_nm <= @max_nm
 
-  proof allowed_after(track, cell, @marks)
+  proof allowed_after(scan, cell, @marks)
   if cell.quality == :no_laser and @can_reach(@spacing_nm) {
     @cells = proof_only(@cells + [cell])
     @held.push(cell)
@@ -88,7 +88,7 @@ pub fn Bridger.push(edit self, cell: Cell) -> List<Cell> {
   }
 
   kept = if @hides_long_gap(cell) { Cell { quality: :no_laser } } else { cell }
-  is_bridged = kept.sample is some(sample) and @can_reach(sample.before_nm)
+  is_bridged = kept.measurement is some(measurement) and @can_reach(measurement.before_nm)
   var released = replace(edit @held, [])
   if is_bridged {
     released = released.map(each => Cell { ..each, quality: :bridged })
@@ -97,10 +97,10 @@ pub fn Bridger.push(edit self, cell: Cell) -> List<Cell> {
   released.push(kept)
   spec (from, to) = (@marks.size - 1, @cells.size)
   prove if is_bridged and to > from + 1 {
-    track.after(cell).is_gap(from, to) and track.after(cell).is_short(from, to)
+    scan.after(cell).is_gap(from, to) and scan.after(cell).is_short(from, to)
   }
 
-  @margin_nm = kept.sample?.after_nm
+  @margin_nm = kept.measurement?.after_nm
   @cells = proof_only(@cells + [cell])
   @marks = proof_only(@marks + marks_of(released))
   released
@@ -109,12 +109,13 @@ pub fn Bridger.push(edit self, cell: Cell) -> List<Cell> {
 // Says whether too long a stretch of this cell has no reading, or too long a gap lies between it
 // and a measured neighbor before it. Either would otherwise be averaged over unnoticed.
 fn Bridger.hides_long_gap(self, cell: Cell) -> Bool {
-  sample = cell.sample else return false
-  unread_nm = max(sample.inner_step_nm, max(sample.before_nm, sample.after_nm))
-  if @is_long_gap(sample.inner_gap_nm, true) or @is_long_gap(unread_nm, false) { return true }
+  measurement = cell.measurement else return false
+  unread_nm = max(measurement.inner_step_nm, max(measurement.before_nm, measurement.after_nm))
+  if @is_long_gap(measurement.inner_gap_nm, true) or @is_long_gap(unread_nm, false) { return true }
 
   if not @held.is_empty() { return false }
-  @margin_nm is some(margin) and @is_long_gap(margin + sample.before_nm, sample.follows_missing)
+  @margin_nm is some(margin)
+    and @is_long_gap(margin + measurement.before_nm, measurement.follows_missing)
 }
 
 fn Bridger.is_long_gap(self, step_nm: Int, has_missing: Bool) -> Bool {

@@ -25,7 +25,7 @@ pub table Quality.is_valid(self) -> Bool {
 pub data Motion { seconds: F64 = 0.0, rise_m: F64 = 0.0, velocity_gain: F64 = 0.0 }
 
 // The average of the laser's good readings in a cell.
-pub data Sample {
+pub data Measurement {
   // The road's height, measured from the same start as the cell's Motion.
   height_m: F64,
   // The mean and the variance of the readings' times, in seconds from the cell's start.
@@ -44,7 +44,7 @@ pub data Sample {
 
 pub type Margin = Int where 0 <= it <= 500_000_000
 
-pub data Cell { quality: Quality, motion: Motion = Motion {}, sample: Sample? = none }
+pub data Cell { quality: Quality, motion: Motion = Motion {}, measurement: Measurement? = none }
 
 pub spec fn marks_of(cells: [Cell]) -> [Quality] { cells.map(cell => cell.quality) }
 

@@ -109,8 +109,8 @@ fn DriftFilter.release(edit self, count: Size) -> List<LeveledCell> {
 }
 
 fn Slot.leveled(self) -> LeveledCell {
-  knot = @cell.sample.map(sample => Knot {
-    offset: sample.delay / @cell.motion.seconds,
+  knot = @cell.measurement.map(measurement => Knot {
+    offset: measurement.delay / @cell.motion.seconds,
     height_m: @total_m / @weight,
   })
 
@@ -138,7 +138,7 @@ fn level(edit slots: [Slot], center: Int, reach: Int) {
   }
 }
 
-// One sample, with its drift still in it.
+// One measurement, with its drift still in it.
 data Observation { index: Size, height_m: F64, terms: Terms, weight: F64 }
 
 // Chains the cells' motions together, to give all of a window's heights the same origin.
@@ -152,13 +152,13 @@ fn observe(slots: [Slot], center: Int, reach: Int) -> List<Observation> {
   observations.reserve(slots.size)
   for index, slot in slots {
     motion = slot.cell.motion
-    if slot.cell.sample is some(sample) {
-      t = (elapsed + sample.delay) * time_scale - 1.0
-      x = (F64(index) + sample.delay / motion.seconds) * distance_scale - 1.0
-      mean_t_squared = t * t + sample.delay_variance * time_scale * time_scale
+    if slot.cell.measurement is some(measurement) {
+      t = (elapsed + measurement.delay) * time_scale - 1.0
+      x = (F64(index) + measurement.delay / motion.seconds) * distance_scale - 1.0
+      mean_t_squared = t * t + measurement.delay_variance * time_scale * time_scale
       observations.push(Observation {
         index,
-        height_m: body_m + velocity * sample.delay + sample.height_m,
+        height_m: body_m + velocity * measurement.delay + measurement.height_m,
         terms: [1.0, t, mean_t_squared, x, x * x],
         weight: taper(F64(index - center) / F64(reach)),
       })

@@ -1,6 +1,6 @@
 import math { tau }
 import ../settings { Settings }
-import ./cell { Motion, Sample }
+import ./cell { Motion, Measurement }
 
 // The cells are a quarter of a meter long, and the cutoff is 90 m.
 const spacing_m = 0.25
@@ -19,7 +19,7 @@ fn cells_of(count: Size, bias: F64, speed: fn(F64) -> F64, road: fn(F64) -> F64)
         rise_m: bias * seconds * seconds / 2.0,
         velocity_gain: bias * seconds,
       },
-      sample: Sample { height_m, delay, delay_variance: 0.0, before_nm: 0, after_nm: 0 },
+      measurement: Measurement { height_m, delay, delay_variance: 0.0, before_nm: 0, after_nm: 0 },
     }
   })
 }

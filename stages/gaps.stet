@@ -5,40 +5,40 @@ import ../settings { BridgeLength, Spacing }
 import ./cell { Cell, Quality, keeps_marks }
 
 // What the laser found in every cell so far, and the settings by which its gaps are judged.
-pub spec data Track { cells: [Cell], spacing_nm: Spacing, max_nm: BridgeLength }
+pub spec data Scan { cells: [Cell], spacing_nm: Spacing, max_nm: BridgeLength }
 
 // How far apart two good readings may be, if no cell between them is empty.
-pub spec fn Track.longest_step(self, has_missing_between: Bool) -> Int {
+pub spec fn Scan.longest_step(self, has_missing_between: Bool) -> Int {
   if has_missing_between { @max_nm } else { max(@max_nm, min(@spacing_nm, 25_000_000)) }
 }
 
 // Says that two cells have good readings, and that none between them does.
-pub spec fn Track.is_gap(self, from: Int, to: Int) -> Bool {
+pub spec fn Scan.is_gap(self, from: Int, to: Int) -> Bool {
   0 <= from < to < @cells.size
-    and @cells[from].sample is not none
-    and @cells[to].sample is not none
-    and every i in from + 1..to { @cells[i].sample is none }
+    and @cells[from].measurement is not none
+    and @cells[to].measurement is not none
+    and every i in from + 1..to { @cells[i].measurement is none }
 }
 
 // Says that the distance from one cell's last reading to a later one's first may be bridged.
-pub spec fn Track.is_short(self, from: Int, to: Int) -> Bool {
-  before = @cells.get(from)?.sample else return false
-  after = @cells.get(to)?.sample else return false
+pub spec fn Scan.is_short(self, from: Int, to: Int) -> Bool {
+  before = @cells.get(from)?.measurement else return false
+  after = @cells.get(to)?.measurement else return false
   limit_nm = @longest_step(to > from + 1 or after.follows_missing)
   before.after_nm + (to - from - 1) * @spacing_nm + after.before_nm <= limit_nm
 }
 
 // Says that a cell has good readings, and that no long stretch of it is without one.
-pub spec fn Track.is_read(self, i: Int) -> Bool {
-  @cells.get(i)?.sample is some(sample)
-    and sample.inner_gap_nm <= @longest_step(true)
-    and sample.inner_step_nm <= @longest_step(false)
-    and sample.before_nm <= @longest_step(false)
-    and sample.after_nm <= @longest_step(false)
+pub spec fn Scan.is_read(self, i: Int) -> Bool {
+  @cells.get(i)?.measurement is some(measurement)
+    and measurement.inner_gap_nm <= @longest_step(true)
+    and measurement.inner_step_nm <= @longest_step(false)
+    and measurement.before_nm <= @longest_step(false)
+    and measurement.after_nm <= @longest_step(false)
 }
 
 // Says that a cell lies in a gap that may be bridged.
-pub spec fn Track.is_in_short_gap(self, i: Int) -> Bool {
+pub spec fn Scan.is_in_short_gap(self, i: Int) -> Bool {
   opaque
   any from in 0..i {
     any to in i + 1..@cells.size { @is_gap(from, to) and @is_short(from, to) }
@@ -46,7 +46,7 @@ pub spec fn Track.is_in_short_gap(self, i: Int) -> Bool {
 }
 
 // **Short bridges only.** Says that the laser's readings justify every valid mark.
-pub spec fn Track.allows(self, marks: [Quality]) -> Bool {
+pub spec fn Scan.allows(self, marks: [Quality]) -> Bool {
   opaque
   every i, mark in marks {
     match mark {
@@ -58,7 +58,7 @@ pub spec fn Track.allows(self, marks: [Quality]) -> Bool {
 }
 
 // Says that every long gap shows: no point inside it is valid, and one that it touches is invalid.
-pub spec fn Track.shows_long_gaps(self, marks: [Quality]) -> Bool {
+pub spec fn Scan.shows_long_gaps(self, marks: [Quality]) -> Bool {
   every from in 0..marks.size {
     every to in from + 1..marks.size {
       if @is_gap(from, to) and not @is_short(from, to) {
@@ -69,20 +69,20 @@ pub spec fn Track.shows_long_gaps(self, marks: [Quality]) -> Bool {
   }
 }
 
-pub spec fn Track.after(self, cell: Cell) -> Track { Track { ..self, cells: @cells + [cell] } }
+pub spec fn Scan.after(self, cell: Cell) -> Scan { Scan { ..self, cells: @cells + [cell] } }
 
-pub proof fn allowed_after(track: Track, cell: Cell, marks: [Quality]) {
-  require track.allows(marks)
-  claim track.after(cell).allows(marks)
+pub proof fn allowed_after(scan: Scan, cell: Cell, marks: [Quality]) {
+  require scan.allows(marks)
+  claim scan.after(cell).allows(marks)
 }
 
 // The marks stay allowed if short runs are made invalid, and so do the first few of them.
-pub proof fn allowed_if_kept(track: Track, marks: [Quality], kept: [Quality], later: [Quality]) {
-  require track.allows(marks), keeps_marks(marks, kept + later)
-  claim track.allows(kept)
+pub proof fn allowed_if_kept(scan: Scan, marks: [Quality], kept: [Quality], later: [Quality]) {
+  require scan.allows(marks), keeps_marks(marks, kept + later)
+  claim scan.allows(kept)
 }
 
-pub proof fn long_gaps_show(track: Track, marks: [Quality]) {
-  require track.allows(marks)
-  claim track.shows_long_gaps(marks)
+pub proof fn long_gaps_show(scan: Scan, marks: [Quality]) {
+  require scan.allows(marks)
+  claim scan.shows_long_gaps(marks)
 }

@@ -16,7 +16,7 @@ pub data Point {
   height_m: F64?,
 } where quality.is_valid() == (height_m is not none)
 
-pub type Resampler {
+pub type Interpolator {
   spacing_nm: Spacing,
   pub readonly next_index: Size = 0,
   // The valid cells whose middles lie past the run's latest knot.
@@ -25,7 +25,7 @@ pub type Resampler {
   latest: Knot? = none,
 }
 
-pub fn Resampler.new(plan: Plan) -> Resampler { Resampler { spacing_nm: plan.spacing_nm } }
+pub fn Interpolator.new(plan: Plan) -> Interpolator { Interpolator { spacing_nm: plan.spacing_nm } }
 
 // Says that `points` are numbered from `first`, with none skipped or repeated.
 pub spec fn counts_from(points: [Point], first: Int) -> Bool {
@@ -35,7 +35,7 @@ pub spec fn counts_from(points: [Point], first: Int) -> Bool {
 pub spec fn point_marks(points: [Point]) -> [Quality] { points.map(point => point.quality) }
 
 // Takes the next cells, and returns the points that can now be worked out.
-pub fn Resampler.push(edit self, cells: [LeveledCell]) -> List<Point> {
+pub fn Interpolator.push(edit self, cells: [LeveledCell]) -> List<Point> {
   claim result.size + @held.size == old @held.size + cells.size
   claim point_marks(result) + @held == old @held + leveled_marks(cells)
   claim counts_from(result, old @next_index) and @next_index == old @next_index + result.size
@@ -57,7 +57,7 @@ pub fn Resampler.push(edit self, cells: [LeveledCell]) -> List<Point> {
 }
 
 // Ends the current run. A point that lies past its last knot gets that knot's height.
-pub fn Resampler.finish(edit self) -> List<Point> {
+pub fn Interpolator.finish(edit self) -> List<Point> {
   claim result.size == old @held.size and @held.is_empty()
   claim point_marks(result) == old @held
   claim counts_from(result, old @next_index) and @next_index == old @next_index + result.size
@@ -68,7 +68,7 @@ pub fn Resampler.finish(edit self) -> List<Point> {
 }
 
 // Takes the knot of the last held cell, and returns the points that lie before it.
-fn Resampler.advance_to(edit self, knot: Knot) -> List<Point> {
+fn Interpolator.advance_to(edit self, knot: Knot) -> List<Point> {
   require not @held.is_empty()
   claim result.size + @held.size == old @held.size
   claim point_marks(result) + @held == old @held
@@ -81,7 +81,7 @@ fn Resampler.advance_to(edit self, knot: Knot) -> List<Point> {
   points
 }
 
-fn Resampler.release(edit self, count: Size, next: Knot?) -> List<Point> {
+fn Interpolator.release(edit self, count: Size, next: Knot?) -> List<Point> {
   claim result.size == count and @held.size == old @held.size - count
   claim point_marks(result) + @held == old @held
   claim counts_from(result, old @next_index) and @next_index == old @next_index + count
@@ -95,7 +95,7 @@ fn Resampler.release(edit self, count: Size, next: Knot?) -> List<Point> {
   points
 }
 
-fn Resampler.next_point(edit self, quality: Quality, height_m: F64?) -> Point {
+fn Interpolator.next_point(edit self, quality: Quality, height_m: F64?) -> Point {
   index = @next_index
   @next_index += 1
   Point { index, position_m: meters(F64(index) + 0.5, @spacing_nm), quality, height_m }

@@ -7,9 +7,9 @@ fn measured(offset: F64, height_m: F64) -> LeveledCell {
 fn unread(quality: Quality) -> LeveledCell { LeveledCell { quality, knot: none } }
 
 fn points_of(cells: [LeveledCell]) -> List<Point> {
-  var resampler = Resampler.new(Settings { pulse_length_m: 0.01, spacing_m: 0.25 }.plan())
-  var points = resampler.push(cells)
-  points.append(resampler.finish())
+  var interpolator = Interpolator.new(Settings { pulse_length_m: 0.01, spacing_m: 0.25 }.plan())
+  var points = interpolator.push(cells)
+  points.append(interpolator.finish())
   points
 }
 

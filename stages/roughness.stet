@@ -28,7 +28,7 @@ pub type Meter {
   contact_points: Size,
   contact_m: F64,
   lead_in_points: Size,
-  run: Run = Run {},
+  run: RunMemory = RunMemory {},
   // Every point that has been rated.
   pub readonly rated: ProofOnly<List<Point>> = proof_only([]),
 }
@@ -39,10 +39,10 @@ pub type Meter {
   claim -@spacing_nm < 2 * (@contact_points * @spacing_nm - 250_000_000) <= @spacing_nm
   claim 0 <= @lead_in_points * @spacing_nm - 11_000_000_000 < @spacing_nm
 
-// All that the meter remembers of the road.
-type Run { points: Size = 0, recent_heights: Deque<F64> = Deque(), state: State = State {} }
+// All that the meter remembers of the current run of valid road.
+type RunMemory { points: Size = 0, recent_heights: Deque<F64> = Deque(), state: State = State {} }
 
-spec fn Run.remembers(self, heights: [F64], iri: Iri) -> Bool {
+spec fn RunMemory.remembers(self, heights: [F64], iri: Iri) -> Bool {
   @points == heights.size
     and identical(@recent_heights.items(), heights[max(0, heights.size - iri.contact_points)..])
     and identical(@state, iri.state_after(heights))
@@ -136,7 +136,7 @@ fn Meter.add(edit self, point: Point, edit totals: Totals) {
 
   @rated = proof_only(@rated + [point])
   height_m = point.height_m else {
-    @run = Run {}
+    @run = RunMemory {}
     return
   }
 

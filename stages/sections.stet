@@ -7,7 +7,7 @@ import ./figures { valid_heights }
 import ./points { Point, counts_from, meters, point_marks }
 import ./roughness { Meter, Roughness }
 
-// A piece of the profile. Each starts where the one before it ended, and only a drive's last one
+// A length of the profile. Each starts where the one before it ended, and only a drive's last one
 // may be short.
 pub data Section {
   start_m: F64,

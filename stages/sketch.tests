@@ -1,6 +1,6 @@
 // Lets a test draw a road as text, with a character for each cell.
 
-import ./cell { Cell, Quality, Sample }
+import ./cell { Cell, Quality, Measurement }
 
 pub table symbol(quality: Quality) -> Char {
   :measured        => '#'
@@ -17,7 +17,7 @@ pub fn quality_of(drawn: Char) -> Quality {
 
 // A measured cell's readings start 10 mm into it, and stop 5 mm before its end.
 pub fn cells_of(sketch: Str) -> List<Cell> {
-  sample = Sample {
+  measurement = Measurement {
     height_m: 0.0,
     delay: 0.0,
     delay_variance: 0.0,
@@ -27,7 +27,7 @@ pub fn cells_of(sketch: Str) -> List<Cell> {
 
   sketch.char_list().map(drawn => Cell {
     quality: quality_of(drawn),
-    sample: if drawn == '#' { sample } else { none },
+    measurement: if drawn == '#' { measurement } else { none },
   })
 }
 

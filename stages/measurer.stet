@@ -1,7 +1,7 @@
 // Works out the body's motion during each span, and subtracts the laser's distances from it.
 
 import ../settings { AccelerationGap, Plan, Spacing }
-import ./cell { Cell, Margin, Motion, Sample }
+import ./cell { Cell, Margin, Motion, Measurement }
 import ./channel { Channel, GoodReading }
 import ./odometer { Span, Ticks, Time }
 
@@ -9,55 +9,56 @@ import ./odometer { Span, Ticks, Time }
 pub const max_laser_m = 10.0
 pub const max_acceleration_m_s2 = 10_000.0
 
-pub type Sampler {
+pub type Measurer {
   pub readonly spacing_nm: Spacing,
   pub readonly max_gap_us: AccelerationGap,
   pub laser: Channel = Channel.new(max_laser_m),
   pub acceleration: Channel = Channel.new(max_acceleration_m_s2),
 }
 
-pub fn Sampler.new(plan: Plan) -> Sampler {
-  Sampler { spacing_nm: plan.spacing_nm, max_gap_us: plan.max_acceleration_gap_us }
+pub fn Measurer.new(plan: Plan) -> Measurer {
+  Measurer { spacing_nm: plan.spacing_nm, max_gap_us: plan.max_acceleration_gap_us }
 }
 
 // Says whether every reading that could affect this span has arrived.
-pub fn Sampler.is_ready_for(self, span: Span) -> Bool {
+pub fn Measurer.is_ready_for(self, span: Span) -> Bool {
   @laser.through >= span.end and @acceleration.through >= span.end + @max_gap_us
 }
 
-pub fn Sampler.forget_before(edit self, time: Int) {
+pub fn Measurer.forget_before(edit self, time: Int) {
   @laser.forget_before(time)
   @acceleration.forget_before(time)
 }
 
-// Says that a cell's sample has real readings where it says, and understates no gap among them.
-pub spec fn is_sampled_from(
+// Says that a cell's measurement has real readings where it says, and understates no gap among
+// them.
+pub spec fn is_measured_from(
   cell: Cell,
   good: [GoodReading],
   span: Span,
   spacing_nm: Spacing,
 ) -> Bool {
   opaque
-  sample = cell.sample else return true
+  measurement = cell.measurement else return true
   any first in 0..good.size {
-    any end in first + 1..=good.size { describes(sample, good[first..end], span, spacing_nm) }
+    any end in first + 1..=good.size { describes(measurement, good[first..end], span, spacing_nm) }
   }
 }
 
-pub proof fn stays_sampled(
+pub proof fn stays_measured(
   cell: Cell,
   good: [GoodReading],
   more: [GoodReading],
   span: Span,
   spacing_nm: Spacing,
 ) {
-  require is_sampled_from(cell, good, span, spacing_nm), good.is_prefix_of(more)
-  claim is_sampled_from(cell, more, span, spacing_nm)
+  require is_measured_from(cell, good, span, spacing_nm), good.is_prefix_of(more)
+  claim is_measured_from(cell, more, span, spacing_nm)
 }
 
 // Each distance is multiplied by the span's duration, and each time by its length, to compare them.
 spec fn describes(
-  sample: Sample,
+  measurement: Measurement,
   readings: [GoodReading],
   span: Span,
   spacing_nm: Spacing,
@@ -69,15 +70,15 @@ spec fn describes(
   span.start <= first.time
     and last.time < span.end
     and (first.time * span.ticks_per_us - span.start_ticks) * spacing_nm
-      <= sample.before_nm * duration
+      <= measurement.before_nm * duration
     and (span.end_ticks - last.time * span.ticks_per_us) * spacing_nm
-      < (sample.after_nm + 1) * duration
-    and sample.follows_missing == first.follows_missing
+      < (measurement.after_nm + 1) * duration
+    and measurement.follows_missing == first.follows_missing
     and every i in 1..readings.size {
       limit_nm = if readings[i].follows_missing {
-        sample.inner_gap_nm
+        measurement.inner_gap_nm
       } else {
-        sample.inner_step_nm
+        measurement.inner_step_nm
       }
 
       (readings[i].time - readings[i - 1].time) * span.ticks_per_us * spacing_nm
@@ -86,12 +87,12 @@ spec fn describes(
 }
 
 // Measures a span. Spans have to come in order, since this forgets the readings before each.
-pub fn Sampler.measure(edit self, span: Span) -> Cell {
+pub fn Measurer.measure(edit self, span: Span) -> Cell {
   claim (result.quality == :too_slow) == span.is_too_slow
-  claim (result.quality == :measured) == (result.sample is not none)
+  claim (result.quality == :measured) == (result.measurement is not none)
   claim result.quality != :bridged
   claim identical(@laser.good, old @laser.good) and identical(@laser.reported, old @laser.reported)
-  claim is_sampled_from(result, @laser.good, span, @spacing_nm)
+  claim is_measured_from(result, @laser.good, span, @spacing_nm)
 
   @forget_before(span.start)
   if span.is_too_slow { return Cell { quality: :too_slow } }
@@ -117,10 +118,10 @@ pub fn Sampler.measure(edit self, span: Span) -> Cell {
   }
 
   if sums.count == 0 { return Cell { quality: :no_laser, motion } }
-  sample = sums.average(span, @spacing_nm)
+  measurement = sums.average(span, @spacing_nm)
   spec end = @laser.good.size - readings.size + next_laser
   prove identical(@laser.good[end - sums.count..end], readings[next_laser - sums.count..next_laser])
-  Cell { quality: :measured, motion, sample }
+  Cell { quality: :measured, motion, measurement }
 }
 
 // The acceleration from now until the next reading, which is taken to change at a steady rate.
@@ -128,7 +129,7 @@ data Ramp { acceleration: F64, jerk: F64, end: Time }
 
 // Returns the rest of the ramp that follows reading `index`, from `time` on. It's none if `time`
 // isn't between two readings that are close enough together.
-fn Sampler.ramp_at(self, index: Int, time: Time) -> Ramp? {
+fn Measurer.ramp_at(self, index: Int, time: Time) -> Ramp? {
   before = try @acceleration.readings.get(index)
   after = try @acceleration.readings.get(index + 1)
   if before.time > time or after.time - before.time > @max_gap_us { return none }
@@ -189,7 +190,7 @@ fn Sums.add(edit self, reading: GoodReading, delay: F64, height_m: F64) {
   @delay_squared += delay * delay
 }
 
-fn Sums.average(self, span: Span, spacing_nm: Spacing) -> Sample {
+fn Sums.average(self, span: Span, spacing_nm: Spacing) -> Measurement {
   claim every readings: List<GoodReading> {
     if not readings.is_empty() and @is_of(readings, span) {
       describes(result, readings, span, spacing_nm)
@@ -198,7 +199,7 @@ fn Sums.average(self, span: Span, spacing_nm: Spacing) -> Sample {
 
   count = F64(@count)
   delay = @delay / count
-  Sample {
+  Measurement {
     height_m: @height_m / count,
     delay,
     delay_variance: @delay_squared / count - delay * delay,

@@ -11,26 +11,28 @@ const span = Span {
   is_too_slow: false,
 }
 
-fn sampler_with(laser: [(Int, F64)], acceleration: [(Int, F64)]) -> Sampler {
-  var sampler = Sampler.new(Settings { pulse_length_m: 0.01, max_acceleration_gap_s: 0.025 }.plan())
-  sampler.laser.add(laser.map(((time_us, value)) => Reading { time_us, value }))
-  sampler.acceleration.add(acceleration.map(((time_us, value)) => Reading { time_us, value }))
-  sampler
+fn measurer_with(laser: [(Int, F64)], acceleration: [(Int, F64)]) -> Measurer {
+  var measurer =
+    Measurer.new(Settings { pulse_length_m: 0.01, max_acceleration_gap_s: 0.025 }.plan())
+  measurer.laser.add(laser.map(((time_us, value)) => Reading { time_us, value }))
+  measurer.acceleration.add(acceleration.map(((time_us, value)) => Reading { time_us, value }))
+  measurer
 }
 
 fn cell_of(laser: [(Int, F64)], acceleration: [(Int, F64)]) -> Cell {
-  var sampler = sampler_with(laser, acceleration)
-  sampler.measure(span)
+  var measurer = measurer_with(laser, acceleration)
+  measurer.measure(span)
 }
 
 const still: [(Int, F64); 2] = [(0, 0.0), (20_000, 0.0)]
 
 test "a cell averages the readings from its start to just before its end" {
   cell = cell_of([(9999, 9.0), (10_000, 0.2), (13_000, 0.4), (14_000, 9.0)], still)
-  sample = cell.sample else panic("no sample")
-  expect cell.quality == :measured and sample.height_m.is_near(-0.3, 1e-12)
-  expect sample.delay.is_near(0.0015, 1e-12) and sample.delay_variance.is_near(2.25e-6, 1e-12)
-  expect sample.before_nm == 0 and sample.after_nm == 6_250_000
+  measurement = cell.measurement else panic("no measurement")
+  expect cell.quality == :measured and measurement.height_m.is_near(-0.3, 1e-12)
+  expect measurement.delay.is_near(0.0015, 1e-12)
+    and measurement.delay_variance.is_near(2.25e-6, 1e-12)
+  expect measurement.before_nm == 0 and measurement.after_nm == 6_250_000
 }
 
 test "the body's rise is integrated exactly, and cancels out of the laser's distance" {
@@ -39,7 +41,7 @@ test "the body's rise is integrated exactly, and cancels out of the laser's dist
   cell = cell_of([(11_000, 0.300001), (13_000, 0.300027)], acceleration)
   expect cell.motion.seconds.is_near(0.004, 1e-12) and cell.motion.rise_m.is_near(64e-6, 1e-12)
   expect cell.motion.velocity_gain.is_near(0.048, 1e-12)
-  expect (cell.sample?.height_m else 0.0).is_near(-0.3, 1e-12)
+  expect (cell.measurement?.height_m else 0.0).is_near(-0.3, 1e-12)
 }
 
 test "a cell with no laser reading still follows the body" {
@@ -58,7 +60,7 @@ test "accelerations have to surround the whole cell, and be close enough togethe
 }
 
 test "a span waits until no later reading could change it" {
-  expect sampler_with([(14_000, 0.3)], [(39_000, 0.0)]).is_ready_for(span)
-  expect not sampler_with([(13_998, 0.3)], [(39_000, 0.0)]).is_ready_for(span)
-  expect not sampler_with([(14_000, 0.3)], [(13_999, 0.0), (38_000, F64.nan())]).is_ready_for(span)
+  expect measurer_with([(14_000, 0.3)], [(39_000, 0.0)]).is_ready_for(span)
+  expect not measurer_with([(13_998, 0.3)], [(39_000, 0.0)]).is_ready_for(span)
+  expect not measurer_with([(14_000, 0.3)], [(13_999, 0.0), (38_000, F64.nan())]).is_ready_for(span)
 }

@@ -6,7 +6,7 @@
 // A RigSignal then turns the profile's points into heights against time, which a rig can play.
 
 import ./rig/signal
-import ./settings { rounds_to }
+import ./settings
 import ./stages/channel { Reading, Refusal, check_time }
 import ./stages/figures { valid_heights }
 import ./stages/gaps { long_gaps_show }
@@ -15,6 +15,7 @@ import ./stages/pipeline { Pipeline }
 import ./stages/points { Point, counts_from, point_marks }
 import ./stages/measurer { Measurer, is_measured_from, stays_measured }
 import ./stages/sections { Section }
+import ./units { rounds_to }
 
 pub type Settings = settings.Settings
 pub type BadSetting = settings.BadSetting

@@ -1,5 +1,7 @@
 // What the caller chooses, and the same choices once they've been checked.
 
+import ./units { Spacing, rounds_to, whole }
+
 pub data Settings {
   // How far the car moves from one wheel pulse to the next, from 0.00001 to 10.
   pulse_length_m: F64,
@@ -37,10 +39,8 @@ pub type BadSetting =
   | bump_height_m
   | bump_length_m
 
-// Distances along the road are whole nanometers, so that they add up exactly however long the
-// drive.
+// These are nanometers.
 pub type PulseLength = Int where 10_000 <= it <= 10_000_000_000
-pub type Spacing = Int where 1_000_000 <= it <= 500_000_000
 pub type BridgeLength = Int where 0 <= it <= 100_000_000_000
 
 pub type Speed = Int where 100_000_000 <= it <= 100_000_000_000  // In nanometers a second.
@@ -60,9 +60,6 @@ pub data Plan {
   bump_height_m: F64,
   bump_points: PointCount,
 }
-
-// Says that `count` is the nearest whole number to `exact`, give or take the floats' own rounding.
-pub spec fn rounds_to(exact: F64, count: Int) -> Bool { (F64(count) - exact).abs() <= 0.501 }
 
 pub fn Settings.plan(self) -> Plan fails BadSetting {
   // The stages work to the limits that the caller chose.
@@ -106,8 +103,4 @@ fn Settings.check(self) fails BadSetting {
 
   // The drift filter bends the road beside a step. Over a longer length, that looks like a bump.
   if @bump_length_m > @cutoff_wavelength_m / 2.0 { fail :bump_length_m }
-}
-
-pub fn whole(x: F64) -> Int {
-  x.round().to_int() else panic("a setting was checked, but is huge")
 }

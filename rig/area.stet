@@ -1,6 +1,6 @@
 // What a track's mean is, in terms that only claims use. It adds up each nanometer of a patch.
 
-import ../settings { Spacing }
+import ../units { Spacing }
 
 // A whole track, with the height of each of its points in picometers.
 pub spec data Shape { heights: [Int], spacing_nm: Spacing }

@@ -1,6 +1,6 @@
 // Says what became of each stretch of the road.
 
-import ../stages/points { meters }
+import ../units { meters }
 import ./point { Kind }
 import ./rules { is_streak, is_two_fades_long }
 import ./settings { RigPlan }

@@ -1,6 +1,6 @@
 // What the caller chooses for a rig signal, and the same choices once they've been checked.
 
-import ../settings { Spacing, rounds_to, whole }
+import ../units { Spacing, rounds_to, whole }
 
 pub data RigSettings {
   // The distance between the profile's points, from 0.001 to 0.5.

@@ -1,9 +1,9 @@
 // The road that's played, and its mean height under a tire. Heights are whole picometers, so that
 // a mean is as exact at the end of a long drive as at its start.
 
-import ../settings { Spacing }
+import ../units { Spacing }
 import ./area { Shape, area_is_limited, area_past_end, area_within }
-import ./settings as rig_settings { Travel }
+import ./settings { Travel }
 
 // A stretch of the track, in nanometers from its start. It may lie past either end.
 pub data Patch { start_nm: Int, end_nm: Int } where start_nm < end_nm

@@ -1,7 +1,8 @@
 // Decides which gaps in the laser's readings are short enough to bridge. The heights are filled in
 // later, once the drift is gone.
 
-import ../settings { BridgeLength, Plan, Spacing }
+import ../settings { BridgeLength, Plan }
+import ../units { Spacing }
 import ./cell { Cell, Margin, Quality, marks_of }
 import ./gaps { Scan, allowed_after }
 

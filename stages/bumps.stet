@@ -10,8 +10,9 @@
 // 2. It's joinable while a later fragment could be part of it.
 // 3. It's whole once the road itself has come back, or has gone on for too long.
 
-import ../settings { Plan, Spacing }
-import ./points { Point, meters }
+import ../settings { Plan }
+import ../units { Spacing, meters }
+import ./points { Point }
 import ./window { Comparison, Spot, Window }
 
 pub data Bump {

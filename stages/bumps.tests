@@ -1,6 +1,7 @@
 import math { pi }
 import random { Rng }
-import ../settings { Settings, whole }
+import ../settings { Settings }
+import ../units { whole }
 
 // The points are a quarter of a meter apart, and the window reaches four to each side. A height of
 // 15 mm is notable.

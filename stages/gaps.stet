@@ -1,7 +1,8 @@
 // Which marks the gaps in the laser's readings allow, in terms that only claims use. The code
 // mustn't share these, or one slip would change both.
 
-import ../settings { BridgeLength, Spacing }
+import ../settings { BridgeLength }
+import ../units { Spacing }
 import ./cell { Cell, Quality, keeps_marks }
 
 // What the laser found in every cell so far, and the settings by which its gaps are judged.

@@ -1,6 +1,7 @@
 // Works out the body's motion during each span, and subtracts the laser's distances from it.
 
-import ../settings { AccelerationGap, Plan, Spacing }
+import ../settings { AccelerationGap, Plan }
+import ../units { Spacing }
 import ./cell { Cell, Margin, Motion, Measurement }
 import ./channel { Channel, GoodReading }
 import ./odometer { Span, Ticks, Time }

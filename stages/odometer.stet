@@ -1,6 +1,7 @@
 // Turns wheel pulses into spans of equal length. Each span becomes one point of the profile.
 
-import ../settings { Plan, PulseLength, Spacing, Speed }
+import ../settings { Plan, PulseLength, Speed }
+import ../units { Spacing }
 import ./wheel { Wheel, passes_after }
 
 // Microseconds on the logger's clock. The limit is some 36,000 years.

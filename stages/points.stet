@@ -1,7 +1,8 @@
 // Numbers the points, and interpolates each valid one's height at the middle of its cell. That also
 // fills in the bridges, from the road's height on each side, so the body's motion isn't in them.
 
-import ../settings { Plan, Spacing }
+import ../settings { Plan }
+import ../units { Spacing, meters }
 import ./cell { Quality }
 import ./drift { Knot, LeveledCell, leveled_marks }
 
@@ -109,6 +110,3 @@ fn height_between(before: Knot?, after: Knot?, offset: F64) -> F64 {
   nearest = before else after else panic("a run begins with a measured cell")
   nearest.height_m
 }
-
-// Converts a number of spacings to meters.
-pub fn meters(spacings: F64, spacing_nm: Spacing) -> F64 { spacings * F64(spacing_nm) / 1e9 }

@@ -1,8 +1,8 @@
 // Works out a section's roughness figures, from its valid points alone.
 
-import ../settings { Spacing }
+import ../units { Spacing, meters }
 import ./figures { Iri, latest_run, sum_of_squares, total, valid_heights }
-import ./points { Point, meters }
+import ./points { Point }
 import ./quarter_car { QuarterCar, State }
 
 pub data Roughness {

@@ -1,10 +1,11 @@
 // Cuts the points into sections, and describes each.
 
-import ../settings { Plan, PointCount, Spacing }
+import ../settings { Plan, PointCount }
+import ../units { Spacing, meters }
 import ./bumps { Bump, BumpFinder }
 import ./cell { Quality }
 import ./figures { valid_heights }
-import ./points { Point, counts_from, meters, point_marks }
+import ./points { Point, counts_from, point_marks }
 import ./roughness { Meter, Roughness }
 
 // A length of the profile. Each starts where the one before it ended, and only a drive's last one

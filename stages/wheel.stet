@@ -1,6 +1,7 @@
 // What the wheel's pulses say about the road, in terms that only claims use.
 
-import ../settings { PulseLength, Spacing, Speed }
+import ../settings { PulseLength, Speed }
+import ../units { Spacing }
 
 // The time of every pulse so far, and the settings by which they're judged.
 pub spec data Wheel { pulses: [Int], pulse_nm: PulseLength, spacing_nm: Spacing, min_speed: Speed }

@@ -6,15 +6,21 @@ import ./area { Shape }
 import ./point { Kind, RigPoint, is_within }
 import ./settings { RigPlan }
 
-// Says that the points are numbered one after another from 0 or more, that each has one of the six
-// qualities, and that each valid one has a finite height.
+// The qualities are numbered from 0. This isn't taken from `Quality.all`, which the code relies on.
+const quality_count = 6
+
+// Says that the points are numbered one after another from 0 or more, that each has a known
+// quality, and that each valid one has a finite height.
 pub spec fn are_well_formed(points: [RigPoint]) -> Bool {
   every i, point in points { is_well_formed(point, points[0].index + i) }
 }
 
 pub spec fn is_well_formed(point: RigPoint, index: Int) -> Bool {
   has_height = point.height_m is some(height_m) and height_m.is_finite()
-  point.index == index and index >= 0 and point.quality < 6 and (has_height or is_invalid(point))
+  point.index == index
+    and index >= 0
+    and point.quality < quality_count
+    and (has_height or is_invalid(point))
 }
 
 pub spec fn is_invalid(point: RigPoint) -> Bool {

@@ -51,10 +51,10 @@ pub fn Bridger.push(edit self, cell: Cell) -> List<Cell> {
   spec gap = old @held
   spec scan = (old self).scan()
   spec hides_a_gap = cell.measurement is some(measurement)
-    and (measurement.inner_gap_nm > scan.longest_step(true)
-      or measurement.inner_step_nm > scan.longest_step(false)
-      or measurement.before_nm > scan.longest_step(false)
-      or measurement.after_nm > scan.longest_step(false)
+    and (measurement.inner_gap_nm > scan.longest_step(has_missing: true)
+      or measurement.inner_step_nm > scan.longest_step(has_missing: false)
+      or measurement.before_nm > scan.longest_step(has_missing: false)
+      or measurement.after_nm > scan.longest_step(has_missing: false)
       or (gap.is_empty()
         and old @margin_nm is some(margin)
         and margin + measurement.before_nm > scan.longest_step(measurement.follows_missing)))
@@ -112,15 +112,20 @@ pub fn Bridger.push(edit self, cell: Cell) -> List<Cell> {
 fn Bridger.hides_long_gap(self, cell: Cell) -> Bool {
   measurement = cell.measurement else return false
   unread_nm = max(measurement.inner_step_nm, max(measurement.before_nm, measurement.after_nm))
-  if @is_long_gap(measurement.inner_gap_nm, true) or @is_long_gap(unread_nm, false) { return true }
+  if @is_long_gap(measurement.inner_gap_nm) or @is_long_step(unread_nm) { return true }
 
   if not @held.is_empty() { return false }
-  @margin_nm is some(margin)
-    and @is_long_gap(margin + measurement.before_nm, measurement.follows_missing)
+  margin = @margin_nm else return false
+  across_nm = margin + measurement.before_nm
+  if measurement.follows_missing { @is_long_gap(across_nm) } else { @is_long_step(across_nm) }
 }
 
-fn Bridger.is_long_gap(self, step_nm: Int, has_missing: Bool) -> Bool {
-  step_nm > @max_nm and (has_missing or step_nm > min(@spacing_nm, ordinary_step_nm))
+// Judges a stretch in which the laser reported a reading as missing.
+fn Bridger.is_long_gap(self, length_nm: Int) -> Bool { length_nm > @max_nm }
+
+// Judges a stretch that may be just the laser's step from one reading to the next.
+fn Bridger.is_long_step(self, length_nm: Int) -> Bool {
+  @is_long_gap(length_nm) and length_nm > min(@spacing_nm, ordinary_step_nm)
 }
 
 // Says whether a bridge could end this far past the cells that are held.

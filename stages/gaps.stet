@@ -5,12 +5,15 @@ import ../settings { BridgeLength }
 import ../units { Spacing }
 import ./cell { Cell, Quality, keeps_marks }
 
+// The laser may step this far with nothing missing, or a spacing if that's less.
+const allowed_step_nm = 25_000_000
+
 // What the laser found in every cell so far, and the settings by which its gaps are judged.
 pub spec data Scan { cells: [Cell], spacing_nm: Spacing, max_nm: BridgeLength }
 
 // How far apart two good readings may be, if no cell between them is empty.
-pub spec fn Scan.longest_step(self, has_missing_between: Bool) -> Int {
-  if has_missing_between { @max_nm } else { max(@max_nm, min(@spacing_nm, 25_000_000)) }
+pub spec fn Scan.longest_step(self, has_missing: Bool) -> Int {
+  if has_missing { @max_nm } else { max(@max_nm, min(@spacing_nm, allowed_step_nm)) }
 }
 
 // Says that two cells have good readings, and that none between them does.
@@ -32,10 +35,10 @@ pub spec fn Scan.is_short(self, from: Int, to: Int) -> Bool {
 // Says that a cell has good readings, and that no long stretch of it is without one.
 pub spec fn Scan.is_read(self, i: Int) -> Bool {
   @cells.get(i)?.measurement is some(measurement)
-    and measurement.inner_gap_nm <= @longest_step(true)
-    and measurement.inner_step_nm <= @longest_step(false)
-    and measurement.before_nm <= @longest_step(false)
-    and measurement.after_nm <= @longest_step(false)
+    and measurement.inner_gap_nm <= @longest_step(has_missing: true)
+    and measurement.inner_step_nm <= @longest_step(has_missing: false)
+    and measurement.before_nm <= @longest_step(has_missing: false)
+    and measurement.after_nm <= @longest_step(has_missing: false)
 }
 
 // Says that a cell lies in a gap that may be bridged.

@@ -184,14 +184,18 @@ export fn Profiler.next_section(edit self) -> Section? {
   // **Short bridges only.** That holds of all the sections so far, and so across their ends too.
   claim identical(@profile(), (old self).profile() + (result?.points else []))
   claim @pipeline.bridger.scan().allows(point_marks(@profile()))
+
+  // That judges each mark. This follows from it, and rules out the harm itself, a hidden long gap.
   claim @pipeline.bridger.scan().shows_long_gaps(point_marks(@profile()))
 
   // **Honest roughness.** The figures themselves, to the last bit, are those of the valid points.
-  claim if result is some(section) { section.roughness.counts_only_valid(section.points) }
   claim if result is some(section) {
     travels = @pipeline.sections.meter.iri().travels(@profile(), (old self).profile().size)
     section.roughness.comes_from(valid_heights(section.points), travels)
   }
+
+  // That says nothing of a figure with no points to count. This adds that there's then no figure.
+  claim if result is some(section) { section.roughness.counts_only_valid(section.points) }
 
   // No road is invented, and none is left behind at the end.
   claim @points_driven() == (old self).points_driven() and @points_delivered() <= @points_driven()

@@ -78,7 +78,8 @@ pub fn Bridger.push(edit self, cell: Cell) -> List<Cell> {
     result[i].quality == if closes_a_short_gap and not hides_a_gap { :bridged } else { :no_laser }
   }
 
-  // However the gap is measured, no more than the chosen length of road is made up at once.
+  // That measures a gap as the code does, from its margins, and would share a slip in that sum.
+  // This only counts cells: no more than the chosen length of road is ever made up at once.
   claim result.count(each => each.quality == :bridged) * @spacing_nm <= @max_nm
 
   proof allowed_after(scan, cell, @marks)

@@ -48,7 +48,6 @@ pub spec fn leveled_marks(cells: [LeveledCell]) -> [Quality] { cells.map(cell =>
 
 // Takes the next cells, and returns those that no later window covers.
 pub fn DriftFilter.push(edit self, cells: [Cell]) -> List<LeveledCell> {
-  claim result.size + @held.size == old @held.size + cells.size
   claim leveled_marks(result) + @held_marks() == (old self).held_marks() + marks_of(cells)
 
   var released = List<LeveledCell>()
@@ -90,7 +89,6 @@ fn DriftFilter.reach(self) -> Int { @hop * hops_in_reach }
 
 // Levels the window, moves it on by a hop, and returns the cells that it has left behind.
 fn DriftFilter.level_window(edit self) -> List<LeveledCell> {
-  claim result.size + @held.size == old @held.size
   claim leveled_marks(result) + @held_marks() == (old self).held_marks()
 
   level(edit @held, @center, @reach())

@@ -41,7 +41,7 @@ pub type Odometer {
   pub readonly spans: ProofOnly<List<Span>> = proof_only([]),
 }
   claim @spans.size == @span_count and @pulses.size == @pulse_count
-  // The spans follow one another from the first pulse.
+  // The spans follow one another from the first pulse, so no time is left out or is in two of them.
   claim if @pulse_count > 0 {
     @last_pulse == @pulses[@pulse_count - 1] and @open_start == (@spans.last()?.end else @pulses[0])
   }
@@ -84,18 +84,9 @@ pub fn Odometer.push(edit self, time: Time) -> List<Span> {
   require time >= @last_pulse
   claim @pulse_count == old @pulse_count + 1 and @last_pulse == time
   claim @pulses == old @pulses + [time]
+
+  // The new spans join `spans`, so the claims on Odometer say how they're timed and marked.
   claim @span_count == old @span_count + result.size and @spans == old @spans + result
-
-  // No time is left out between two spans, or is in both.
-  claim every i in 1..result.size { result[i].start == result[i - 1].end }
-  claim if result.first() is some(first) { first.start == old @open_start }
-  claim if result.last() is some(last) { last.end == @open_start }
-
-  // **Slow is marked.** A span that isn't marked was covered at the minimum speed or more.
-  claim every span in result {
-    span.is_too_slow
-      or (span.end_ticks - span.start_ticks) * @min_speed <= @spacing_nm * 1_000_000 * @pulse_nm
-  }
 
   var spans = List<Span>()
   if @pulse_count == 0 {

@@ -37,7 +37,6 @@ pub spec fn point_marks(points: [Point]) -> [Quality] { points.map(point => poin
 
 // Takes the next cells, and returns the points that can now be worked out.
 pub fn Interpolator.push(edit self, cells: [LeveledCell]) -> List<Point> {
-  claim result.size + @held.size == old @held.size + cells.size
   claim point_marks(result) + @held == old @held + leveled_marks(cells)
   claim counts_from(result, old @next_index) and @next_index == old @next_index + result.size
 
@@ -71,7 +70,6 @@ pub fn Interpolator.finish(edit self) -> List<Point> {
 // Takes the knot of the last held cell, and returns the points that lie before it.
 fn Interpolator.advance_to(edit self, knot: Knot) -> List<Point> {
   require not @held.is_empty()
-  claim result.size + @held.size == old @held.size
   claim point_marks(result) + @held == old @held
   claim counts_from(result, old @next_index) and @next_index == old @next_index + result.size
 

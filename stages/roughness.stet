@@ -84,9 +84,9 @@ pub fn Meter.new(spacing_nm: Spacing) -> Meter {
 
 // Rates the next section's points.
 pub fn Meter.rate(edit self, points: [Point]) -> Roughness {
-  claim result.counts_only_valid(points)
   claim identical(@rated, old @rated + points)
   claim result.comes_from(valid_heights(points), @iri().travels(@rated, old @rated.size))
+  claim result.counts_only_valid(points)
 
   var totals = Totals {}
   for at, point in points {
@@ -104,15 +104,8 @@ pub fn Meter.rate(edit self, points: [Point]) -> Roughness {
   }
 }
 
-// **Honest roughness.** Invalid points aren't counted, and there's no figure without valid ones.
-pub spec fn Roughness.counts_only_valid(self, points: [Point]) -> Bool {
-  @valid_points == points.count(point => point.quality is :measured | :bridged)
-    and @iri_points <= @valid_points
-    and (@rms_height_m is none) == (@valid_points == 0)
-    and (@iri_m_km is none) == (@iri_points == 0)
-}
-
-// Says that the figures are the root mean square of these heights and the mean of these travels.
+// **Honest roughness.** Says that the figures are the root mean square of these heights and the
+// mean of these travels.
 pub spec fn Roughness.comes_from(self, heights: [F64], travels: [F64]) -> Bool {
   @valid_points == heights.size
     and @iri_points == travels.size
@@ -120,6 +113,15 @@ pub spec fn Roughness.comes_from(self, heights: [F64], travels: [F64]) -> Bool {
       or identical(@rms_height_m, some((sum_of_squares(heights) / F64(@valid_points)).sqrt())))
     and (travels.is_empty()
       or identical(@iri_m_km, some(total(travels) * 1000.0 / F64(@iri_points))))
+}
+
+// Adds to `comes_from` that a figure is none if it has no points to count. It also counts the valid
+// points straight from their marks, and so doesn't rely on the terms in figures.stet.
+pub spec fn Roughness.counts_only_valid(self, points: [Point]) -> Bool {
+  @valid_points == points.count(point => point.quality is :measured | :bridged)
+    and @iri_points <= @valid_points
+    and (@rms_height_m is none) == (@valid_points == 0)
+    and (@iri_m_km is none) == (@iri_points == 0)
 }
 
 fn Meter.add(edit self, point: Point, edit totals: Totals) {

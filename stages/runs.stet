@@ -17,7 +17,6 @@ pub fn RunFilter.new(plan: Plan) -> RunFilter { RunFilter { min_points: plan.min
 
 // Takes the next cells, and returns those whose fate is now known.
 pub fn RunFilter.push(edit self, cells: [Cell]) -> List<Cell> {
-  claim result.size + @held.size == old @held.size + cells.size
   claim keeps_marks(marks_of(old @held) + marks_of(cells), marks_of(result) + marks_of(@held))
 
   var released = List<Cell>()

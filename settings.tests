@@ -1,3 +1,5 @@
+import ./ranges { outside }
+
 const usual = Settings { pulse_length_m: 0.002 }
 
 test "the usual settings become whole numbers" {
@@ -84,18 +86,28 @@ test "every setting may be at either end of its range" {
   expect settings.plan() succeeds
 }
 
-test "a setting that's out of range is named" {
-  bad = each(-1.0, 1e6, F64.nan(), F64.infinity())
-  expect Settings { ..usual, pulse_length_m: bad }.plan() fails :pulse_length_m
-  expect Settings { ..usual, spacing_m: bad }.plan() fails :spacing_m
-  expect Settings { ..usual, section_length_m: bad }.plan() fails :section_length_m
-  expect Settings { ..usual, min_speed_m_s: bad }.plan() fails :min_speed_m_s
-  expect Settings { ..usual, max_bridge_m: bad }.plan() fails :max_bridge_m
-  expect Settings { ..usual, max_acceleration_gap_s: bad }.plan() fails :max_acceleration_gap_s
-  expect Settings { ..usual, cutoff_wavelength_m: bad }.plan() fails :cutoff_wavelength_m
-  expect Settings { ..usual, min_run_m: bad }.plan() fails :min_run_m
-  expect Settings { ..usual, bump_height_m: bad }.plan() fails :bump_height_m
-  expect Settings { ..usual, bump_length_m: bad }.plan() fails :bump_length_m
+test "a setting that's out of range, or NaN, is named" {
+  setting = each(BadSetting.all)
+  var chosen = usual
+  match setting {
+    :pulse_length_m => chosen.pulse_length_m = outside(0.00001, 10.0)
+    :spacing_m => chosen.spacing_m = outside(0.001, 0.5)
+    :section_length_m => chosen.section_length_m = outside(1.0, 10_000.0)
+    :min_speed_m_s => chosen.min_speed_m_s = outside(0.1, 100.0)
+    :max_bridge_m => chosen.max_bridge_m = outside(0.0, 100.0)
+    :max_acceleration_gap_s => chosen.max_acceleration_gap_s = outside(0.0001, 1.0)
+    :cutoff_wavelength_m => chosen.cutoff_wavelength_m = outside(10.0, 1000.0)
+    :min_run_m => chosen.min_run_m = outside(0.0, 1000.0)
+    :bump_height_m => chosen.bump_height_m = outside(0.0001, 1.0)
+    :bump_length_m => chosen.bump_length_m = outside(0.5, 20.0)
+  }
+
+  _ = chosen.plan() catch named {
+    expect named == setting
+    return
+  }
+
+  panic("the setting was accepted")
 }
 
 test "the bump length may be half the cutoff and no more, and a bad cutoff is named first" {
@@ -104,47 +116,4 @@ test "the bump length may be half the cutoff and no more, and a bad cutoff is na
   expect half.plan() succeeds
   expect Settings { ..half, bump_length_m: half.bump_length_m + 1e-9 }.plan() fails :bump_length_m
   expect Settings { ..half, cutoff_wavelength_m: 5.0 }.plan() fails :cutoff_wavelength_m
-}
-
-// Returns a value just under a range, or just over it.
-fn beside(low: F64, high: F64, is_over: Bool) -> F64 {
-  if is_over { high + 1e-9 } else { low - 1e-9 }
-}
-
-test "a setting that's only just out of range is refused" {
-  is_over = each(false, true)
-  expect Settings {
-    ..usual,
-    pulse_length_m: beside(0.00001, 10.0, is_over),
-  }.plan() fails :pulse_length_m
-
-  expect Settings { ..usual, spacing_m: beside(0.001, 0.5, is_over) }.plan() fails :spacing_m
-  expect Settings {
-    ..usual,
-    section_length_m: beside(1.0, 10_000.0, is_over),
-  }.plan() fails :section_length_m
-
-  expect Settings {
-    ..usual,
-    min_speed_m_s: beside(0.1, 100.0, is_over),
-  }.plan() fails :min_speed_m_s
-
-  expect Settings { ..usual, max_bridge_m: beside(0.0, 100.0, is_over) }.plan() fails :max_bridge_m
-  expect Settings {
-    ..usual,
-    max_acceleration_gap_s: beside(0.0001, 1.0, is_over),
-  }.plan() fails :max_acceleration_gap_s
-
-  expect Settings {
-    ..usual,
-    cutoff_wavelength_m: beside(10.0, 1000.0, is_over),
-  }.plan() fails :cutoff_wavelength_m
-
-  expect Settings { ..usual, min_run_m: beside(0.0, 1000.0, is_over) }.plan() fails :min_run_m
-  expect Settings {
-    ..usual,
-    bump_height_m: beside(0.0001, 1.0, is_over),
-  }.plan() fails :bump_height_m
-
-  expect Settings { ..usual, bump_length_m: beside(0.5, 20.0, is_over) }.plan() fails :bump_length_m
 }

@@ -1,3 +1,5 @@
+import ../ranges { outside }
+
 const usual = RigSettings { spacing_m: 0.025, speed_m_s: 20.0, rate_hz: 204.8 }
 
 test "the defaults become whole nanometers" {
@@ -32,9 +34,6 @@ test "every rig setting may be at either end of its range" {
 
   expect chosen.plan() succeeds
 }
-
-// Chooses each kind of value that isn't in a range.
-fn outside(low: F64, high: F64) -> F64 { each(low - 1e-9, high + 1e-9, F64.nan(), F64.infinity()) }
 
 test "a rig setting that's out of range, or NaN, is named" {
   setting = each(BadRigSetting.all)

@@ -10,6 +10,8 @@ const coarse = RigSettings {
   fade_length_m: 1.0,
 }
 
+fn at_scale(height_scale: F64) -> RigSettings { RigSettings { ..coarse, height_scale } }
+
 // Some neighboring points that are alike: how many, their quality and their height in millimeters.
 type Stretch = (Int, Quality, F64?)
 
@@ -65,53 +67,92 @@ fn play(points: [RigPoint], chosen: RigSettings = coarse, batch_size: Int = 10_0
   output
 }
 
-test "one piece is played whole" {
-  output = play(road([level(6)]))
-  expect output.front() == [0.0, 1.464, 8.536, 10.0, 10.0, 8.536, 1.464, 0.0, 0.0, 0.0]
-  expect output.rear() == [0.0, 0.0, 0.0, 1.464, 8.536, 10.0, 10.0, 8.536, 1.464, 0.0]
+// The heights of a level piece that's just two fades long.
+fn faded_piece(low_mm: F64, high_mm: F64) -> List<F64> { [low_mm, high_mm, high_mm, low_mm] }
+
+// The front wheel's heights over two pieces, until the rear wheel has left them too.
+fn joined(first: [F64], second: [F64]) -> List<F64> {
+  List.filled(1, 0.0) + first + second + [0.0, 0.0, 0.0]
+}
+
+test "one piece is played whole, at both wheels and at any scale" {
+  // A fade is two points long, and the last three columns are those and the top, as they're played.
+  (height_mm, scale, low, high, top) = each(
+    (10.0, 1.0, 1.464, 8.536, 10.0),
+    (10.0, 0.5, 0.732, 4.268, 5.0),
+    (4.0, 0.1, 0.059, 0.341, 0.4),
+    (4.0, 10.0, 5.858, 34.142, 40.0),
+  )
+
+  output = play(road([level(6, height_mm)]), at_scale(scale))
+  expect output.front() == [0.0, low, high, top, top, high, low, 0.0, 0.0, 0.0]
+  expect output.rear() == [0.0, 0.0, 0.0, low, high, top, top, high, low, 0.0]
   expect output.samples[9] == RigSample { index: 9, time_s: 0.18, front_m: 0.0, rear_m: 0.0 }
   expect output.parts == [played(0.0, 3.0, 0.0)]
 }
 
-test "the step may be shorter or longer than the spacing" {
-  finer = play(road([level(6)]), RigSettings { ..coarse, rate_hz: 100.0 })
-  expect finer.samples.size == 19
-  expect finer.front()[..7] == [0.0, 0.732, 1.464, 5.0, 8.536, 9.268, 10.0]
-
-  faster = play(road([level(6)]), RigSettings { ..coarse, speed_m_s: 50.0 })
-  expect faster.front() == [0.0, 5.0, 10.0, 5.0, 0.0, 0.0]
-  expect faster.rear() == [0.0, 0.0, 5.0, 10.0, 5.0, 0.0]
+test "the step may be shorter than the spacing" {
+  output = play(road([level(6)]), RigSettings { ..coarse, rate_hz: 100.0 })
+  expect output.samples.size == 19
+  expect output.front()[..7] == [0.0, 0.732, 1.464, 5.0, 8.536, 9.268, 10.0]
 }
 
-test "the tire spreads a lone point over its contact length" {
+test "the step may be longer than the spacing, at any scale" {
+  (scale, half, top) = each((1.0, 5.0, 10.0), (2.5, 12.5, 25.0))
+  output = play(road([level(6)]), RigSettings { ..at_scale(scale), speed_m_s: 50.0 })
+  expect output.front() == [0.0, half, top, half, 0.0, 0.0]
+  expect output.rear() == [0.0, 0.0, half, top, half, 0.0]
+}
+
+test "the tire spreads a lone point over its contact length, and the scale changes no length" {
+  height_scale = each(1.0, 2.0)
   points = road([level(400, 0.0), level(1, 40.0), level(399, 0.0)])
-  output = play(points, default_rig_settings(0.025, 10.0, 1000.0))
-  var bump: List<F64> = [2.0, 4.0]
-  bump += List.filled(18, 5.0) + [3.0, 1.0]
+  output = play(points, RigSettings { ..default_rig_settings(0.025, 10.0, 1000.0), height_scale })
+  var unscaled: List<F64> = [2.0, 4.0]
+  unscaled += List.filled(18, 5.0) + [3.0, 1.0]
+  bump = unscaled.map(height_mm => height_mm * height_scale)
   expect output.front() == List.filled(1001, 0.0) + bump + List.filled(2291 - 1023, 0.0)
   expect output.rear() == List.filled(1271, 0.0) + bump + List.filled(2291 - 1293, 0.0)
 }
 
-test "pieces are joined across the road that's left out, in one batch or a point at a time" {
-  before: List<Stretch> = [level(4), unread(1000, :too_slow), level(3, 20.0), (1, :no_laser, 50.0)]
-  after: List<Stretch> = [level(1, -10.0), (1, :bridged, -10.0), level(2, -10.0)]
-  output = play(road(before + after, 200), batch_size: each(1, 10_000))
-  expect output.front()
-    == [0.0, 1.464, 8.536, 8.536, 1.464, -1.464, -8.536, -8.536, -1.464, 0.0, 0.0, 0.0]
+test "pieces are joined across the road that's left out, at any scale and in any batches" {
+  (scale, dip_mm, rise, dip) = each(
+    (1.0, -10.0, faded_piece(1.464, 8.536), faded_piece(-1.464, -8.536)),
+    (1.5, -20.0, faded_piece(2.197, 12.803), faded_piece(-4.393, -25.607)),
+  )
+
+  (hole, stray) = each(
+    (unread(1000, :too_slow), (1, Quality.no_laser, some(50.0))),
+    (unread(2), unread(1, :too_slow)),
+  )
+
+  before: List<Stretch> = [level(4), hole, level(3, 20.0), stray]
+  after: List<Stretch> = [level(1, dip_mm), (1, :bridged, dip_mm), level(2, dip_mm)]
+  output = play(road(before + after, 200), at_scale(scale), each(1, 10_000))
+  expect output.front() == joined(rise, dip)
+
+  hole_end_m = 102.0 + F64(hole.0) * coarse.spacing_m
   expect output.parts == [
     played(100.0, 102.0, 0.0),
-    left_out(102.0, 602.0, :invalid),
-    left_out(602.0, 603.5, :too_short_to_fade),
-    left_out(603.5, 604.0, :invalid),
-    played(604.0, 606.0, 0.08),
+    left_out(102.0, hole_end_m, :invalid),
+    left_out(hole_end_m, hole_end_m + 1.5, :too_short_to_fade),
+    left_out(hole_end_m + 1.5, hole_end_m + 2.0, :invalid),
+    played(hole_end_m + 2.0, hole_end_m + 4.0, 0.08),
   ]
 }
 
-test "a point beyond the travel is left out, and one at just the travel is played" {
-  points = road([level(4), level(1, each(-10.1, 10.0000001, 1e300)), level(4)])
-  output = play(points, RigSettings { ..coarse, travel_m: 0.01 })
-  expect output.front()
-    == [0.0, 1.464, 8.536, 8.536, 1.464, 1.464, 8.536, 8.536, 1.464, 0.0, 0.0, 0.0]
+test "a point that's beyond the travel once it's scaled is left out, and the rest is played" {
+  (chosen, too_tall_mm, piece) = each(
+    (
+      RigSettings { ..coarse, travel_m: 0.01 },
+      [-10.1, 10.0000001, 1e300],
+      faded_piece(1.464, 8.536),
+    ),
+    (at_scale(2.0), [50.000001, -60.0, F64.max_value()], faded_piece(2.929, 17.071)),
+  )
+
+  output = play(road([level(4), level(1, too_tall_mm[each(0..3)]), level(4)]), chosen)
+  expect output.front() == joined(piece, piece)
   expect output.parts
     == [played(0.0, 2.0, 0.0), left_out(2.0, 2.5, :beyond_travel), played(2.5, 4.5, 0.08)]
 }
@@ -125,66 +166,9 @@ test "road at the very travel is played at it, and not one bit beyond" (travel_n
   expect output.samples[7].front_m == height_m
 }
 
-fn at_scale(height_scale: F64) -> RigSettings { RigSettings { ..coarse, height_scale } }
-
-test "a road is played at half height, at both wheels and within the fades" {
-  output = play(road([level(6)]), at_scale(0.5))
-  expect output.front() == [0.0, 0.732, 4.268, 5.0, 5.0, 4.268, 0.732, 0.0, 0.0, 0.0]
-  expect output.rear() == [0.0, 0.0, 0.0, 0.732, 4.268, 5.0, 5.0, 4.268, 0.732, 0.0]
-  expect output.samples[9].time_s == 0.18 and output.parts == [played(0.0, 3.0, 0.0)]
-}
-
-test "a road is played taller and faster" {
-  output = play(road([level(6)]), RigSettings { ..at_scale(2.5), speed_m_s: 50.0 })
-  expect output.front() == [0.0, 12.5, 25.0, 12.5, 0.0, 0.0]
-  expect output.rear() == [0.0, 0.0, 12.5, 25.0, 12.5, 0.0]
-}
-
-test "dips and bridged road are scaled too, across a join, and parts keep the profile's meters" {
-  before: List<Stretch> = [level(4), unread(2), level(3, 20.0), unread(1, :too_slow)]
-  after: List<Stretch> = [level(1, -20.0), (1, :bridged, -20.0), level(2, -20.0)]
-  output = play(road(before + after, 200), at_scale(1.5), each(1, 10_000))
-  expect output.front()
-    == [0.0, 2.197, 12.803, 12.803, 2.197, -4.393, -25.607, -25.607, -4.393, 0.0, 0.0, 0.0]
-  expect output.parts == [
-    played(100.0, 102.0, 0.0),
-    left_out(102.0, 103.0, :invalid),
-    left_out(103.0, 104.5, :too_short_to_fade),
-    left_out(104.5, 105.0, :invalid),
-    played(105.0, 107.0, 0.08),
-  ]
-}
-
-test "the scale changes neither the tire's contact length nor the wheelbase" {
-  points = road([level(400, 0.0), level(1, 40.0), level(399, 0.0)])
-  chosen = RigSettings { ..default_rig_settings(0.025, 10.0, 1000.0), height_scale: 2.0 }
-  output = play(points, chosen)
-  var bump: List<F64> = [4.0, 8.0]
-  bump += List.filled(18, 10.0) + [6.0, 2.0]
-  expect output.front() == List.filled(1001, 0.0) + bump + List.filled(2291 - 1023, 0.0)
-  expect output.rear() == List.filled(1271, 0.0) + bump + List.filled(2291 - 1293, 0.0)
-}
-
-test "a road is played at either end of the scale's range" {
-  points = road([level(6, 4.0)])
-  expect play(points, at_scale(0.1)).front()
-    == [0.0, 0.059, 0.341, 0.4, 0.4, 0.341, 0.059, 0.0, 0.0, 0.0]
-  expect play(points, at_scale(10.0)).front()
-    == [0.0, 5.858, 34.142, 40.0, 40.0, 34.142, 5.858, 0.0, 0.0, 0.0]
-}
-
 test "a scale that's out of range, or NaN, is refused by name" {
   scale = each(0.099, 10.001, 0.0, -1.0, F64.infinity(), F64.nan())
   expect RigSignal.new(at_scale(scale)) fails :height_scale
-}
-
-test "road that the scale takes beyond the travel is left out and listed, and the rest is scaled" {
-  points = road([level(4), level(1, each(50.000001, -60.0, F64.max_value())), level(4)])
-  output = play(points, at_scale(2.0))
-  expect output.front()
-    == [0.0, 2.929, 17.071, 17.071, 2.929, 2.929, 17.071, 17.071, 2.929, 0.0, 0.0, 0.0]
-  expect output.parts
-    == [played(0.0, 2.0, 0.0), left_out(2.0, 2.5, :beyond_travel), played(2.5, 4.5, 0.08)]
 }
 
 test "road that the scale brings within the travel is played" {

@@ -2,6 +2,7 @@ import math { pi }
 import random { Rng }
 import ../settings { Settings }
 import ../units { whole }
+import ./bumps_model { plain_cover }
 
 // The points are a quarter of a meter apart, and the window reaches four to each side. A height of
 // 15 mm is notable.
@@ -358,83 +359,12 @@ test "a spike is found even in a run of three points" {
   expect peaks_of([0, each(20, -20), 0]) == [1]
 }
 
-// Returns the median rise over the nine points of a run that are nearest to `index`. Where there's
-// a choice, it's the one that's nearest to halfway between the quartiles.
-fn plain_slope(run: [Int], index: Int) -> Int {
-  nearest = run[(index - 4).clamp(0, max(0, run.size - 9))..].first_items(9)
-  rises = List.filled_by(nearest.size - 1, i => nearest[i + 1] - nearest[i]).sorted()
-  if rises.is_empty() { return 0 }
-  quarter = (rises.size - 1) / 4
-  halfway = (rises[quarter] + rises.reversed()[quarter]) / 2
-  choices: List<Int> = [halfway]
-  medians = (choices + rises).filter(slope => {
-    2 * max(rises.count(rise => rise < slope), rises.count(rise => rise > slope)) <= rises.size
-  })
-
-  medians.min_by(slope => (slope - halfway).abs()) else never
-}
-
-// Returns the median of the road around the point `index` of a run, once its slope is taken out.
-fn plain_level(run: [Int], index: Int) -> Int {
-  (reach, slope) = (min(4, min(index, run.size - 1 - index)), plain_slope(run, index))
-  List.filled_by(2 * reach + 1, i => run[index - reach + i] - slope * (i - reach)).sorted()[reach]
-}
-
-// Says that the lowest point between two rises is half the notable height above the road around
-// each one's peak, and above a line between those two levels.
-fn stays_raised(run: [Int], earlier: Int, between: [Int], later: Int) -> Bool {
-  lowest = between.min_by(i => run[i] - plain_slope(run, earlier) * i) else never
-  lines = [
-    (earlier, F64(plain_slope(run, earlier))),
-    (later, F64(plain_slope(run, later))),
-    (earlier, F64(plain_level(run, later) - plain_level(run, earlier)) / F64(later - earlier)),
-  ]
-
-  lines.all(((peak, slope)) => {
-    F64(run[lowest] - plain_level(run, peak)) - slope * F64(lowest - peak) >= 7.5
-  })
-}
-
-// Says which points of a run are in a bump. They're those that are off their level, and those
-// between two such fragments if the road never came back there.
-fn plain_cover(run: [Int]) -> List<Bool> {
-  indexes = List.filled_by(run.size, i => Int(i))
-  levels = indexes.map(i => plain_level(run, i))
-  signs = indexes.map(i => (run[i] - levels[i]).sign())
-  var cover = signs.map(sign => sign != 0), start = 0, end = 0
-  for fragment in indexes.chunks_by(i => signs[i]) {
-    sign = signs[fragment[0]]
-    if sign == 0 { continue }
-    between = indexes[end..fragment[0]]
-    later = fragment.min_by(i => (sign * (levels[i] - run[i]), i)) else never
-    if indexes[start..end].min_by(i => (sign * (levels[i] - run[i]), i)) is some(earlier)
-        and signs[start] == sign
-        and between.all(i => i - earlier <= 4)
-        and stays_raised(run.map(mm => sign * mm), earlier, between, later) {
-      for i in between { cover[i] = true }
-    } else {
-      start = fragment[0]
-    }
-
-    end = fragment[0] + fragment.size
-  }
-
-  cover
-}
-
 // With these heights, a point is either at the median or a notable height from it. They're exact in
 // meters too, so that rounding doesn't choose between two equal peaks.
 test "bumps agree with a plain median" (heights_mm: List<i8?>) {
   heights: List<Int?> = heights_mm.map(height => height.map(mm => Int(mm) * 250))
-  var cover = List<Bool>()
-  for chunk in heights.chunks_by(height => height is none) {
-    run = chunk.filter_map(height => height)
-    if run.is_empty() { cover.grow_by(chunk.size, false) }
-    cover.append(plain_cover(run))
-  }
-
   bumps = bumps_of(heights)
-  for index, is_covered in cover {
+  for index, is_covered in plain_cover(heights) {
     middle_m = (F64(index) + 0.5) / 4.0
     expect bumps.count(bump => bump.start_m < middle_m < bump.end_m) == Int(is_covered)
   }

@@ -3,28 +3,86 @@ import random { Rng }
 import ../settings { Settings }
 import ../units { whole }
 import ./bumps_model { plain_cover }
+import ./cell { Quality }
+
+const usual = Settings { pulse_length_m: 0.01 }
+
+// Feeds a finder one point at a time, and takes each bump as soon as the finder has passed its
+// peak. A point that has no height is invalid.
+fn find_bumps(heights_m: [F64?], chosen: Settings) -> List<Bump> {
+  var finder = BumpFinder.new(chosen.plan()), passed = 0, bumps = List<Bump>()
+  for index, height_m in heights_m {
+    quality: Quality = if height_m is none { :no_laser } else { :measured }
+    finder.push(Point { index, position_m: middle_of(index, chosen), quality, height_m })
+    if index == heights_m.size - 1 { finder.finish() }
+
+    while finder.has_passed(passed + 1) {
+      passed += 1
+      for bump in finder.take_before(passed) {
+        if bump.peak_index != passed - 1 { panic("a bump was passed before it was whole") }
+        bumps.push(bump)
+      }
+    }
+  }
+
+  if passed != heights_m.size { panic("a point wasn't judged") }
+  bumps
+}
+
+fn middle_of(index: Int, chosen: Settings) -> F64 { (F64(index) + 0.5) * chosen.spacing_m }
 
 // The points are a quarter of a meter apart, and the window reaches four to each side. A height of
 // 15 mm is notable.
-fn bumps_of(heights_mm: [Int?]) -> List<Bump> {
-  settings = Settings { pulse_length_m: 0.01, spacing_m: 0.25, bump_length_m: 0.5 }
-  var finder = BumpFinder.new(settings.plan())
-  for index, height_mm in heights_mm {
-    finder.push(Point {
-      index,
-      position_m: (F64(index) + 0.5) / 4.0,
-      quality: if height_mm is none { :no_laser } else { :measured },
-      height_m: height_mm.map(height => F64(height) / 1000.0),
-    })
-  }
+const coarse = Settings { ..usual, spacing_m: 0.25, bump_length_m: 0.5 }
 
-  finder.finish()
-  if not finder.has_passed(heights_mm.size) { panic("a point wasn't judged") }
-  finder.take_before(heights_mm.size)
+fn bumps_of(heights_mm: [Int?]) -> List<Bump> {
+  find_bumps(heights_mm.map(height => height.map(mm => F64(mm) / 1000.0)), coarse)
 }
 
 fn peaks_of(heights_mm: [Int?]) -> List<Int> {
   bumps_of(heights_mm).map(bump => Int(bump.peak_index))
+}
+
+// Finds the bumps in one run of road, which is seven and a half bump lengths long. That's 30 m with
+// the default settings.
+fn bumps_along(road: fn(F64) -> F64, chosen: Settings = usual) -> List<Bump> {
+  count = whole(7.5 * chosen.bump_length_m / chosen.spacing_m)
+  find_bumps(List.filled_by(count, index => some(road(middle_of(index, chosen)))), chosen)
+}
+
+// A square edge, where the road goes up or down from one level to the next.
+data Edge { at_m: F64, rise_m: F64 }
+
+// Returns how much it raises the point whose middle is at `x`, which may be only partly past it.
+fn Edge.rise_at(self, x: F64, chosen: Settings) -> F64 {
+  @rise_m * ((x - @at_m) / chosen.spacing_m + 0.5).clamp(0.0, 1.0)
+}
+
+fn patch(start_m: F64, length_m: F64, height_m: F64) -> List<Edge> {
+  [Edge { at_m: start_m, rise_m: height_m }, Edge { at_m: start_m + length_m, rise_m: -height_m }]
+}
+
+fn bumps_over(edges: [Edge], slope: F64, chosen: Settings = usual) -> List<Bump> {
+  bumps_along(x => slope * x + edges.sum(edge => edge.rise_at(x, chosen)), chosen)
+}
+
+type Shape = rounded | pointed | flat_topped
+
+// Returns the height of a bump that's 1 high in its middle, where `u` is 0, and ends at -1 and 1.
+fn Shape.height_at(self, u: F64) -> F64 {
+  if u.abs() >= 1.0 { return 0.0 }
+  match self {
+    :rounded => (pi * u / 2.0).cos().powi(2)
+    :pointed => 1.0 - u.abs()
+    :flat_topped => min(1.0, 3.0 - 3.0 * u.abs())
+  }
+}
+
+// The bump length is from 1 to 500 spacings, and is often just a few.
+fn random_settings(edit rng: Rng) -> Settings {
+  spacing_m = rng.choice([0.001, 0.007, 0.02, 0.025, 0.03, 0.1, 0.25, 0.3, 0.4, 0.5]) else never
+  longest_m = min(20.0, 500.0 * spacing_m)
+  Settings { ..usual, spacing_m, bump_length_m: 0.5 + (longest_m - 0.5) * rng.float().powi(4) }
 }
 
 test "a bump has its full height, and no dips beside it" {
@@ -39,13 +97,9 @@ test "a bump has to reach the notable height, and is one bump until it falls bel
 }
 
 test "exactly half the notable height is still part of a bump, and a flat top peaks at its start" {
-  var finder = BumpFinder.new(Settings { pulse_length_m: 0.01, bump_height_m: 0.5 }.plan())
-  for index, height_m in [0.0, 0.0, 0.0, 0.0, 0.25, 0.5, 0.5, 0.0, 0.0, 0.0, 0.0, 0.0, 0.0] {
-    finder.push(Point { index, position_m: 0.0, quality: :measured, height_m })
-  }
-
-  finder.finish()
-  [bump] = finder.take_before(13) else panic("not one bump")
+  heights_m: List<F64?> = [0.0, 0.0, 0.0, 0.0, 0.25, 0.5, 0.5, 0.0, 0.0, 0.0, 0.0, 0.0, 0.0]
+  [bump] =
+    find_bumps(heights_m, Settings { ..usual, bump_height_m: 0.5 }) else panic("not one bump")
   expect bump.start_m == 0.1 and bump.end_m == 0.175 and bump.peak_index == 5
 }
 
@@ -55,34 +109,6 @@ test "a dip is told apart from the bump beside it" {
 
 test "a slope isn't a bump, even at the ends of a run" {
   expect peaks_of([0, 20, 40, 60, 80, 100, 120, 140, 160, 180, 200, none, 500, 400]).is_empty()
-}
-
-const usual = Settings { pulse_length_m: 0.01 }
-
-// Finds the bumps in one run of road, which is seven and a half bump lengths long. That's 30 m with
-// the default settings.
-fn bumps_along(road: fn(F64) -> F64, chosen: Settings = usual) -> List<Bump> {
-  var finder = BumpFinder.new(chosen.plan())
-  count = whole(7.5 * chosen.bump_length_m / chosen.spacing_m)
-  for index in 0..count {
-    position_m = (F64(index) + 0.5) * chosen.spacing_m
-    finder.push(Point { index, position_m, quality: :measured, height_m: road(position_m) })
-  }
-
-  finder.finish()
-  finder.take_before(count)
-}
-
-type Shape = rounded | pointed | flat_topped
-
-// Returns the height of a bump that's 1 high in its middle, where `u` is 0, and ends at -1 and 1.
-fn Shape.height_at(self, u: F64) -> F64 {
-  if u.abs() >= 1.0 { return 0.0 }
-  match self {
-    :rounded => (pi * u / 2.0).cos().powi(2)
-    :pointed => 1.0 - u.abs()
-    :flat_topped => min(1.0, 3.0 - 3.0 * u.abs())
-  }
 }
 
 test "a lone bump or dip is found once, at its full height, on any slope" (
@@ -114,19 +140,7 @@ test "tilting a rough road changes none of its bumps, even at the ends of a run"
 test "a lone step is no bump, on any slope" {
   (slope, step_m) = (each(0.0, 0.03, -0.03), each(0.1, -0.1))
   at_m = each(1.0, 15.0, 29.0)
-  expect bumps_along(x => slope * x + if x > at_m { step_m } else { 0.0 }).is_empty()
-}
-
-// The bump length is from 1 to 500 spacings, and is often just a few.
-fn random_settings(edit rng: Rng) -> Settings {
-  spacing_m = rng.choice([0.001, 0.007, 0.02, 0.025, 0.03, 0.1, 0.25, 0.3, 0.4, 0.5]) else never
-  longest_m = min(20.0, 500.0 * spacing_m)
-  Settings { ..usual, spacing_m, bump_length_m: 0.5 + (longest_m - 0.5) * rng.float().powi(4) }
-}
-
-// Returns how much of the point whose middle is at `x` lies past an edge, from 0 to 1.
-fn share_past(edge_m: F64, x: F64, chosen: Settings) -> F64 {
-  ((x - edge_m) / chosen.spacing_m + 0.5).clamp(0.0, 1.0)
+  expect bumps_over([Edge { at_m, rise_m: step_m }], slope).is_empty()
 }
 
 test "a lone step is no bump, with any settings and wherever it falls in a point" (seed: u64) {
@@ -135,7 +149,7 @@ test "a lone step is no bump, with any settings and wherever it falls in a point
   chosen = random_settings(edit rng)
   (slope, step_m) = (0.2 * (rng.float() - 0.5), rng.float() - 0.5)
   edge_m = (3.0 + rng.float()) * chosen.bump_length_m
-  expect bumps_along(x => slope * x + step_m * share_past(edge_m, x, chosen), chosen).is_empty()
+  expect bumps_over([Edge { at_m: edge_m, rise_m: step_m }], slope, chosen).is_empty()
 }
 
 test "a patch of up to the bump length is listed at its height, wherever its edges fall" (
@@ -148,10 +162,7 @@ test "a patch of up to the bump length is listed at its height, wherever its edg
   start_m = (3.0 + rng.float()) * chosen.bump_length_m
   share = if rng.chance(0.5) { 1.0 } else { rng.float() }
   length_m = max(chosen.spacing_m, share * chosen.bump_length_m)
-  bumps = bumps_along(x => {
-    covered = share_past(start_m, x, chosen) - share_past(start_m + length_m, x, chosen)
-    slope * x + height_m * covered
-  }, chosen)
+  bumps = bumps_over(patch(start_m, length_m, height_m), slope, chosen)
 
   // A patch that's under two spacings long may fill no point, and then its fuller one counts.
   (points, first) = (length_m / chosen.spacing_m, start_m / chosen.spacing_m)
@@ -243,20 +254,6 @@ test "each hump in an even row is listed once, with at most one clear dip before
   }
 }
 
-// A square edge, where the road goes up or down from one level to the next.
-data Edge { at_m: F64, rise_m: F64 }
-
-fn patch(start_m: F64, length_m: F64, height_m: F64) -> List<Edge> {
-  [Edge { at_m: start_m, rise_m: height_m }, Edge { at_m: start_m + length_m, rise_m: -height_m }]
-}
-
-fn bumps_over(edges: [Edge], slope: F64, chosen: Settings = usual) -> List<Bump> {
-  bumps_along(
-    x => slope * x + edges.sum(edge => edge.rise_m * share_past(edge.at_m, x, chosen)),
-    chosen,
-  )
-}
-
 test "among any patches, potholes and steps, no level stretch is listed twice" (seed: u64) {
   set_time_limit(120s)
   var rng = random.new(seed)
@@ -293,7 +290,7 @@ test "each of two patches or potholes is listed once at its height, however clos
   }
 
   // With fewer points, those that the edges fall in can sway the median or the slope. Then a patch
-  // may come out low or be missed, as NOTES.md says.
+  // may come out low or be missed, as README.md says.
   has_enough_points =
     gap_m >= max(0.15, 4.0 * chosen.spacing_m) and chosen.bump_length_m >= 10.0 * chosen.spacing_m
 
@@ -327,20 +324,7 @@ test "a cleat is a bump of its own, even on level road that's listed close by" {
 // over half of the road, so the median is at their top.
 test "a patch that's found in fragments is one bump, which isn't passed until it's whole" {
   edges = patch(10.0, 1.0, 0.05) + patch(12.5, 3.0, 0.05) + patch(17.0, 1.0, 0.05)
-  var finder = BumpFinder.new(usual.plan()), passed = 0, bumps = List<Bump>()
-  for index in 0..1200 {
-    position_m = (F64(index) + 0.5) * 0.025
-    height_m = edges.sum(edge => if edge.at_m < position_m { edge.rise_m } else { 0.0 })
-    finder.push(Point { index, position_m, quality: :measured, height_m })
-    while finder.has_passed(passed + 1) {
-      passed += 1
-      for bump in finder.take_before(passed) {
-        expect bump.peak_index == passed - 1
-        if bump.height_m > 0.0 { bumps.push(bump) }
-      }
-    }
-  }
-
+  bumps = bumps_over(edges, 0.0).filter(bump => bump.height_m > 0.0)
   expect bumps.map(bump => (bump.start_m, bump.end_m)) == [(10.0, 11.0), (12.5, 15.5), (17.0, 18.0)]
 }
 
@@ -365,7 +349,7 @@ test "bumps agree with a plain median" (heights_mm: List<i8?>) {
   heights: List<Int?> = heights_mm.map(height => height.map(mm => Int(mm) * 250))
   bumps = bumps_of(heights)
   for index, is_covered in plain_cover(heights) {
-    middle_m = (F64(index) + 0.5) / 4.0
+    middle_m = middle_of(index, coarse)
     expect bumps.count(bump => bump.start_m < middle_m < bump.end_m) == Int(is_covered)
   }
 }

@@ -291,7 +291,7 @@ edges close together, and rows of humps at random places. A rough road is tested
 bumps wherever its run began.
 
 Every point's mark, including `no_acceleration` and `too_short`, is compared with a plain model
-(model.tests) on random drives with crawls, stops and dropouts. Also only tested are turning the
+(drives/model.tests) on random drives with crawls, stops and dropouts. Also only tested are turning the
 other settings into numbers of points, getting the same profile from any batching, and the C++
 wrapper, with a thread for each instrument.
 

@@ -2,7 +2,7 @@
 
 import math { tau }
 import random { Rng }
-import ./stages/channel { Reading }
+import ../stages/channel { Reading }
 
 pub data Recording { laser: List<Reading>, acceleration: List<Reading>, pulses: List<Int> }
 

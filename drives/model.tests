@@ -2,8 +2,8 @@
 // sees a whole drive at once, and mustn't call any of the library's code.
 
 import ./car { Recording }
-import ./stages/cell { Quality }
-import ./stages/channel { Reading }
+import ../stages/cell { Quality }
+import ../stages/channel { Reading }
 
 pub data Rules {
   pulse_mm: Int,

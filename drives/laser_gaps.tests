@@ -15,62 +15,40 @@ test "a bridge follows the road and not the body" {
   expect worst_error(sections, 27.0, 29.0, _ => 0.0) < 0.00005
 }
 
-test "a long gap is invalid, whether its readings are NaN or never came" {
+// Returns the road that's lost, in meters, if the laser misses its readings between two good ones.
+// They're a centimeter apart, and it makes no difference whether they're NaN or never came.
+fn lost_to_gap(last_cm: Int, next_cm: Int, spacing_m: F64, max_bridge_m: F64) -> List<(F64, F64)> {
   var recording = record(4, t => 20.0 * t, wavy_road)
-  blank(edit recording.laser, 2_000_000, 2_020_000)
+  blank(edit recording.laser, (last_cm + 1) * 500, next_cm * 500)
   if each(false, true) {
     recording.laser.retain(reading => not reading.value.is_nan())
   }
 
-  expect invalid_of(rebuild(recording))
-    == [Stretch { start_m: 40.0, end_m: 40.4, reason: :no_laser }]
+  invalid = invalid_of(rebuild(recording, Settings { ..usual, spacing_m, max_bridge_m }))
+  if invalid.any(stretch => stretch.reason != :no_laser) { panic("a gap has the wrong mark") }
+  invalid.map(stretch => (stretch.start_m, stretch.end_m))
 }
 
-test "a gap is judged by its length, even if it leaves no point without a reading" {
-  // The gap is 0.31 m from reading to reading, within one point or across two.
-  start_us = each(2_005_000, 2_020_000)
-  var recording = record(4, t => 20.0 * t, wavy_road)
-  blank(edit recording.laser, start_us, start_us + 15_000)
-  if each(false, true) {
-    recording.laser.retain(reading => not reading.value.is_nan())
-  }
-
-  coarse = Settings { ..usual, spacing_m: 0.5 }
-  expect invalid_of(rebuild(recording, Settings { ..coarse, max_bridge_m: 0.32 })).is_empty()
-  expect invalid_of(rebuild(recording, coarse)).map(stretch => stretch.reason) == [:no_laser]
+test "a long gap costs the points that it takes" {
+  expect lost_to_gap(3999, 4040, 0.025, 0.3) == [(40.0, 40.4)]
 }
 
-test "readings that never came are a gap, even if both points keep some of theirs" {
-  // The last good reading is at 40.05 m, and the next is at 40.45 m.
-  var recording = record(4, t => 20.0 * t, wavy_road)
-  recording.laser.retain(reading => not 2_002_500 < reading.time_us < 2_022_500)
-  coarse = Settings { ..usual, spacing_m: 0.25 }
-  expect invalid_of(rebuild(recording, Settings { ..coarse, max_bridge_m: 0.4 })).is_empty()
-  expect invalid_of(rebuild(recording, coarse))
-    == [Stretch { start_m: 40.25, end_m: 40.5, reason: :no_laser }]
+test "a gap is judged by its length, even within one point" {
+  expect lost_to_gap(4009, 4040, 0.5, 0.32).is_empty()
+  expect lost_to_gap(4009, 4040, 0.5, 0.3) == [(40.0, 40.5)]
+  expect lost_to_gap(4002, 4047, 0.5, 0.3) == [(40.0, 40.5)]
 }
 
-test "readings that never came are a gap, even within one point" {
-  // The last good reading is at 40.02 m, and the next is at 40.47 m.
-  var recording = record(4, t => 20.0 * t, wavy_road)
-  recording.laser.retain(reading => not 2_001_000 < reading.time_us < 2_023_500)
-  expect invalid_of(rebuild(recording, Settings { ..usual, spacing_m: 0.5 }))
-    == [Stretch { start_m: 40.0, end_m: 40.5, reason: :no_laser }]
+test "a long gap across two points that both keep some readings costs the one in which it ends" {
+  expect lost_to_gap(4039, 4070, 0.5, 0.32).is_empty()
+  expect lost_to_gap(4039, 4070, 0.5, 0.3) == [(40.5, 41.0)]
+  expect lost_to_gap(4005, 4045, 0.25, 0.4).is_empty()
+  expect lost_to_gap(4005, 4045, 0.25, 0.3) == [(40.25, 40.5)]
 }
 
-test "a point that's mostly in a long gap is invalid, even if the gap shows in the next one" {
-  // The last good reading is at 40.02 m, and the next is at 41.48 m.
-  var recording = record(4, t => 20.0 * t, wavy_road)
-  blank(edit recording.laser, 2_001_001, 2_074_000)
-  expect invalid_of(rebuild(recording, Settings { ..usual, spacing_m: 0.5, max_bridge_m: 0.05 }))
-    == [Stretch { start_m: 40.0, end_m: 41.5, reason: :no_laser }]
-}
-
-test "a long gap at the start of a drive is marked, even within one point" {
-  var recording = record(4, t => 20.0 * t, wavy_road)
-  blank(edit recording.laser, 0, 24_000)
-  expect invalid_of(rebuild(recording, Settings { ..usual, spacing_m: 0.5 }))
-    == [Stretch { start_m: 0.0, end_m: 0.5, reason: :no_laser }]
+test "a point that's mostly in a long gap is lost, even beside a lost one or at the start" {
+  expect lost_to_gap(4002, 4148, 0.5, 0.05) == [(40.0, 41.5)]
+  expect lost_to_gap(-1, 48, 0.5, 0.3) == [(0.0, 0.5)]
 }
 
 test "with no bridging, the laser may still step 25 mm from one reading to the next" {

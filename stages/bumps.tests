@@ -332,6 +332,10 @@ test "a hump isn't listed again on its way down" {
   expect peaks_of([0, -750, 0, 500, 250, 0, -500, 0, -250, 0]) == [1, 3, 6, 7, 8]
 }
 
+test "two dips aren't joined if the road comes back to a line between their levels" {
+  expect peaks_of([0, 0, 4000, -2750, -4750, -3750, -2750, -4000, 0, 0, -500]) == [1, 2, 4, 7]
+}
+
 test "narrow cleats are all listed at their height, however their pitch fits the points" {
   pitch = each(3..13)
   bumps = bumps_along(x => if whole(x / 0.025 - 0.5) % pitch == 0 { 0.02 } else { 0.0 })

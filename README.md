@@ -185,7 +185,7 @@ and one of 10,000 km took no more memory.
   So set it just above your accelerometer's own step. The default suits one of 100 Hz.
 
 ### Heights and roughness
-Nothing marks the road in these cases, so its points are still valid.
+The points still count as valid in all of these cases.
 - **A short run loses waves** that are about as long as it is, so its RMS height is low. The demo's
   road is up to 15 mm out in a run of 30 m. To avoid that, raise `min_run_m` toward the cutoff.
 - **A wavering speed takes away road waves** that keep step with it, and on a hill it adds some.
@@ -195,6 +195,9 @@ Nothing marks the road in these cases, so its points are still valid.
   IRI.
 - **Hard braking or cornering adds long waves,** since the car's pitch and roll aren't measured.
 - **Two runs don't share a level,** so heights can't be compared across an invalid stretch.
+- **A long bridge lowers a section's IRI,** since it's a straight line and its points count as valid.
+  With `max_bridge_m` at 100, a section's IRI fell from 5.99 to 3.01 when the laser was blind for
+  half of it. Only the points' own `bridged` marks show that.
 - **A wide spacing lowers the IRI,** since each height is an average over its point. On a rough road
   it was 1% low at 0.125 m, 4% at 0.25 m and 16% at 0.5 m.
 
@@ -210,7 +213,11 @@ Nothing marks the road in these cases, so its points are still valid.
 - **A patch may come out low or be missed** if another is within 0.15 m or four spacings of it, or is
   close by when `bump_length_m` is under ten spacings.
 - **A bump near the end of a run may come out low or be missed,** if it's within `bump_length_m` of
-  that end. So may one that's longer than `bump_length_m`.
+  that end.
+- **A hump that's longer than `bump_length_m` can come out far too low,** or be missed. A speed table
+  that's 75 mm high and 6.7 m long is listed as 23 mm with the default of 4 m, and as 75 mm with 7 m.
+- **A pothole can be missed if it blinds the laser.** One that's 80 mm deep and 1.2 m long isn't
+  listed if the laser is blind for 0.35 m of its middle. Only that stretch shows, as `no_laser`.
 - **A bump that's over a quarter of the cutoff long comes out low,** since the drift filter lowers
   it. A 25 mm patch is listed as 23 mm if it's 20 m long at a cutoff of 90 m, as 16 mm if it's 4 m at
   10 m, and not at all if it's 15 m at 30 m.
@@ -230,6 +237,8 @@ Nothing marks the road in these cases, so its points are still valid.
   1.3, and at 19 mm at 1.5. So a higher scale can make a milder test.
 - **Only the travel is limited,** and not how fast the rig moves. A fade from a height h adds up to
   π h × speed / (2 × fade), so lengthen it for a slow rig.
+- **Only the C++ wrapper survives a damaged `is_some` byte** in a saved point's height. A caller of
+  the bare C interface has to pass 0 or 1, since any other value aborts the process.
 - **`spacing_m` isn't checked** against the points' positions, which are ignored.
 - **A track has to be under 9 million km long.**
 

@@ -1,42 +1,55 @@
 # Road Profile Rebuilder
 
-A library for a test car's C++ logger. It takes laser distances, vertical accelerations and wheel
-pulses, and gives the road's height at even distances, without the car's own bouncing. The profile
-comes in sections, each with its roughness (IRI and RMS height), its notable bumps, and the
-stretches that can't be trusted. The library can then turn a profile into a signal that a rig plays.
+This library rebuilds the shape of a road from a test car's instruments, for suspension designers
+who need real roads to feed their test rigs. A C++ logger gives it laser distances, vertical
+accelerations and wheel pulses. It gives back a **profile**, which is the road's height at even
+distances, without the car's own bouncing. It can then turn a profile into a signal that a rig
+plays.
 
-## Try it
-This builds the library and a small logger, which drives a simulated car. It needs C++20.
+The profile comes in sections. Each has its points, its notable bumps, the stretches that can't be
+trusted, and two figures for its roughness. Those are the International Roughness Index (IRI) and
+the root mean square (RMS) of its heights.
 
-    stet build --lib c roadprofile.stet -o dist/c
-    c++ -std=c++20 -O2 -Idist/c hosts/cpp/logger.cpp dist/c/libroadprofile.a -pthread -o dist/logger
-    dist/logger dist/profile.csv dist/signal.csv
+The rules about spacing, gaps, slow road and safe playing are [proved](#whats-proved). That the
+heights and bumps are right is [only tested](#whats-only-tested), on simulated drives. Read the
+[limits](#limits) before you rely on them.
 
-Part of what it prints:
+## Rebuild a road
+You need Stet and a C++20 compiler. These commands build the library and a demo logger, which drives
+a simulated car for a minute. Its road has a pothole, a junction, a speed hump and two puddles.
 
-    500 to 600 m: IRI 1.44 m/km, RMS 5.4 mm, 90% valid
-      too_slow from 515.0 to 525.0 m
-    rig: 0.0 to 515.0 m played from 0.00 s
-    rig: 515.0 to 525.0 m invalid
-    600 to 700 m: IRI 3.67 m/km, RMS 10.2 mm, 100% valid
-      bump of 70 mm at 620.0 m
-    700 to 800 m: IRI 1.44 m/km, RMS 5.6 mm, 98% valid
-      no_laser from 730.0 to 732.0 m
-    rig: 525.0 to 730.0 m played from 25.75 s
-    rig: 730.0 to 732.0 m invalid
+```sh
+stet build --lib c roadprofile.stet -o dist/c
+c++ -std=c++20 -O2 -Idist/c hosts/cpp/logger.cpp dist/c/libroadprofile.a -pthread -o dist/logger
+dist/logger dist/profile.csv
+```
 
-The first file is the profile. The second is the drive as a rig signal, at 20 m/s and 1,000 Hz. Here
-the front wheel is on that bump, and the rear one hasn't reached it:
+The logger writes every point to dist/profile.csv, and prints this:
 
-    sample,time_s,front_m,rear_m
-    …
-    30500,30.500000,0.069767,-0.006260
-    30501,30.501000,0.069974,-0.006206
+```text
+0 to 100 m: IRI 1.42 m/km, RMS 5.6 mm, 100% valid
+100 to 200 m: IRI 2.04 m/km, RMS 6.2 mm, 100% valid
+  dip of 39 mm at 140.0 m
+200 to 300 m: IRI 1.43 m/km, RMS 5.8 mm, 100% valid
+300 to 400 m: IRI 1.44 m/km, RMS 5.9 mm, 100% valid
+400 to 500 m: IRI 1.42 m/km, RMS 5.7 mm, 100% valid
+500 to 600 m: IRI 1.44 m/km, RMS 5.4 mm, 90% valid
+  too_slow from 515.0 to 525.0 m
+600 to 700 m: IRI 3.67 m/km, RMS 10.2 mm, 100% valid
+  bump of 70 mm at 620.0 m
+700 to 800 m: IRI 1.44 m/km, RMS 5.6 mm, 98% valid
+  no_laser from 730.0 to 732.0 m
+800 to 900 m: IRI 1.44 m/km, RMS 5.8 mm, 100% valid
+900 to 960 m: IRI 1.41 m/km, RMS 5.6 mm, 100% valid
+```
 
-To ship the library, write `release` in place of `build`. test/hosts.sh runs the C++ tests.
+A point is **valid** if it's `measured`, or `bridged` across a short gap in the laser's readings, as
+the first puddle is. Any other point keeps its position, has no height, and is marked with the
+reason. A **run** is an unbroken length of valid road.
 
-## Use it
-Include hosts/cpp/roadprofile.hpp, and put your own instruments in place of `Car`.
+### In your own logger
+Include hosts/cpp/roadprofile.hpp, and put your own instruments in place of `Car`. To try this
+program, save it as dist/example.cpp.
 
 ```cpp
 #include <cstdio>
@@ -45,35 +58,52 @@ Include hosts/cpp/roadprofile.hpp, and put your own instruments in place of `Car
 #include "roadprofile.hpp"
 
 int main() {
+  // The car drives at 20 m/s, over waves that are 2 mm high and 7 m long.
   Car car([](double) { return 20.0; }, [](double x) { return 0.002 * wave(x / 7); });
 
   roadprofile::Settings settings = roadprofile::default_settings(Car::pulse_length_m);
   settings.max_bridge_m = 0.2;
   roadprofile::Profiler profiler(settings);
 
-  for (int second = 1; second <= 20; second++) {
+  for (int second = 1; second <= 15; second++) {
     Batch batch = car.drive(1'000'000);
     profiler.push_laser(batch.laser);
     profiler.push_acceleration(batch.acceleration);
     profiler.push_pulses(batch.pulses, batch.through_us);
-    if (second == 20) profiler.finish();
+    if (second == 15) profiler.finish();
 
     while (roadprofile::Section section = profiler.next_section()) {
-      for (auto &point : roadprofile::items(section->points)) {
-        if (point.height_m.is_some) std::printf("%.4f %.5f\n", point.position_m, point.height_m.value);
-      }
+      auto points = roadprofile::items(section->points);
+      roadprofile::Point middle = points[points.size() / 2];
+      if (!middle.height_m.is_some) continue;
+      std::printf("At %.2f m, the height is %.1f mm.\n", middle.position_m, middle.height_m.value * 1000);
     }
   }
 }
+```
+
+```sh
+c++ -std=c++20 -Idist/c -Ihosts/cpp dist/example.cpp dist/c/libroadprofile.a -pthread -o dist/example
+dist/example
+```
+
+It prints the middle point of each section:
+
+```text
+At 50.01 m, the height is 1.6 mm.
+At 150.01 m, the height is 0.9 mm.
+At 249.99 m, the height is -2.0 mm.
 ```
 
 - **Times** are microseconds on one clock, and rise within each instrument. Batches may be any size,
   in any order among the instruments, and from any thread.
 - **The laser** gives meters down to the road. **The accelerometer** sits above it, and gives m/s²
   with up positive, with or without gravity.
-- **Keep all three reporting.** Push NaN for a missing reading. While the car stands, push no pulses
-  with a later `through_us`. The library waits for a silent instrument, and holds the others'
-  readings in memory meanwhile.
+- **The wheel** gives the time of each pulse. With them comes `through_us`, a promise that no others
+  came up to that time.
+- **Keep all three reporting.** Push NaN for a missing reading, and in place of a sensor's own error
+  code. While the car stands, push no pulses with a later `through_us`. The library waits for a
+  silent instrument, and holds the others' readings in memory meanwhile.
 - **A bad setting or batch throws,** and says what was wrong. None of a refused batch is taken.
 
 | Setting | Default | What it sets |
@@ -89,14 +119,35 @@ int main() {
 | `bump_height_m` | 0.015 | The smallest bump or dip that's reported |
 | `bump_length_m` | 4 | The longest bump that's looked for. It may be at most half of `cutoff_wavelength_m` |
 
-dist/c/roadprofile.h has each setting's range, and describes every field of a section. A point is
-valid if it's `measured` or `bridged`. Any other keeps its position, and has no height.
+dist/c/roadprofile.h has each setting's range, and describes every field of a section. To build a
+library that you'll ship, write `stet release` in place of `stet build`.
 
 ## Play it on a rig
 A rig plays heights against time, without a break, and a profile has holes whose two sides don't
 share a level. A `RigSignal` leaves out the road that can't be played, fades each piece that's left
 to 0 at both ends, and joins the pieces into a track. It gives **samples** of that track under a
 front and a rear tire, and **parts** that say what became of the road.
+
+Given a second file, the demo logger writes its drive there as a signal, at 20 m/s and 1,000 Hz.
+This shows the parts, and a sample at which the front wheel is on the hump and the rear one isn't
+yet.
+
+```sh
+dist/logger dist/profile.csv dist/signal.csv | grep '^rig:'
+sed -n '1p;30502p' dist/signal.csv
+```
+
+```text
+rig: 0.0 to 515.0 m played from 0.00 s
+rig: 515.0 to 525.0 m invalid
+rig: 525.0 to 730.0 m played from 25.75 s
+rig: 730.0 to 732.0 m invalid
+rig: 732.0 to 960.0 m played from 36.00 s
+sample,time_s,front_m,rear_m
+30500,30.500000,0.069767,-0.006260
+```
+
+In your own program, a function like this one plays a profile:
 
 ```cpp
 #include <cstdio>
@@ -147,8 +198,6 @@ void play(std::span<const std::vector<roadprofile::Point>> batches, double speed
   the six, is refused like any other bad one.
 - **Collect both samples and parts,** since they wait in memory until you do. Samples come about a
   fade behind the points, once a piece is two fades long.
-
-NOTES.md has the exact rules.
 
 ## What to expect
 The drift filter shifts nothing along the road. At a steady speed, waves up to two thirds of the
@@ -243,7 +292,7 @@ The points still count as valid in all of these cases.
 - **A track has to be under 9 million km long.**
 
 ## What's proved
-Of a profile:
+Stet's prover shows that these hold of a profile, for all readings and settings:
 - **Even spacing.** Points are numbered from 0, and none is skipped or repeated from one section to
   the next. After `finish`, every whole spacing that the wheel covered is handed out.
 - **A stopped car adds no road.** The number of points depends only on the number of pulses, the
@@ -267,7 +316,7 @@ Of a profile:
   acceleration gap stay as you chose them, to the nearest nanometer or microsecond. It's only tested
   that a longer gap in the accelerations gets marked.
 
-Of a rig signal:
+It shows that these hold of a rig signal:
 - **Safe to play.** The first sample is 0 at both wheels, and so is the last one after `finish`. No
   sample is beyond the travel, give or take a tenth of a picometer. That a fade never makes a height
   greater rests on a check that's made on every point.
@@ -294,14 +343,14 @@ into a part's start time, is only tested.
 That the heights, the figures and the bumps are right is tested and not proved, on simulated drives
 and not on a real car. Heights, measured or bridged, are compared with known roads. The IRI is
 compared with the standard's coefficients, the theory for sine waves and a plain simulation at
-several spacings. Bumps are compared with a plain median, and with known shapes on slopes. Steps,
-patches and crests are tried at random places with random settings, as are roads with many square
-edges close together, and rows of humps at random places. A rough road is tested to have the same
-bumps wherever its run began.
+several spacings. Bumps are compared with a plain model (stages/bumps_model.tests), and with known
+shapes on slopes. Steps, patches and crests are tried at random places with random settings, as are
+roads with many square edges close together, and rows of humps at random places. A rough road is
+tested to have the same bumps wherever its run began.
 
 Every point's mark, including `no_acceleration` and `too_short`, is compared with a plain model
-(drives/model.tests) on random drives with crawls, stops and dropouts. Also only tested are turning the
-other settings into numbers of points, getting the same profile from any batching, and the C++
+(drives/model.tests) on random drives with crawls, stops and dropouts. Also only tested are turning
+the other settings into numbers of points, getting the same profile from any batching, and the C++
 wrapper, with a thread for each instrument.
 
 A rig signal's samples and parts, and how soon each sample is ready, are compared with a plain model
@@ -312,11 +361,21 @@ That only a valid point has a height is checked as each point is made. Some inde
 checked at run time too. A failed check would be a bug in the library, and would abort the process,
 as running out of memory does.
 
-## Where things are
-roadprofile.stet has the exports, and settings.stet the settings. Readings pass through stages/ in
-this order: channel and odometer, measurer, bridges, runs, drift, points, and sections, which uses
-roughness, bumps, window and slope. The terms that the claims use are in wheel, gaps and figures, which
-never run.
+## Working on the library
+NOTES.md has the rules that must always hold, and the exact ones that this page leaves out. These
+two commands prove the claims and run every test, including this page's examples:
+
+    stet prove --thorough
+    stet test --thorough --scripts
+
+roadprofile.stet has the exports, and settings.stet has the settings. Readings pass through stages/
+in this order: channel and odometer, measurer, bridges, runs, drift, points and sections. A section
+gets its figures from roughness, and its bumps from bumps, window and slope. The terms that the
+claims use are in wheel, gaps and figures, which never run.
 
 The rig signal is in rig/, with its exports in signal. Each point goes to parts, and through fader
-to track, where samples are taken. The terms for its claims are in rules and area.
+to track, where samples are taken. The terms for its claims are in rules and area. The helpers that
+it shares with the profile are in units.stet.
+
+A module's tests are beside it. Those of whole simulated drives are in drives/, and those of the
+built library are in hosts/cpp/tests/, which test/hosts.sh runs.

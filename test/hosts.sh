@@ -25,3 +25,16 @@ dist/logger dist/profile.csv | diff hosts/cpp/logger.expected -
     END { printf "%d samples; front %.3f at %.2f s; rear %.3f at %.2f s\n", NR - 1, front, f, rear, r }' \
     dist/signal.csv
 } | diff hosts/cpp/signal.expected -
+
+# README.md's examples run as shown. Its `sh` blocks have to print just what its `text` blocks show.
+blocks() {
+  awk -v kind="$1" -v only="${2:-0}" '
+    $0 == "```" { is_in = 0 }
+    is_in && (only == 0 || only == count)
+    $0 == "```" kind { is_in = 1; count++ }' README.md
+}
+
+blocks cpp 1 > dist/example.cpp
+blocks cpp 2 | c++ -std=c++20 -fsyntax-only -Idist/c -Ihosts/cpp -x c++ -
+blocks sh | sh -e > dist/readme.out
+blocks text | diff - dist/readme.out
